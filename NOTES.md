@@ -1,0 +1,15 @@
+# Notes
+
+## Open questions
+- **Does a playbook go on when its unit registers again?** The spec says that no further step starts after a deregistration, but also "at most once per registration". Here a playbook that has stopped stays stopped, and the operator may attach it again.
+- **When are two steps the same step?** Here, when they have the same name and serial. So a playbook is refused if one of its steps has already started in the unit's present registration, even a step that failed. To repeat one on purpose, give it another name.
+- **What follows a step that fails?** The spec doesn't say. Here the rest are canceled, so that billing isn't confirmed for a service that wasn't set up.
+- **Should playbooks survive a restart?** Steps are code, so they're kept in memory. After a restart the operator attaches the open orders again, and the package doesn't know which steps ran before it.
+
+## Rules that must always hold
+1. A serial is accepted only as four letters and then eight hexadecimal digits, and letter case never makes it another unit.
+2. No step starts while its unit is out of operational state.
+3. Steps run one at a time and in order, and none starts unless all those before it are done.
+4. After a deregistration no further step of that playbook starts, and the step that was running is recorded as interrupted, never as done.
+5. No step runs twice in one registration.
+6. No playbook is lost: each one that ends reports once, and says where it stopped.
