@@ -1,0 +1,101 @@
+// How far one playbook has come, and the report that says so.
+
+must only panic explicitly
+
+import ./serial { Serial }
+
+// A step that's `interrupted` or has `failed` may still have had some or all of its effect. One
+// that's `canceled` never started.
+pub type StepStatus = pending | running | done | failed | interrupted | canceled
+
+pub type Outcome =
+  | completed
+  | failed(reason: Text)  // A step failed.
+  | deregistered
+
+// An outcome that comes from outside the playbook.
+pub type Interruption = Outcome where it is not :completed | :failed(_)
+
+pub data StepReport { name: Text, status: StepStatus }
+
+// `outcome` is none until the playbook has ended.
+pub data Report { serial: Serial, steps: List<StepReport>, outcome: Outcome? }
+
+Report is Shown {
+  fn text(self) -> Text {
+    steps = @steps.map(step => "{step.name} {step.status}").join(", ")
+    outcome = if @outcome is some(ended) { "{ended}" } else { "unfinished" }
+    "{@serial} {outcome}: {steps}"
+  }
+}
+
+// Returns the first step that isn't done, which is where a playbook that ended early stopped.
+pub fn Report.stopped_at(self) -> StepReport? { @steps.first_where(step => step.status != :done) }
+
+// Steps run one at a time and in order, so two counts give the status of each.
+pub type Progress {
+  pub readonly names: List<Text>,
+  pub readonly started: Size = 0,
+  pub readonly done: Size = 0,
+  pub readonly outcome: Outcome?,
+} where done <= started <= names.size, started <= done + 1
+  claim (@outcome is some(:completed)) == (@done == @names.size)
+  claim every method { @names == old @names }
+
+  // Once it has ended, nothing starts and the record stands.
+  claim every method {
+    if old @outcome is not none { self == old self }
+  }
+
+pub fn Progress.new(take names: List<Text>) -> Progress {
+  outcome: Outcome? = if names.is_empty() { :completed } else { none }
+  Progress { names, outcome }
+}
+
+pub fn Progress.is_ready(self) -> Bool { @outcome is none and @started == @done }
+
+pub fn Progress.status(self, step: Size) -> StepStatus {
+  if step < @done { return :done }
+  if step >= @started {
+    return if @outcome is none { :pending } else { :canceled }
+  }
+
+  match @outcome {
+    none => :running
+    some(:failed(_)) => :failed
+    some(_) => :interrupted
+  }
+}
+
+pub fn Progress.report(self, serial: Serial) -> Report {
+  claim result.serial == serial and result.outcome == @outcome
+  claim result.steps.size == @names.size
+  claim every at, step in result.steps { step.name == @names[at] and step.status == @status(at) }
+
+  steps = List.filled_by(@names.size, at => StepReport { name: @names[at], status: @status(at) })
+  Report { serial, steps, outcome: @outcome }
+}
+
+// Starts the next step and returns its position, unless one is running or the playbook has ended.
+pub fn Progress.start_step(edit self) -> Size? {
+  if not @is_ready() { return none }
+  @started += 1
+  @done
+}
+
+// Records that the running step has returned or failed. If the playbook ended meanwhile, the step
+// stays interrupted.
+pub fn Progress.finish_step(edit self, take failure: Text?) {
+  if @outcome is not none or @started == @done { return }
+  if failure is some(reason) {
+    @outcome = :failed(reason)
+  } else {
+    @done += 1
+    if @done == @names.size { @outcome = :completed }
+  }
+}
+
+// Ends the playbook early, unless it has ended already.
+pub fn Progress.stop(edit self, take why: Interruption) {
+  if @outcome is none { @outcome = why }
+}
