@@ -1,0 +1,162 @@
+// The rules for one ONU: when a playbook may be attached, when a step may start, and what the
+// terminal's events do to both.
+
+must only panic explicitly
+
+import ./progress { Interruption, Progress }
+
+// A unit is `registered` while the terminal knows it but it isn't in service, either because it's
+// still being ranged or because it has dropped out of operational state.
+pub type UnitState = registered | operational | deregistered
+
+pub type Refusal = already_attached | repeated_step(name: Text) | already_ran(name: Text)
+
+Refusal is Shown {
+  fn text(self) -> LogLine {
+    match self {
+      :already_attached => "this serial has a playbook that hasn't reported yet"
+      :repeated_step(name) => "the playbook has two steps named {name}"
+      :already_ran(name) => "the step {name} has already run since this unit registered"
+    }
+  }
+}
+
+// - `ran` has the names of the steps that have started in this registration, in any playbook.
+// - `latest` is the last playbook that was attached.
+// - `is_attached` stays true after that has ended, until its last step has returned. So an
+//   interrupted step never overlaps the next playbook's.
+pub type Unit {
+  pub readonly is_operational: Bool = false,
+  ran: Set<Text> = Set(),
+  pub readonly latest: Progress? = none,
+  pub readonly is_attached: Bool = false,
+}
+  claim if @latest is some(playbook) and playbook.outcome is none {
+    @is_attached
+      and are_distinct(playbook.names)
+      and every at in playbook.started..playbook.names.size { not @ran.has(playbook.names[at]) }
+  }
+  claim every method except [hear] {
+    @is_operational == old @is_operational and every name: Text {
+      if (old @ran).has(name) { @ran.has(name) }
+    }
+  }
+
+  // Only `start_step` starts a step, and a playbook that has ended stays as it is.
+  claim every method except [attach, start_step] { started(@latest) == started(old @latest) }
+  claim every method except [attach] {
+    if has_ended(old @latest) { @latest == old @latest }
+  }
+
+spec fn are_distinct(names: [Text]) -> Bool {
+  every a in 0..names.size {
+    every b in 0..a { names[a] != names[b] }
+  }
+}
+
+spec fn started(latest: Progress?) -> Int { latest?.started else 0 }
+
+fn has_ended(latest: Progress?) -> Bool { latest is none or latest?.outcome is not none }
+
+// Whether no step is left to run.
+pub fn Unit.has_ended(self) -> Bool { has_ended(@latest) }
+
+pub fn Unit.can_start_step(self) -> Bool {
+  @is_operational and @latest is some(playbook) and playbook.is_ready()
+}
+
+pub fn Unit.attach(edit self, take names: List<Text>) fails Refusal {
+  claim succeeds
+    == (not old @is_attached
+      and are_distinct(old names)
+      and every name in old names { not @ran.has(name) })
+  claim if succeeds {
+    @is_attached
+      and @latest is some(playbook)
+      and playbook.names == old names
+      and playbook.started == 0
+      and (playbook.outcome is none) == (playbook.names.size > 0)
+  }
+
+  claim if fails { identical(self, old self) }
+
+  if @is_attached { fail :already_attached }
+  var seen = Set<Text>()
+  for at, name in names {
+    invariant every earlier: Text { seen.has(earlier) == names[..at].has(earlier) }
+
+    if seen.has(name) { fail :repeated_step(name) }
+    if @ran.has(name) { fail :already_ran(name) }
+    seen.add(name)
+  }
+
+  @latest = Progress.new(names)
+  @is_attached = true
+}
+
+// Makes way for another playbook, once this one has ended and its last step has returned.
+pub fn Unit.detach(edit self) {
+  if @has_ended() { @is_attached = false }
+}
+
+// Takes in the state that the terminal has reported.
+pub fn Unit.hear(edit self, state: UnitState) {
+  claim @is_operational == (state == :operational)
+  claim if state != :deregistered { @latest == old @latest and identical(@ran, old @ran) }
+  claim if state == :deregistered and old @latest is some(before) and before.outcome is none {
+    @latest is some(after) and after.outcome == :deregistered and every at in 0..before.names.size {
+      after.status(at) == match before.status(at) {
+        :running => :interrupted
+        :pending => :canceled
+        else => before.status(at)
+      }
+    }
+  }
+
+  @is_operational = state == :operational
+  if state == :deregistered {
+    @stop(:deregistered)
+    @ran = Set()
+  }
+}
+
+// Starts the next step and returns its position, if it may start now.
+pub fn Unit.start_step(edit self) -> Size? {
+  claim (result is not none)
+    == (@is_operational
+      and old @latest is some(before)
+      and before.outcome is none
+      and before.started == before.done)
+  claim if result is none { identical(self, old self) }
+  claim if result is some(step) {
+    old @latest is some(before)
+      and @latest is some(after)
+      and before.status(step) == :pending
+      and after.status(step) == :running
+      and every earlier in 0..step { before.status(earlier) == :done }
+      and not (old @ran).has(before.names[step])
+      and @ran.has(before.names[step])
+  }
+
+  if not @is_operational { return none }
+  edit playbook = @latest else return none
+  step = try playbook.start_step()
+  @ran.add(playbook.names[step])
+  step
+}
+
+pub fn Unit.finish_step(edit self, take failure: Text?) {
+  // A step is recorded as done only if it was still running, and didn't fail.
+  claim if old @latest is some(before) {
+    @latest is some(after) and every at in 0..before.names.size {
+      (after.status(at) == :done)
+        == (before.status(at) == :done or (before.status(at) == :running and old failure is none))
+    }
+  }
+
+  if edit @latest is some(playbook) { playbook.finish_step(failure) }
+}
+
+pub fn Unit.stop(edit self, take why: Interruption) {
+  if edit @latest is some(playbook) { playbook.stop(why) }
+}

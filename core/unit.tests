@@ -1,0 +1,56 @@
+fn unit_with(names: List<Text>) -> Unit {
+  var unit = Unit {}
+  unit.attach(names)
+  unit
+}
+
+test "a step starts only while the unit is operational" {
+  var unit = unit_with(["vlan", "billing"])
+  expect unit.start_step() is none
+  unit.hear(:registered)
+  expect unit.start_step() is none
+  unit.hear(:operational)
+  expect unit.start_step() == 0
+
+  unit.hear(:registered)
+  unit.finish_step(none)
+  expect unit.start_step() is none
+  unit.hear(:operational)
+  expect unit.start_step() == 1
+}
+
+test "a playbook doesn't go on when its unit comes back" {
+  var unit = unit_with(["vlan"])
+  unit.hear(:deregistered)
+  unit.hear(:operational)
+  expect unit.start_step() is none
+  expect unit.latest?.outcome == :deregistered
+}
+
+test "a serial has one playbook until that has ended and is detached" {
+  var unit = unit_with(["vlan"])
+  unit.detach()
+  expect unit.attach(["billing"]) fails :already_attached
+  unit.hear(:deregistered)
+  expect unit.attach(["billing"]) fails :already_attached
+  unit.detach()
+  expect unit.attach(["billing"]) succeeds
+}
+
+test "a step can run again only in another registration" {
+  var unit = unit_with(["vlan", "billing"])
+  unit.hear(:operational)
+  expect unit.start_step() == 0
+  unit.finish_step("busy")
+  unit.detach()
+
+  unit.hear(:registered)
+  unit.hear(:operational)
+  expect unit.attach(["vlan", "billing"]) fails :already_ran("vlan")
+  unit.hear(:deregistered)
+  expect unit.attach(["vlan", "billing"]) succeeds
+}
+
+test "a playbook can't have the same step twice" {
+  expect unit_with(["vlan", "billing", "vlan"]) fails Refusal.repeated_step("vlan")
+}
