@@ -2,7 +2,64 @@
 
 pub module
 
+import runs
+import tasks
+import ./core/playbook as playbooks
+import ./core/progress
 import ./core/serial as serials
+import ./core/unit
+import ./core/units { Tracker, Units }
 
 pub type Serial = serials.Serial
 pub type InvalidSerial = serials.InvalidSerial
+pub type UnitState = unit.UnitState
+pub type Event = units.Event
+pub type Playbook = playbooks.Playbook
+pub type Refusal = unit.Refusal
+pub type Report = progress.Report
+pub type StepReport = progress.StepReport
+pub type StepStatus = progress.StepStatus
+pub type Outcome = progress.Outcome
+
+// The line terminal's registration events. Only the task that calls `watch` uses this port, so its
+// provider may own a connection.
+pub port Terminal {
+  // Waits for an event, and returns all that have arrived, oldest first. The first answer begins
+  // with the present state of each unit that's already registered.
+  next_events() within forever -> events(List<Event>)
+}
+
+// Where playbooks are attached while a watch lasts. Tasks, steps and `on_end` may all use it.
+pub type Desk {
+  // These are written inside `watch`, so they reach its state wherever they're called.
+  attach_playbook: later fn(Serial, take Playbook, take later fn(Report)) fails Refusal,
+  find_report: later fn(Serial) -> Report?,
+}
+
+// Attaches a playbook and returns at once. Its steps run when the unit is operational, which it may
+// be already. `on_end` is called once, when the playbook has ended and no step of it is running.
+pub fn Desk.attach(self, serial: Serial, take playbook: Playbook, take on_end: later fn(Report))
+    fails Refusal uses tasks {
+  @attach_playbook(serial, playbook, on_end)
+}
+
+// Reports on the last playbook that was attached to this serial, whether or not it has ended.
+pub fn Desk.report(self, serial: Serial) -> Report? uses tasks { @find_report(serial) }
+
+// Watches the terminal, and calls `take_orders` to attach playbooks. Returns once that has returned
+// and every playbook has reported.
+pub fn watch(take_orders: scope concurrent fn(Desk)) uses Terminal, tasks {
+  with Units = Tracker.new() {
+    tasks.cancel_when(listen, () => runs.scope(() => take_orders(new_desk())))
+  }
+}
+
+fn new_desk() -> Desk {
+  Desk { attach_playbook: playbooks.attach, find_report: serial => Units.report(serial) }
+}
+
+fn listen() {
+  while tasks.may_wait() {
+    if Terminal.next_events() is :events(events) { Units.hear(events) }
+  }
+}

@@ -58,6 +58,8 @@ spec fn started(latest: Progress?) -> Int { latest?.started else 0 }
 
 fn has_ended(latest: Progress?) -> Bool { latest is none or latest?.outcome is not none }
 
+pub fn Unit.new() -> Unit { Unit {} }
+
 // Whether no step is left to run.
 pub fn Unit.has_ended(self) -> Bool { has_ended(@latest) }
 

@@ -1,0 +1,74 @@
+// The state of all the units that one watch knows, which its tasks share.
+
+must only panic explicitly
+
+import tasks
+import ./progress { Report }
+import ./serial { Serial }
+import ./unit { Refusal, Unit, UnitState }
+
+pub data Event { serial: Serial, state: UnitState }
+
+// `changed` wakes the tasks that wait for this unit alone.
+type Entry { unit: Unit, changed: tasks.Notify }
+
+pub type Tracker { entries: Map<Serial, Entry> = Map() }
+
+pub shared port Units = Tracker {
+  hear,
+  attach,
+  detach,
+  can_start_step,
+  has_ended,
+  start_step,
+  finish_step,
+  report,
+}
+
+pub fn Tracker.new() -> Tracker { Tracker {} }
+
+// Takes in a whole batch at once, so that no step starts on an event that a later one has undone.
+fn Tracker.hear(edit self, events: [Event]) {
+  for event in events {
+    edit entry = @entries.get_or_insert_by(event.serial, new_entry)
+    entry.unit.hear(event.state)
+    entry.changed.wake_all()
+    if event.state == :deregistered and entry.unit.latest is none {
+      _ = @entries.swap_remove(event.serial)
+    }
+  }
+}
+
+// Returns the key that's woken when the unit changes.
+fn Tracker.attach(edit self, serial: Serial, take names: List<Text>) -> tasks.Notify fails Refusal {
+  edit entry = @entries.get_or_insert_by(serial, new_entry)
+  entry.unit.attach(names)
+  entry.changed
+}
+
+// Returns the report of a playbook that has ended.
+fn Tracker.detach(edit self, serial: Serial) -> Report {
+  @entry(serial).unit.detach()
+  @report(serial) else panic("only an attached playbook is detached")
+}
+
+fn Tracker.can_start_step(self, serial: Serial) -> Bool { @entry(serial).unit.can_start_step() }
+
+fn Tracker.has_ended(self, serial: Serial) -> Bool { @entry(serial).unit.has_ended() }
+
+fn Tracker.start_step(edit self, serial: Serial) -> Size? { @entry(serial).unit.start_step() }
+
+fn Tracker.finish_step(edit self, serial: Serial, take failure: Text?) {
+  @entry(serial).unit.finish_step(failure)
+}
+
+fn Tracker.report(self, serial: Serial) -> Report? {
+  entry = try @entries.get(serial)
+  (try entry.unit.latest).report(serial)
+}
+
+fn Tracker.entry(self, serial: Serial) -> edit Entry {
+  @entries.get(serial) else panic("a unit that has had a playbook is never forgotten")
+}
+
+fn new_entry() -> Entry { Entry { unit: Unit.new(), changed: tasks.Notify.new() } }

@@ -1,0 +1,57 @@
+// A fake line terminal for your own tests. Say `with onu` after a test's title to get it.
+
+import tasks
+
+with Line = Fiber.new(), Terminal = FakeTerminal {}
+
+// Registers the unit and makes it operational. Call this, `unplug` and `send` inside `watch`. Each
+// returns once the watch has heard.
+pub fn plug_in(serial: Serial) {
+  send([Event { serial, state: :registered }, Event { serial, state: :operational }])
+}
+
+pub fn unplug(serial: Serial) { send([Event { serial, state: :deregistered }]) }
+
+// Has the terminal report these events in one batch.
+pub fn send(events: [Event]) {
+  Line.queue(events)
+  _ = Line.changed().wait_until(() => Line.is_heard())
+}
+
+// `Line.queue(events)` doesn't wait, so it can also set the scene before a watch begins.
+pub shared port Line = Fiber { queue, changed, is_heard, ask }
+
+// `is_listening` says that the watch has taken in its last answer, and is waiting for another.
+pub type Fiber { changed_key: tasks.Notify, queued: List<Event> = [], is_listening: Bool = false }
+
+pub fn Fiber.new() -> Fiber { Fiber { changed_key: tasks.Notify.new() } }
+
+fn Fiber.queue(edit self, events: [Event]) {
+  @queued.extend(events)
+  @changed_key.wake_all()
+}
+
+fn Fiber.changed(self) -> tasks.Notify { @changed_key }
+
+fn Fiber.is_heard(self) -> Bool { @is_listening and @queued.is_empty() }
+
+// Returns the next answer for the watch, if there is one yet.
+fn Fiber.ask(edit self) -> Terminal.next_events? {
+  if not @queued.is_empty() {
+    @is_listening = false
+    return :events(replace(edit @queued, []))
+  }
+
+  if not @is_listening { @changed_key.wake_all() }
+  @is_listening = true
+  none
+}
+
+pub type FakeTerminal {}
+
+pub FakeTerminal is Terminal {
+  fn next_events(self) -> Terminal.next_events {
+    :ok(answer) = Line.changed().wait_for_item(() => Line.ask()) else return :canceled
+    answer
+  }
+}

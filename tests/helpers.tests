@@ -1,0 +1,36 @@
+// What the tests of the public interface share.
+
+import onu { Playbook, Report, Serial }
+import tasks
+
+// What the steps did and what was reported, in order.
+pub shared port Journal = Lines { add, lines }
+
+pub type Lines { all: List<Text> = [] }
+
+pub fn Lines.new() -> Lines { Lines {} }
+
+fn Lines.add(edit self, line: Str) { @all.push(line) }
+
+fn Lines.lines(self) -> List<Text> { @all }
+
+pub fn ann() -> Serial { Serial.parse("HWTC0000000A") }
+
+pub fn bo() -> Serial { Serial.parse("ALCL0000000B") }
+
+pub fn wait(time: Duration) { _ = tasks.sleep(time) }
+
+pub fn note(report: Report) { Journal.add("{report}") }
+
+// Returns a playbook whose steps take 10 s each, unless they're canceled. They never fail.
+pub fn slow_steps(names: [Str]) -> Playbook {
+  var playbook = Playbook.new()
+  for name in names {
+    playbook.add(name, _ => {
+      Journal.add("start {name}")
+      Journal.add(if tasks.sleep(10s) is :woke { "end {name}" } else { "abandon {name}" })
+    })
+  }
+
+  playbook
+}
