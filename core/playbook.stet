@@ -14,7 +14,8 @@ type Step { name: Text, action: later fn(Serial) -> Text? }
 pub fn Playbook.new() -> Playbook { Playbook {} }
 
 // Adds a step at the end. `action` runs later, with copies of what it captures, and may use ports,
-// wait and fail. If it fails, the report has that failure's text.
+// wait and fail. If it fails, the report has that failure's text. If the playbook is stopped while
+// it runs, its waits are canceled.
 pub fn Playbook.add<E: Shown>(edit self, name: Str, action: concurrent fn(Serial) fails E) {
   from action
 
@@ -44,7 +45,10 @@ pub fn attach(serial: Serial, take playbook: Playbook, take on_end: later fn(Rep
 fn play(serial: Serial, playbook: Playbook, changed: tasks.Notify) {
   while not Units.has_ended(serial) {
     _ = changed.wait_until(() => Units.can_start_step(serial) or Units.has_ended(serial))
-    run_next_step(serial, playbook)
+    tasks.cancel_when(
+      () => run_next_step(serial, playbook),
+      () => { _ = changed.wait_until(() => Units.has_ended(serial)) },
+    )
   }
 }
 
