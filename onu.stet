@@ -48,14 +48,31 @@ pub fn Desk.report(self, serial: Serial) -> Report? uses tasks { @find_report(se
 
 // Watches the terminal, and calls `take_orders` to attach playbooks. Returns once that has returned
 // and every playbook has reported.
-pub fn watch(take_orders: scope concurrent fn(Desk)) uses Terminal, tasks {
+//
+// If this call is canceled or `take_orders` fails, the playbooks that are left report
+// `:watch_ended` first. After a cancel, `on_end` can still wait for up to 5 s.
+pub fn watch<E: Copy>(take_orders: scope concurrent fn(Desk) fails E) fails E uses Terminal, tasks {
   with Units = Tracker.new() {
-    tasks.cancel_when(listen, () => runs.scope(() => take_orders(new_desk())))
+    _ = tasks.all(listen_until_closed, () => {
+      runs.scope(() => take_orders(new_desk()) catch problem {
+        Units.close()
+        fail problem
+      })
+
+      Units.close()
+    })
   }
 }
 
 fn new_desk() -> Desk {
   Desk { attach_playbook: playbooks.attach, find_report: serial => Units.report(serial) }
+}
+
+fn listen_until_closed() {
+  tasks.cancel_when(listen, () => { _ = Units.closed_key().wait_until(() => Units.is_closed()) })
+
+  // Nobody would hear of a deregistration now, so no step may go on.
+  Units.close()
 }
 
 fn listen() {

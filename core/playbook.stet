@@ -37,7 +37,10 @@ pub fn attach(serial: Serial, take playbook: Playbook, take on_end: later fn(Rep
     // A run begins inside its caller, and none of the operator's code should.
     _ = tasks.sleep(0s)
     play(serial, playbook, changed)
-    on_end(Units.detach(serial))
+
+    // A cancel of the watch may reach this task first, and `on_end` may try to attach.
+    if tasks.is_canceled() { Units.close() }
+    as_cleanup(() => on_end(Units.detach(serial)))
   })
 }
 
@@ -53,11 +56,19 @@ fn play(serial: Serial, playbook: Playbook, changed: tasks.Notify) {
 }
 
 fn run_next_step(serial: Serial, playbook: Playbook) {
+  stop_if_canceled(serial)
+
   // Nothing may wait between these two lines, or the unit could leave in between.
   step = Units.start_step(serial) else return
   failure = playbook.steps[step].action(serial)
 
   // If the step never waited, the watch hasn't had a turn to hear what happened meanwhile.
   _ = tasks.sleep(0s)
+  stop_if_canceled(serial)
   Units.finish_step(serial, failure)
+}
+
+// A step that a cancel cut short may return as if all were well, and mustn't be recorded as done.
+fn stop_if_canceled(serial: Serial) {
+  if tasks.is_canceled() { Units.stop(serial, :watch_ended) }
 }

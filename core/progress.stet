@@ -12,6 +12,7 @@ pub type Outcome =
   | completed
   | failed(reason: Text)  // A step failed.
   | deregistered
+  | watch_ended  // The watch was canceled, or the code that takes orders failed.
 
 // An outcome that comes from outside the playbook.
 pub type Interruption = Outcome where it is not :completed | :failed(_)

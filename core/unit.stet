@@ -9,7 +9,11 @@ import ./progress { Interruption, Progress }
 // still being ranged or because it has dropped out of operational state.
 pub type UnitState = registered | operational | deregistered
 
-pub type Refusal = already_attached | repeated_step(name: Text) | already_ran(name: Text)
+pub type Refusal =
+  | already_attached
+  | repeated_step(name: Text)
+  | already_ran(name: Text)
+  | watch_ended
 
 Refusal is Shown {
   fn text(self) -> LogLine {
@@ -17,6 +21,7 @@ Refusal is Shown {
       :already_attached => "this serial has a playbook that hasn't reported yet"
       :repeated_step(name) => "the playbook has two steps named {name}"
       :already_ran(name) => "the step {name} has already run since this unit registered"
+      :watch_ended => "the terminal is no longer being watched"
     }
   }
 }

@@ -3,7 +3,7 @@
 must only panic explicitly
 
 import tasks
-import ./progress { Report }
+import ./progress { Interruption, Report }
 import ./serial { Serial }
 import ./unit { Refusal, Unit, UnitState }
 
@@ -12,7 +12,7 @@ pub data Event { serial: Serial, state: UnitState }
 // `changed` wakes the tasks that wait for this unit alone.
 type Entry { unit: Unit, changed: tasks.Notify }
 
-pub type Tracker { entries: Map<Serial, Entry> = Map() }
+pub type Tracker { entries: Map<Serial, Entry> = Map(), is_open: Bool = true, closed: tasks.Notify }
 
 pub shared port Units = Tracker {
   hear,
@@ -22,10 +22,14 @@ pub shared port Units = Tracker {
   has_ended,
   start_step,
   finish_step,
+  stop,
   report,
+  close,
+  is_closed,
+  closed_key,
 }
 
-pub fn Tracker.new() -> Tracker { Tracker {} }
+pub fn Tracker.new() -> Tracker { Tracker { closed: tasks.Notify.new() } }
 
 // Takes in a whole batch at once, so that no step starts on an event that a later one has undone.
 fn Tracker.hear(edit self, events: [Event]) {
@@ -41,6 +45,7 @@ fn Tracker.hear(edit self, events: [Event]) {
 
 // Returns the key that's woken when the unit changes.
 fn Tracker.attach(edit self, serial: Serial, take names: List<Text>) -> tasks.Notify fails Refusal {
+  if not @is_open { fail :watch_ended }
   edit entry = @entries.get_or_insert_by(serial, new_entry)
   entry.unit.attach(names)
   entry.changed
@@ -62,10 +67,31 @@ fn Tracker.finish_step(edit self, serial: Serial, take failure: Text?) {
   @entry(serial).unit.finish_step(failure)
 }
 
+fn Tracker.stop(edit self, serial: Serial, take why: Interruption) {
+  edit entry = @entry(serial)
+  entry.unit.stop(why)
+  entry.changed.wake_all()
+}
+
 fn Tracker.report(self, serial: Serial) -> Report? {
   entry = try @entries.get(serial)
   (try entry.unit.latest).report(serial)
 }
+
+// Ends every playbook, and refuses any more.
+fn Tracker.close(edit self) {
+  if not @is_open { return }
+  @is_open = false
+  @closed.wake_all()
+  for _, edit entry in @entries {
+    entry.unit.stop(:watch_ended)
+    entry.changed.wake_all()
+  }
+}
+
+fn Tracker.is_closed(self) -> Bool { not @is_open }
+
+fn Tracker.closed_key(self) -> tasks.Notify { @closed }
 
 fn Tracker.entry(self, serial: Serial) -> edit Entry {
   @entries.get(serial) else panic("a unit that has had a playbook is never forgotten")

@@ -1,0 +1,79 @@
+import onu
+import tasks
+import ./helpers { Journal, Lines, ann, bo, note, slow_steps, wait }
+
+with onu, Journal = Lines.new()
+
+data OrdersDown {}
+
+// Leaves one playbook in its first step, and another waiting for its unit.
+fn attach_two(desk: onu.Desk) {
+  for serial in [ann(), bo()] {
+    desk.attach(serial, slow_steps(["vlan", "billing"]), report => {
+      expect tasks.sleep(1s) is :woke  // There's time to save the report.
+      note(report)
+    })
+  }
+
+  onu.plug_in(ann())
+}
+
+fn expect_both_stopped() {
+  expect Journal.lines().sorted() == [
+    "ALCL0000000B watch_ended: vlan canceled, billing canceled",
+    "HWTC0000000A watch_ended: vlan interrupted, billing canceled",
+    "abandon vlan",
+    "start vlan",
+  ]
+}
+
+test "a watch that's canceled or out of time has every playbook report first" {
+  is_taking_orders = each(true, false)
+  deadline = each(5s, forever)
+  tasks.limit_waits(
+    deadline,
+    () => tasks.cancel_when(
+      () => onu.watch(desk => {
+        attach_two(desk)
+        if is_taking_orders { wait(forever) }
+      }),
+      () => wait(6s),
+    ),
+  )
+
+  expect_both_stopped()
+}
+
+test "if taking orders fails, every playbook reports, and the watch fails in the same way" {
+  expect onu.watch(desk => {
+    attach_two(desk)
+    wait(5s)
+    fail OrdersDown {}
+  }) fails OrdersDown {}
+
+  expect_both_stopped()
+}
+
+test "a watch that has ended refuses playbooks" {
+  tasks.limit_waits(5s, () => onu.watch(desk => {
+    desk.attach(ann(), slow_steps(["vlan"]), _ => {
+      desk.attach(bo(), slow_steps(["vlan"]), note) catch refusal { Journal.add("{refusal}") }
+    })
+  }))
+
+  expect Journal.lines() == ["the terminal is no longer being watched"]
+}
+
+test "a playbook outlasts the request that attached it, and that request's deadline" {
+  onu.watch(desk => {
+    tasks.limit_waits(1s, () => tasks.isolated(() => {
+      desk.attach(ann(), slow_steps(["vlan"]), note)
+      wait(1h)
+    }))
+
+    wait(1h)
+    onu.plug_in(ann())
+  })
+
+  expect Journal.lines() == ["start vlan", "end vlan", "HWTC0000000A completed: vlan done"]
+}
