@@ -4,8 +4,8 @@ import tasks
 
 with Line = Fiber.new(), Terminal = FakeTerminal {}
 
-// Registers the unit and makes it operational. Call this, `unplug` and `send` inside `watch`. Each
-// returns once the watch has heard.
+// Registers the unit and makes it operational. Call this, `unplug`, `send` and `drop_connection`
+// inside `watch`. Each returns once the watch has heard.
 pub fn plug_in(serial: Serial) {
   send([Event { serial, state: :registered }, Event { serial, state: :operational }])
 }
@@ -15,28 +15,62 @@ pub fn unplug(serial: Serial) { send([Event { serial, state: :deregistered }]) }
 // Has the terminal report these events in one batch.
 pub fn send(events: [Event]) {
   Line.queue(events)
-  _ = Line.changed().wait_until(() => Line.is_heard())
+  wait_until_heard()
 }
 
+// Loses the events that are queued. The watch connects again, and is told each unit's state.
+pub fn drop_connection() {
+  Line.drop()
+  wait_until_heard()
+}
+
+fn wait_until_heard() { _ = Line.changed().wait_until(() => Line.is_heard()) }
+
 // `Line.queue(events)` doesn't wait, so it can also set the scene before a watch begins.
-pub shared port Line = Fiber { queue, changed, is_heard, ask }
+pub shared port Line = Fiber { queue, drop, changed, is_heard, ask }
 
 // `is_listening` says that the watch has taken in its last answer, and is waiting for another.
-pub type Fiber { changed_key: tasks.Notify, queued: List<Event> = [], is_listening: Bool = false }
+pub type Fiber {
+  changed_key: tasks.Notify,
+  registered: Map<Serial, UnitState> = Map(),
+  queued: List<Event> = [],
+  is_dropped: Bool = false,
+  is_listening: Bool = false,
+}
 
 pub fn Fiber.new() -> Fiber { Fiber { changed_key: tasks.Notify.new() } }
 
 fn Fiber.queue(edit self, events: [Event]) {
+  for event in events {
+    if event.state == :deregistered {
+      _ = @registered.swap_remove(event.serial)
+    } else {
+      @registered[event.serial] = event.state
+    }
+  }
+
   @queued.extend(events)
+  @changed_key.wake_all()
+}
+
+fn Fiber.drop(edit self) {
+  @is_dropped = true
   @changed_key.wake_all()
 }
 
 fn Fiber.changed(self) -> tasks.Notify { @changed_key }
 
-fn Fiber.is_heard(self) -> Bool { @is_listening and @queued.is_empty() }
+fn Fiber.is_heard(self) -> Bool { @is_listening and not @is_dropped and @queued.is_empty() }
 
 // Returns the next answer for the watch, if there is one yet.
 fn Fiber.ask(edit self) -> Terminal.next_events? {
+  if @is_dropped {
+    @is_dropped = false
+    @is_listening = false
+    @queued = @registered.map((serial, state) => Event { serial, state })
+    return :lost
+  }
+
   if not @queued.is_empty() {
     @is_listening = false
     return :events(replace(edit @queued, []))

@@ -21,12 +21,16 @@ pub type StepReport = progress.StepReport
 pub type StepStatus = progress.StepStatus
 pub type Outcome = progress.Outcome
 
+// Keeps the watch from spinning on a terminal that's down.
+const reconnect_delay = 1s
+
 // The line terminal's registration events. Only the task that calls `watch` uses this port, so its
 // provider may own a connection.
 pub port Terminal {
-  // Waits for an event, and returns all that have arrived, oldest first. The first answer begins
-  // with the present state of each unit that's already registered.
-  next_events() within forever -> events(List<Event>)
+  // Waits for an event, and returns all that have arrived, oldest first. Answer `lost` if some may
+  // have been missed, as when a connection drops, and connect again at the next call. The first
+  // events, and the first after `lost`, give the present state of each unit that's registered.
+  next_events() within forever -> events(List<Event>) | lost
 }
 
 // Where playbooks are attached while a watch lasts. Tasks, steps and `on_end` may all use it.
@@ -77,6 +81,13 @@ fn listen_until_closed() {
 
 fn listen() {
   while tasks.may_wait() {
-    if Terminal.next_events() is :events(events) { Units.hear(events) }
+    match Terminal.next_events() {
+      :events(events) => Units.hear(events)
+      :lost | :timed_out | :malformed | :canceled => {
+        if tasks.is_canceled() { return }
+        Units.lose_sight()
+        _ = tasks.sleep(reconnect_delay)
+      }
+    }
   }
 }

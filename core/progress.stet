@@ -12,7 +12,8 @@ pub type Outcome =
   | completed
   | failed(reason: Text)  // A step failed.
   | deregistered
-  | watch_ended  // The watch was canceled, or the code that takes orders failed.
+  | terminal_lost  // Events may have been missed after the first step had started.
+  | watch_ended    // The watch was canceled, or the code that takes orders failed.
 
 // An outcome that comes from outside the playbook.
 pub type Interruption = Outcome where it is not :completed | :failed(_)

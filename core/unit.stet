@@ -41,8 +41,10 @@ pub type Unit {
       and are_distinct(playbook.names)
       and every at in playbook.started..playbook.names.size { not @ran.has(playbook.names[at]) }
   }
+
+  // Only the terminal's word makes a unit operational, or lets a step run again.
   claim every method except [hear] {
-    @is_operational == old @is_operational and every name: Text {
+    (old @is_operational or not @is_operational) and every name: Text {
       if (old @ran).has(name) { @ran.has(name) }
     }
   }
@@ -125,6 +127,16 @@ pub fn Unit.hear(edit self, state: UnitState) {
     @stop(:deregistered)
     @ran = Set()
   }
+}
+
+// Takes in that events may have been missed. One may have been a deregistration, so a playbook that
+// has begun can't go on. It may also not have been, so the steps that have run are remembered.
+pub fn Unit.lose_sight(edit self) {
+  claim not @is_operational
+  claim if started(old @latest) > 0 { has_ended(@latest) } else { @latest == old @latest }
+
+  @is_operational = false
+  if @latest is some(playbook) and playbook.started > 0 { @stop(:terminal_lost) }
 }
 
 // Starts the next step and returns its position, if it may start now.

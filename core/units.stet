@@ -16,6 +16,7 @@ pub type Tracker { entries: Map<Serial, Entry> = Map(), is_open: Bool = true, cl
 
 pub shared port Units = Tracker {
   hear,
+  lose_sight,
   attach,
   detach,
   can_start_step,
@@ -40,6 +41,13 @@ fn Tracker.hear(edit self, events: [Event]) {
     if event.state == :deregistered and entry.unit.latest is none {
       _ = @entries.swap_remove(event.serial)
     }
+  }
+}
+
+fn Tracker.lose_sight(edit self) {
+  for _, edit entry in @entries {
+    entry.unit.lose_sight()
+    entry.changed.wake_all()
   }
 }
 

@@ -1,0 +1,65 @@
+import onu { Event }
+import ./helpers { Journal, Lines, ann, bo, note, slow_steps, wait }
+
+with onu, Journal = Lines.new()
+
+test "a playbook that has begun stops when a deregistration may have been missed" {
+  onu.watch(desk => {
+    desk.attach(ann(), slow_steps(["vlan", "billing"]), note)
+    onu.plug_in(ann())
+    wait(5s)
+    onu.Line.queue([
+      Event { serial: ann(), state: :deregistered },
+      Event { serial: ann(), state: :operational },
+    ])
+    onu.drop_connection()
+    wait(1m)
+
+    // For all that the watch knows, it's still the same registration.
+    expect desk.attach(ann(), slow_steps(["vlan"]), note) fails :already_ran("vlan")
+  })
+
+  expect Journal.lines() == [
+    "start vlan",
+    "abandon vlan",
+    "HWTC0000000A terminal_lost: vlan interrupted, billing canceled",
+  ]
+}
+
+test "a playbook that's still waiting outlasts the gap, and runs if its unit came up in it" {
+  onu.watch(desk => {
+    desk.attach(ann(), slow_steps(["vlan"]), note)
+    onu.drop_connection()
+    onu.Line.queue([Event { serial: ann(), state: :operational }])
+    onu.drop_connection()
+  })
+
+  expect Journal.lines() == ["start vlan", "end vlan", "HWTC0000000A completed: vlan done"]
+}
+
+test "a unit that left in the gap is no longer taken to be operational" {
+  onu.watch(desk => {
+    onu.plug_in(bo())
+    onu.Line.queue([Event { serial: bo(), state: :deregistered }])
+    onu.drop_connection()
+    desk.attach(bo(), slow_steps(["vlan"]), note)
+    wait(1h)
+    expect Journal.lines().is_empty()
+    onu.plug_in(bo())
+  })
+
+  expect Journal.lines().last() == "ALCL0000000B completed: vlan done"
+}
+
+test "a terminal that gives no good answer is asked again each second" {
+  answer: onu.Terminal.next_events = each(:lost, :malformed, :canceled)
+  for _ in 0..100 { onu.Terminal.next_events.answer_next(answer) }
+  onu.watch(desk => {
+    desk.attach(ann(), slow_steps(["vlan"]), note)
+    wait(9500ms)
+    expect onu.Terminal.next_events.calls.size == 10
+    onu.plug_in(ann())
+  })
+
+  expect Journal.lines().last() == "HWTC0000000A completed: vlan done"
+}
