@@ -48,10 +48,17 @@ pub fn attach(serial: Serial, take playbook: Playbook, take on_end: later fn(Rep
 fn play(serial: Serial, playbook: Playbook, changed: tasks.Notify) {
   while not Units.has_ended(serial) {
     _ = changed.wait_until(() => Units.can_start_step(serial) or Units.has_ended(serial))
-    tasks.cancel_when(
-      () => run_next_step(serial, playbook),
-      () => { _ = changed.wait_until(() => Units.has_ended(serial)) },
-    )
+
+    // A bug in a step ends that playbook alone, and it still reports.
+    tasks.isolated(
+      () => tasks.cancel_when(
+        () => run_next_step(serial, playbook),
+        () => { _ = changed.wait_until(() => Units.has_ended(serial)) },
+      )
+    ) catch tasks.StopReport(stop) {
+      stop_if_canceled(serial)
+      Units.finish_step(serial, "{stop}")
+    }
   }
 }
 
