@@ -37,6 +37,7 @@ pub port Terminal {
 pub type Desk {
   // These are written inside `watch`, so they reach its state wherever they're called.
   attach_playbook: later fn(Serial, take Playbook, take later fn(Report)) fails Refusal,
+  withdraw_playbook: later fn(Serial) -> Bool,
   find_report: later fn(Serial) -> Report?,
 }
 
@@ -46,6 +47,10 @@ pub fn Desk.attach(self, serial: Serial, take playbook: Playbook, take on_end: l
     fails Refusal uses tasks {
   @attach_playbook(serial, playbook, on_end)
 }
+
+// Stops this serial's playbook, as when an order is canceled, and waits for its running step to
+// return, so that another playbook can be attached. Returns false if there was none to stop.
+pub fn Desk.withdraw(self, serial: Serial) -> Bool uses tasks { @withdraw_playbook(serial) }
 
 // Reports on the last playbook that was attached to this serial, whether or not it has ended.
 pub fn Desk.report(self, serial: Serial) -> Report? uses tasks { @find_report(serial) }
@@ -69,7 +74,11 @@ pub fn watch<E: Copy>(take_orders: scope concurrent fn(Desk) fails E) fails E us
 }
 
 fn new_desk() -> Desk {
-  Desk { attach_playbook: playbooks.attach, find_report: serial => Units.report(serial) }
+  Desk {
+    attach_playbook: playbooks.attach,
+    withdraw_playbook: playbooks.withdraw,
+    find_report: serial => Units.report(serial),
+  }
 }
 
 fn listen_until_closed() {

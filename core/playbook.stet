@@ -44,6 +44,12 @@ pub fn attach(serial: Serial, take playbook: Playbook, take on_end: later fn(Rep
   })
 }
 
+pub fn withdraw(serial: Serial) -> Bool {
+  changed = Units.withdraw(serial) else return false
+  _ = changed.wait_until(() => not Units.is_stopping(serial))
+  true
+}
+
 // Returns once the playbook has ended, and its last step has returned.
 fn play(serial: Serial, playbook: Playbook, changed: tasks.Notify) {
   while not Units.has_ended(serial) {

@@ -13,7 +13,8 @@ pub type Outcome =
   | failed(reason: Text)  // A step failed.
   | deregistered
   | terminal_lost  // Events may have been missed after the first step had started.
-  | watch_ended    // The watch was canceled, or the code that takes orders failed.
+  | withdrawn
+  | watch_ended  // The watch was canceled, or the code that takes orders failed.
 
 // An outcome that comes from outside the playbook.
 pub type Interruption = Outcome where it is not :completed | :failed(_)

@@ -24,6 +24,8 @@ pub shared port Units = Tracker {
   start_step,
   finish_step,
   stop,
+  withdraw,
+  is_stopping,
   report,
   close,
   is_closed,
@@ -61,7 +63,9 @@ fn Tracker.attach(edit self, serial: Serial, take names: List<Text>) -> tasks.No
 
 // Returns the report of a playbook that has ended.
 fn Tracker.detach(edit self, serial: Serial) -> Report {
-  @entry(serial).unit.detach()
+  edit entry = @entry(serial)
+  entry.unit.detach()
+  entry.changed.wake_all()
   @report(serial) else panic("only an attached playbook is detached")
 }
 
@@ -79,6 +83,19 @@ fn Tracker.stop(edit self, serial: Serial, take why: Interruption) {
   edit entry = @entry(serial)
   entry.unit.stop(why)
   entry.changed.wake_all()
+}
+
+// Returns the unit's key, or none if it had no playbook that was still going.
+fn Tracker.withdraw(edit self, serial: Serial) -> tasks.Notify? {
+  if (try @entries.get(serial)).unit.has_ended() { return none }
+  @stop(serial, :withdrawn)
+  @entry(serial).changed
+}
+
+// Whether the playbook has ended, but its last step may not have returned.
+fn Tracker.is_stopping(self, serial: Serial) -> Bool {
+  unit = @entry(serial).unit
+  unit.is_attached and unit.has_ended()
 }
 
 fn Tracker.report(self, serial: Serial) -> Report? {
