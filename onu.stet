@@ -59,7 +59,7 @@ pub fn Desk.report(self, serial: Serial) -> Report? uses tasks { @find_report(se
 // and every playbook has reported.
 //
 // If this call is canceled or `take_orders` fails, the playbooks that are left report
-// `:watch_ended` first. After a cancel, `on_end` can still wait for up to 5 s.
+// `:watch_ended` first. Their `on_end` can then still wait for up to 5 s.
 pub fn watch<E: Copy>(take_orders: scope concurrent fn(Desk) fails E) fails E uses Terminal, tasks {
   with Units = Tracker.new() {
     _ = tasks.all(listen_until_closed, () => {
@@ -82,7 +82,7 @@ fn new_desk() -> Desk {
 }
 
 fn listen_until_closed() {
-  tasks.cancel_when(listen, () => { _ = Units.closed_key().wait_until(() => Units.is_closed()) })
+  tasks.cancel_when(listen, units.wait_until_closed)
 
   // Nobody would hear of a deregistration now, so no step may go on.
   Units.close()

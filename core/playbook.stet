@@ -4,7 +4,7 @@ import runs
 import tasks
 import ./progress { Report }
 import ./serial { Serial }
-import ./units { Units }
+import ./units { Units, wait_until_closed }
 
 pub type Playbook { steps: List<Step> = [] }
 
@@ -33,15 +33,10 @@ internal fn Playbook.names(self) -> List<Text> { @steps.map(step => step.name) }
 // Starts a task that outlasts this call, and that runs the playbook when its unit is ready.
 pub fn attach(serial: Serial, take playbook: Playbook, take on_end: later fn(Report)) {
   changed = Units.attach(serial, playbook.names())
-  _ = runs.start(() => {
-    // A run begins inside its caller, and none of the operator's code should.
-    _ = tasks.sleep(0s)
-    play(serial, playbook, changed)
-
-    // A cancel of the watch may reach this task first, and `on_end` may try to attach.
-    if tasks.is_canceled() { Units.close() }
-    as_cleanup(() => on_end(Units.detach(serial)))
-  })
+  _ = runs.start(
+    () => play(serial, playbook, changed),
+    at_end: ending => send_report(serial, ending, on_end),
+  )
 }
 
 pub fn withdraw(serial: Serial) -> Bool {
@@ -52,20 +47,18 @@ pub fn withdraw(serial: Serial) -> Bool {
 
 // Returns once the playbook has ended, and its last step has returned.
 fn play(serial: Serial, playbook: Playbook, changed: tasks.Notify) {
+  // A run begins inside its caller, and no step should.
+  _ = tasks.sleep(0s)
   while not Units.has_ended(serial) {
     _ = changed.wait_until(() => Units.can_start_step(serial) or Units.has_ended(serial))
-
-    // A bug in a step ends that playbook alone, and it still reports.
-    tasks.isolated(
-      () => tasks.cancel_when(
-        () => run_next_step(serial, playbook),
-        () => { _ = changed.wait_until(() => Units.has_ended(serial)) },
-      )
-    ) catch tasks.StopReport(stop) {
-      stop_if_canceled(serial)
-      Units.finish_step(serial, "{stop}")
-    }
+    tasks.cancel_when(
+      () => run_next_step(serial, playbook),
+      () => { _ = changed.wait_until(() => Units.has_ended(serial)) },
+    )
   }
+
+  // A cancel of the watch may reach this run first, and `on_end` mustn't be able to attach then.
+  if tasks.is_canceled() { Units.close() }
 }
 
 fn run_next_step(serial: Serial, playbook: Playbook) {
@@ -84,4 +77,23 @@ fn run_next_step(serial: Serial, playbook: Playbook) {
 // A step that a cancel cut short may return as if all were well, and mustn't be recorded as done.
 fn stop_if_canceled(serial: Serial) {
   if tasks.is_canceled() { Units.stop(serial, :watch_ended) }
+}
+
+// This is outside the playbook's run, so there's a report even if that was killed.
+fn send_report(serial: Serial, ending: runs.Ending, take on_end: later fn(Report)) {
+  match ending {
+    :returned => {}
+    :panicked => Units.stop(serial, :crashed)
+    :stopped => Units.stop(serial, :watch_ended)
+  }
+
+  report = Units.detach(serial)
+
+  // A run that starts after the watch's cancel doesn't get that cancel, so it's passed on here. A
+  // panic in `on_end` is logged, and ends nothing else.
+  _ = runs.try_start(
+    () => tasks.cancel_when(() => as_cleanup(() => on_end(report)), wait_until_closed)
+  ) catch runs.Panicked(_) {
+    return
+  }
 }

@@ -11,6 +11,7 @@ pub type StepStatus = pending | running | done | failed | interrupted | canceled
 pub type Outcome =
   | completed
   | failed(reason: Text)  // A step failed.
+  | crashed               // A step panicked, or the playbook was killed for lack of memory.
   | deregistered
   | terminal_lost  // Events may have been missed after the first step had started.
   | withdrawn

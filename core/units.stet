@@ -32,6 +32,8 @@ pub shared port Units = Tracker {
   closed_key,
 }
 
+pub fn wait_until_closed() { _ = Units.closed_key().wait_until(() => Units.is_closed()) }
+
 pub fn Tracker.new() -> Tracker { Tracker { closed: tasks.Notify.new() } }
 
 // Takes in a whole batch at once, so that no step starts on an event that a later one has undone.

@@ -77,3 +77,27 @@ test "a playbook outlasts the request that attached it, and that request's deadl
 
   expect Journal.lines() == ["start vlan", "end vlan", "HWTC0000000A completed: vlan done"]
 }
+
+test "an on_end that hangs doesn't hold up a cancel for more than 5 s" {
+  began = Clock.monotonic()
+  is_taking_orders = each(true, false)
+  tasks.limit_waits(10s, () => onu.watch(desk => {
+    desk.attach(ann(), slow_steps(["vlan"]), _ => wait(1h))
+    if is_taking_orders { wait(forever) }
+  }))
+
+  expect 15s <= Clock.monotonic() - began < 16s
+}
+
+test "a watch that isn't canceled waits for the last on_end, however slow" {
+  onu.watch(desk => {
+    desk.attach(ann(), slow_steps(["vlan"]), report => {
+      expect tasks.sleep(1h) is :woke
+      note(report)
+    })
+
+    onu.plug_in(ann())
+  })
+
+  expect Journal.lines().last() == "HWTC0000000A completed: vlan done"
+}

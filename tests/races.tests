@@ -1,0 +1,194 @@
+// Has several tasks attach, withdraw, plug and unplug at once, and checks the rules from outside:
+// by what the terminal has answered, and what the steps saw themselves do.
+
+import onu { Desk, Event, Playbook, Report, Serial, UnitState }
+import sim
+import tasks
+import ./helpers { ann, bo, wait }
+
+with onu, Witness = Sightings {}
+
+type Customer = ann | bo
+type Name = vlan | profile | billing
+type Manner = quick | slow | slow_to_stop | failing
+
+type Action =
+  | attach(Customer, List<(Name, Manner)>)
+  | withdraw(Customer)
+  | report(Customer, UnitState)
+  | drop_connection
+  | pause
+
+type Actions = List<Action> where it.size <= 8
+
+data Trouble {}
+
+// `registration` is how many times the unit had deregistered when the step started. `is_whole`
+// says that it returned with no failure, cancel or deregistration.
+data Run { order: Int, serial: Serial, name: Text, registration: Int, is_whole: Bool? = none }
+
+shared port Witness = Sightings { new_order, start, end, runs_of, accept, close }
+
+type Sightings { orders: Int = 0, runs: List<Run> = [] }
+
+fn Sightings.new_order(edit self) -> Int {
+  @orders += 1
+  @orders
+}
+
+fn Sightings.start(edit self, take run: Run) {
+  for earlier in @runs.filter(each_run => each_run.serial == run.serial) {
+    expect earlier.is_whole is not none
+    expect (earlier.name, earlier.registration) != (run.name, run.registration)
+    expect earlier.order != run.order or earlier.is_whole == true
+  }
+
+  @runs.push(run)
+}
+
+fn Sightings.end(edit self, order: Int, is_whole: Bool) {
+  at = @runs.find_last_where(run => run.order == order) else panic("it has started")
+  @runs[at].is_whole = is_whole
+}
+
+fn Sightings.runs_of(self, order: Int) -> List<Run> { @runs.filter(run => run.order == order) }
+
+// These two are only for their recorded calls, which include one that a simulated panic cut off.
+fn Sightings.accept(self, order: Int) { _ = order }
+
+fn Sightings.close(self, order: Int) { _ = order }
+
+fn expect_one_report_each() {
+  reported = Witness.close.calls.map(call => call.args.order)
+  expect reported.sorted() == Witness.accept.calls.map(call => call.args.order).sorted()
+}
+
+// Returns what the terminal has said of a unit so far, with none for each gap in its events.
+fn history(serial: Serial) -> List<UnitState?> {
+  var states = List<UnitState?>()
+  for call in onu.Terminal.next_events.calls {
+    match call.result {
+      some(:events(events)) => for event in events {
+        if event.serial == serial { states.push(event.state) }
+      }
+      some(_) => states.push(none)
+      none => {}
+    }
+  }
+
+  states
+}
+
+fn departures(serial: Serial) -> Int { history(serial).count(state => state == :deregistered) }
+
+fn run_step(order: Int, serial: Serial, name: Str, manner: Manner, registration: Int) {
+  expect history(serial).last() is some(some(:operational))
+  expect departures(serial) == registration
+  Witness.start(Run { order, serial, name, registration })
+
+  if manner != :quick { wait(2s) }
+  if manner == :slow_to_stop { as_cleanup(() => wait(2s)) }
+  is_whole = manner != :failing and not tasks.is_canceled() and departures(serial) == registration
+  Witness.end(order, is_whole)
+  if manner == :failing { fail Trouble {} }
+}
+
+fn check_report(order: Int, names: [Text], report: Report) {
+  Witness.close(order)
+  runs = Witness.runs_of(order)
+  expect report.steps.map(step => step.name) == names
+  expect runs.map(run => run.name) == names.first_items(runs.size)
+  expect runs.all(run => run.is_whole is not none)
+  expect (report.outcome == :completed) == (report.stopped_at() is none)
+  for at, step in report.steps {
+    match step.status {
+      :done => expect runs[at].is_whole == true
+      :failed | :interrupted => expect at == runs.size - 1
+      :canceled => expect at >= runs.size
+      :pending | :running => expect false
+    }
+  }
+}
+
+fn attach(desk: Desk, serial: Serial, steps: [(Name, Manner)]) {
+  order = Witness.new_order()
+  registration = departures(serial)
+  names = steps.map(((name, _)) => "{name}")
+  var playbook = Playbook.new()
+  for (name, manner) in steps {
+    playbook.add("{name}", unit => run_step(order, unit, "{name}", manner, registration))
+  }
+
+  desk.attach(serial, playbook, report => check_report(order, names, report)) catch _ { return }
+  Witness.accept(order)
+}
+
+fn serial_of(customer: Customer) -> Serial {
+  if customer == :ann { ann() } else { bo() }
+}
+
+fn act(desk: Desk, action: Action) {
+  match action {
+    :attach(customer, steps) => attach(desk, serial_of(customer), steps)
+    :withdraw(customer) => _ = desk.withdraw(serial_of(customer))
+    :report(customer, state) => onu.Line.queue([Event { serial: serial_of(customer), state }])
+    :drop_connection => onu.Line.drop()
+    :pause => wait(2s)
+  }
+}
+
+// Each script runs in a task of its own. At the end both units come up, so all playbooks can end.
+fn play(scripts: [List<Action>]) {
+  onu.watch(desk => {
+    _ = tasks.map(
+      scripts,
+      script => for action in script {
+        act(desk, action)
+        wait(0s)
+      },
+    )
+    onu.plug_in(ann())
+    onu.plug_in(bo())
+  })
+}
+
+const whole_order: List<(Name, Manner)> = [
+  (:vlan, :slow),
+  (:profile, :quick),
+  (:billing, :slow_to_stop),
+]
+
+test "the rules hold whatever operators and the terminal do at once" (
+  first: Actions,
+  second: Actions,
+) {
+  busy: List<Action> = [:attach(:ann, whole_order), :report(:ann, :operational)]
+  simulate(only: [], () => play([busy + first, second]))
+  expect_one_report_each()
+}
+
+test "the rules hold when the terminal's answers are late, and the watch is cut off at any time" {
+  orders: List<Action> = [
+    :attach(:ann, whole_order),
+    :attach(:bo, whole_order),
+    :pause,
+    :pause,
+    :attach(:ann, whole_order),
+    :withdraw(:bo),
+  ]
+  events: List<Action> = [
+    :report(:ann, :operational),
+    :report(:bo, :operational),
+    :pause,
+    :report(:ann, :deregistered),
+    :report(:ann, :operational),
+  ]
+
+  // `task_panic` also kills the very call that delivers a report, which nothing could make up for.
+  // bugs_in_steps.tests kills a playbook at the other points.
+  simulate(except: [:task_panic], () => tasks.limit_waits(1s * Sim.below(14), () => play([
+    orders,
+    events,
+  ])))
+  expect_one_report_each()
+}
