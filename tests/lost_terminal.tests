@@ -63,3 +63,14 @@ test "a terminal that gives no good answer is asked again each second" {
 
   expect Journal.lines().last() == "HWTC0000000A completed: vlan done"
 }
+
+test "the running step is canceled at once, without waiting for the terminal to come back" {
+  onu.watch(desk => {
+    desk.attach(ann(), slow_steps(["vlan"]), note)
+    onu.plug_in(ann())
+    wait(5s)
+    onu.Line.drop()
+    wait(100ms)
+    expect Journal.lines().last() == "HWTC0000000A terminal_lost: vlan interrupted"
+  })
+}
