@@ -63,10 +63,15 @@ pub fn Desk.report(self, serial: Serial) -> Report? uses tasks { @find_report(se
 pub fn watch<E: Copy>(take_orders: scope concurrent fn(Desk) fails E) fails E uses Terminal, tasks {
   with Units = Tracker.new() {
     _ = tasks.all(listen_until_closed, () => {
-      runs.scope(() => take_orders(new_desk()) catch problem {
-        Units.close()
-        fail problem
-      })
+      runs.scope(
+        () => tasks.cancel_when(
+          () => take_orders(new_desk()),
+          units.wait_until_closed,
+        ) catch problem {
+          Units.close()
+          fail problem
+        }
+      )
 
       Units.close()
     })

@@ -101,3 +101,12 @@ test "a watch that isn't canceled waits for the last on_end, however slow" {
 
   expect Journal.lines().last() == "HWTC0000000A completed: vlan done"
 }
+
+test "taking orders ends with the watch, even if a cancel reaches only the terminal's call" {
+  simulate(() => onu.watch(desk => {
+    desk.attach(ann(), onu.Playbook.new(), note)
+    onu.plug_in(ann())
+    onu.drop_connection()
+    onu.unplug(ann())
+  }))
+}
