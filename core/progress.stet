@@ -59,6 +59,10 @@ pub fn Progress.new(take names: List<Text>) -> Progress {
 pub fn Progress.is_ready(self) -> Bool { @outcome is none and @started == @done }
 
 pub fn Progress.status(self, step: Size) -> StepStatus {
+  claim (result == :done) == (step < @done)
+  claim (result is :pending | :canceled) == (step >= @started)
+  claim (result is :pending | :running) == (step >= @done and @outcome is none)
+
   if step < @done { return :done }
   if step >= @started {
     return if @outcome is none { :pending } else { :canceled }

@@ -49,8 +49,10 @@ pub type Unit {
     }
   }
 
-  // Only `start_step` starts a step, and a playbook that has ended stays as it is.
+  // Only `start_step` starts a step, only `finish_step` marks one as done, and a playbook that has
+  // ended stays as it is.
   claim every method except [attach, start_step] { started(@latest) == started(old @latest) }
+  claim every method except [attach, finish_step] { done(@latest) == done(old @latest) }
   claim every method except [attach] {
     if has_ended(old @latest) { @latest == old @latest }
   }
@@ -63,12 +65,14 @@ spec fn are_distinct(names: [Text]) -> Bool {
 
 spec fn started(latest: Progress?) -> Int { latest?.started else 0 }
 
-fn has_ended(latest: Progress?) -> Bool { latest is none or latest?.outcome is not none }
+spec fn done(latest: Progress?) -> Int { latest?.done else 0 }
+
+spec fn has_ended(latest: Progress?) -> Bool { latest is none or latest?.outcome is not none }
 
 pub fn Unit.new() -> Unit { Unit {} }
 
 // Whether no step is left to run.
-pub fn Unit.has_ended(self) -> Bool { has_ended(@latest) }
+pub fn Unit.has_ended(self) -> Bool { @latest is none or @latest?.outcome is not none }
 
 pub fn Unit.can_start_step(self) -> Bool {
   @is_operational and @latest is some(playbook) and playbook.is_ready()
@@ -150,6 +154,7 @@ pub fn Unit.start_step(edit self) -> Size? {
   claim if result is some(step) {
     old @latest is some(before)
       and @latest is some(after)
+      and after.started == before.started + 1
       and before.status(step) == :pending
       and after.status(step) == :running
       and every earlier in 0..step { before.status(earlier) == :done }
