@@ -13,3 +13,13 @@
 4. After a deregistration no further step of that playbook starts, and the step that was running is recorded as interrupted, never as done.
 5. No step runs twice in one registration.
 6. No playbook is lost: each one that ends reports once, and says where it stopped.
+
+## Other rules
+- A unit that drops out of operational state without deregistering is reported as `registered`. Its running step goes on, and the next one waits for it to be operational again.
+- Any deregistration that's heard after a playbook was attached cancels it, even if the unit was never operational.
+- A step that returns just as its unit's deregistration is heard is recorded as interrupted.
+- A playbook attached to a unit that's already operational starts at once. One with no steps completes at once.
+- A serial takes another playbook only once the last one's step has returned, so that the two never overlap. `on_end` may attach it.
+- When events are lost, no unit counts as operational until the terminal says so again, and it's asked again after a second. A playbook that hasn't begun goes on waiting. The steps that have run stay refused until a deregistration is heard.
+- Steps have no time limit and aren't retried.
+- Each serial's latest report is kept for as long as the watch lasts.
