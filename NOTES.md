@@ -20,6 +20,7 @@
 - A step that returns just as its unit's deregistration is heard is recorded as interrupted.
 - A playbook attached to a unit that's already operational starts at once. One with no steps completes at once.
 - A serial takes another playbook only once the last one's step has returned, so that the two never overlap. `on_end` may attach it.
+- `withdraw` waits for the running step only until its own caller is canceled or out of time. So a step that withdraws its own playbook doesn't wait for itself, except inside `as_cleanup`, where it waits out the cleanup's 5 s.
 - When events are lost, no unit counts as operational until the terminal says so again, and it's asked again after a second. A playbook that hasn't begun goes on waiting. The steps that have run stay refused until a deregistration is heard.
 - Steps have no time limit and aren't retried.
 - Each serial's latest report is kept for as long as the watch lasts.

@@ -36,7 +36,7 @@ A service calls `watch` once, and takes orders in a loop inside it. demo/main.st
 | `watch(desk => …)` | Watches the terminal until your code has returned and every playbook has reported. Canceling it stops them all. |
 | `desk.attach(serial, playbook, on_end)` | Returns at once, and later calls `on_end` with the report. It fails if the serial has a playbook that's unfinished, if two steps have the same name, or if one with that name has already started in this registration. |
 | `desk.report(serial)` | Says how far the serial's latest playbook has come. |
-| `desk.withdraw(serial)` | Stops its playbook, so that another can be attached. |
+| `desk.withdraw(serial)` | Stops its playbook, and waits for its running step to return, so that another can be attached. It returns false if there was none to stop, but still waits for the step of one that has just ended. |
 
 A report has each step's status, `stopped_at()` for the first that isn't done, and one of these outcomes:
 

@@ -39,10 +39,14 @@ pub fn attach(serial: Serial, take playbook: Playbook, take on_end: later fn(Rep
   )
 }
 
+// A playbook that had ended already may still be in its last step, so this waits for that too.
 pub fn withdraw(serial: Serial) -> Bool {
-  changed = Units.withdraw(serial) else return false
-  _ = changed.wait_until(() => not Units.is_stopping(serial))
-  true
+  was_going = Units.withdraw(serial)
+  if Units.is_stopping(serial) {
+    _ = Units.changed_key(serial).wait_until(() => not Units.is_stopping(serial))
+  }
+
+  was_going
 }
 
 // Returns once the playbook has ended, and its last step has returned.

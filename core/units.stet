@@ -26,6 +26,7 @@ pub shared port Units = Tracker {
   stop,
   withdraw,
   is_stopping,
+  changed_key,
   report,
   close,
   is_closed,
@@ -87,18 +88,20 @@ fn Tracker.stop(edit self, serial: Serial, take why: Interruption) {
   entry.changed.wake_all()
 }
 
-// Returns the unit's key, or none if it had no playbook that was still going.
-fn Tracker.withdraw(edit self, serial: Serial) -> tasks.Notify? {
-  if (try @entries.get(serial)).unit.has_ended() { return none }
+// Returns false if the unit had no playbook that was still going.
+fn Tracker.withdraw(edit self, serial: Serial) -> Bool {
+  entry = @entries.get(serial) else return false
+  if entry.unit.has_ended() { return false }
   @stop(serial, :withdrawn)
-  @entry(serial).changed
+  true
 }
 
 // Whether the playbook has ended, but its last step may not have returned.
 fn Tracker.is_stopping(self, serial: Serial) -> Bool {
-  unit = @entry(serial).unit
-  unit.is_attached and unit.has_ended()
+  @entries.get(serial) is some(entry) and entry.unit.is_attached and entry.unit.has_ended()
 }
+
+fn Tracker.changed_key(self, serial: Serial) -> tasks.Notify { @entry(serial).changed }
 
 fn Tracker.report(self, serial: Serial) -> Report? {
   entry = try @entries.get(serial)

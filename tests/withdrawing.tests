@@ -1,4 +1,5 @@
 import onu { Playbook }
+import tasks
 import ./helpers { Journal, Lines, ann, note, slow_steps, wait }
 
 with onu, Journal = Lines.new()
@@ -47,4 +48,100 @@ test "a step can withdraw its own playbook" {
   })
 
   expect Journal.lines() == ["HWTC0000000A withdrawn: check order interrupted, billing canceled"]
+}
+
+// Returns a playbook whose step runs until it's canceled, and then takes 2 s to clean up.
+fn slow_to_stop() -> Playbook {
+  var playbook = Playbook.new()
+  playbook.add("silver", _ => {
+    wait(forever)
+    as_cleanup(() => wait(2s))
+    Journal.add("undo silver")
+  })
+
+  playbook
+}
+
+test "withdrawing a playbook that has just ended waits for its step, so another can be attached" {
+  ending = each("deregistered", "terminal_lost", "withdrawn")
+  onu.watch(desk => {
+    desk.attach(ann(), slow_to_stop(), note)
+    onu.plug_in(ann())
+    wait(5s)
+    match ending {
+      "deregistered" => onu.unplug(ann())
+      "terminal_lost" => onu.drop_connection()
+
+      // This caller runs out of time before the step has returned.
+      else => expect tasks.limit_waits(1s, () => desk.withdraw(ann()))
+    }
+
+    expect Journal.lines().is_empty()
+    expect not desk.withdraw(ann())
+    desk.attach(ann(), slow_steps(["gold"]), note)
+    onu.plug_in(ann())
+  })
+
+  expect Journal.lines() == [
+    "undo silver",
+    "HWTC0000000A {ending}: silver interrupted",
+    "start gold",
+    "end gold",
+    "HWTC0000000A completed: gold done",
+  ]
+}
+
+test "a playbook with no steps, which ends as it's attached, can be replaced at once" {
+  onu.watch(desk => {
+    desk.attach(ann(), Playbook.new(), note)
+    expect not desk.withdraw(ann())
+    desk.attach(ann(), slow_steps(["gold"]), note)
+    onu.plug_in(ann())
+  })
+
+  expect Journal.lines()
+    == ["HWTC0000000A completed: ", "start gold", "end gold", "HWTC0000000A completed: gold done"]
+}
+
+test "of two operators who withdraw at once, one stops the playbook, and both wait for its step" {
+  simulate(only: [], () => onu.watch(desk => {
+    desk.attach(ann(), slow_to_stop(), note)
+    onu.plug_in(ann())
+    wait(5s)
+    answers = tasks.map_index(2, _ => {
+      has_stopped_it = desk.withdraw(ann())
+      expect Journal.lines().has("undo silver")
+      has_stopped_it
+    })
+
+    expect answers.sorted() == [false, true]
+  }))
+}
+
+test "an interrupted step that withdraws its own playbook waits for itself only in a cleanup" {
+  is_in_cleanup = each(true, false)
+  onu.watch(desk => {
+    var playbook = Playbook.new()
+    playbook.add("vlan", serial => {
+      wait(forever)
+      began = Clock.monotonic()
+      if is_in_cleanup {
+        expect not as_cleanup(() => desk.withdraw(serial))
+      } else {
+        expect not desk.withdraw(serial)
+      }
+
+      Journal.add("waited {(Clock.monotonic() - began + 500ms).seconds()} s")
+    })
+
+    desk.attach(ann(), playbook, note)
+    onu.plug_in(ann())
+    wait(5s)
+    onu.unplug(ann())
+  })
+
+  expect Journal.lines() == [
+    "waited {if is_in_cleanup { 5 } else { 0 }} s",
+    "HWTC0000000A deregistered: vlan interrupted",
+  ]
 }
