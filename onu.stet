@@ -88,10 +88,13 @@ fn new_desk() -> Desk {
 }
 
 fn listen_until_closed() {
-  tasks.cancel_when(listen, units.wait_until_closed)
+  tasks.cancel_when(listen, () => {
+    units.wait_until_closed()
 
-  // Nobody would hear of a deregistration now, so no step may go on.
-  Units.close()
+    // Nobody would hear of a deregistration now, so no step may go on. This doesn't wait for
+    // `listen` to return, since a provider may take seconds to clean up after a cancel.
+    Units.close()
+  })
 }
 
 fn listen() {

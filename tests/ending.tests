@@ -110,3 +110,39 @@ test "taking orders ends with the watch, even if a cancel reaches only the termi
     onu.unplug(ann())
   }))
 }
+
+// Takes 3 s to close its connection once it's canceled.
+type SlowToHangUp {}
+
+SlowToHangUp is onu.Terminal {
+  fn next_events(self) -> onu.Terminal.next_events {
+    answer = onu.Terminal.next_events()
+    if tasks.is_canceled() { as_cleanup(() => wait(3s)) }
+    answer
+  }
+}
+
+test "no step goes on after a cancel, even while the terminal and the orders are being cleaned up" {
+  with onu.Terminal = SlowToHangUp {} {
+    tasks.limit_waits(9s, () => onu.watch(desk => {
+      attach_two(desk)
+      wait(forever)
+      as_cleanup(() => wait(3s))
+    }))
+  }
+
+  expect_both_stopped()
+}
+
+test "a step that ignores the watch's cancel doesn't make it a crash" {
+  with onu.Terminal = SlowToHangUp {} {
+    tasks.limit_waits(9s, () => onu.watch(desk => {
+      var playbook = onu.Playbook.new()
+      playbook.add("vlan", _ => loop { wait(1s) })
+      desk.attach(ann(), playbook, note)
+      onu.plug_in(ann())
+    }))
+  }
+
+  expect Journal.lines() == ["HWTC0000000A watch_ended: vlan interrupted"]
+}
