@@ -56,7 +56,7 @@ A report has each step's status, `stopped_at()` for the first that isn't done, a
 - Steps run as tasks on the watch's core, so a provider that they change has to be a `shared type`.
 
 ## Testing your playbooks
-`with onu` gives a test a fake terminal. Inside `watch`, drive it with `onu.plug_in`, `onu.unplug`, `onu.send` and `onu.drop_connection`. demo/main.tests has an example.
+`with onu` gives a test a fake terminal. Inside `watch`, drive it with `onu.plug_in`, `onu.unplug`, `onu.send` and `onu.drop_connection`. A second `watch` in the same test is told each unit's state, as after a restart. demo/main.tests has an example.
 
 ## What's proved
 - A serial is accepted exactly when it's four letters and eight hexadecimal digits, and two name the same unit exactly when they differ only in case.

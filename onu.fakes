@@ -27,7 +27,7 @@ pub fn drop_connection() {
 fn wait_until_heard() { _ = Line.changed().wait_until(() => Line.is_heard()) }
 
 // `Line.queue(events)` doesn't wait, so it can also set the scene before a watch begins.
-pub shared port Line = Fiber { queue, drop, changed, is_heard, ask }
+pub shared port Line = Fiber { queue, drop, changed, is_heard, ask, hang_up }
 
 // `is_listening` says that the watch has taken in its last answer, and is waiting for another.
 pub type Fiber {
@@ -58,6 +58,12 @@ fn Fiber.drop(edit self) {
   @changed_key.wake_all()
 }
 
+// Whoever asks next, whether the same watch or another, is told each unit's present state.
+fn Fiber.hang_up(edit self) {
+  @is_listening = false
+  @queued = @registered.map((serial, state) => Event { serial, state })
+}
+
 fn Fiber.changed(self) -> tasks.Notify { @changed_key }
 
 fn Fiber.is_heard(self) -> Bool { @is_listening and not @is_dropped and @queued.is_empty() }
@@ -66,8 +72,7 @@ fn Fiber.is_heard(self) -> Bool { @is_listening and not @is_dropped and @queued.
 fn Fiber.ask(edit self) -> Terminal.next_events? {
   if @is_dropped {
     @is_dropped = false
-    @is_listening = false
-    @queued = @registered.map((serial, state) => Event { serial, state })
+    @hang_up()
     return :lost
   }
 
@@ -85,7 +90,11 @@ pub type FakeTerminal {}
 
 pub FakeTerminal is Terminal {
   fn next_events(self) -> Terminal.next_events {
-    :ok(answer) = Line.changed().wait_for_item(() => Line.ask()) else return :canceled
+    :ok(answer) = Line.changed().wait_for_item(() => Line.ask()) else {
+      Line.hang_up()
+      return :canceled
+    }
+
     answer
   }
 }

@@ -1,0 +1,66 @@
+// Operators' own tests are only as good as the fake, so it has to keep the port's promises.
+
+import onu { Event, UnitState }
+import tasks
+import ./helpers { Journal, Lines, ann, bo, note, slow_steps }
+
+with onu, Journal = Lines.new()
+
+// Returns the events of the terminal's next answer, which are none if it has nothing to say.
+fn next_batch() -> List<Event> {
+  answer = tasks.limit_waits(1s, () => onu.Terminal.next_events())
+  expect answer is not :lost
+  if answer is :events(events) { events } else { [] }
+}
+
+test "queued events come in one batch, in order, and only once" {
+  first = Event { serial: ann(), state: :operational }
+  second = Event { serial: bo(), state: :registered }
+  third = Event { serial: ann(), state: :deregistered }
+  onu.Line.queue([first, second])
+  onu.Line.queue([third])
+  expect next_batch() == [first, second, third]
+  expect next_batch().is_empty()
+}
+
+test "after a drop, it gives the present state of each unit that's registered, and nothing else" (
+  anns: List<UnitState>,
+  bos: List<UnitState>,
+  is_heard_first: Bool,
+) {
+  var present = List<Event>()
+  for (serial, states) in [(bo(), bos), (ann(), anns)] {
+    onu.Line.queue(states.map(state => Event { serial, state }))
+    if states.last() is some(state) and state != :deregistered {
+      present.push(Event { serial, state })
+    }
+  }
+
+  if is_heard_first { _ = next_batch() }
+  onu.Line.drop()
+  expect onu.Terminal.next_events() is :lost
+  expect next_batch().sorted_by(event => event.serial) == present
+}
+
+test "a unit that's only registered is reported again when the watch reconnects" {
+  registered = Event { serial: ann(), state: :registered }
+  onu.watch(_ => {
+    onu.send([registered])
+    onu.drop_connection()
+  })
+
+  expect onu.Terminal.next_events.calls.filter_map(call => call.result).first_items(3)
+    == [:events([registered]), :lost, :events([registered])]
+}
+
+test "plugging in registers a unit and then makes it operational" {
+  onu.watch(_ => onu.plug_in(ann()))
+  expect onu.Terminal.next_events.calls[0].result is some(:events(events))
+    and events.map(event => event.state) == [:registered, :operational]
+}
+
+test "a second watch, as after a restart, is told of the units that are already up" {
+  onu.watch(_ => onu.plug_in(ann()))
+  tasks.limit_waits(1h, () => onu.watch(desk => desk.attach(ann(), slow_steps(["vlan"]), note)))
+  expect Journal.lines() == ["start vlan", "end vlan", "HWTC0000000A completed: vlan done"]
+}
