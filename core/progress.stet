@@ -34,7 +34,16 @@ Report is Shown {
 }
 
 // Returns the first step that isn't done, which is where a playbook that ended early stopped.
-pub fn Report.stopped_at(self) -> StepReport? { @steps.first_where(step => step.status != :done) }
+pub fn Report.stopped_at(self) -> StepReport? {
+  claim (result is none) == every step in @steps { step.status == :done }
+  claim every at, step in @steps {
+    if step.status != :done and every earlier in 0..at { @steps[earlier].status == :done } {
+      result == step
+    }
+  }
+
+  @steps.first_where(step => step.status != :done)
+}
 
 // Steps run one at a time and in order, so two counts give the status of each.
 pub type Progress {
@@ -44,6 +53,7 @@ pub type Progress {
   pub readonly outcome: Outcome?,
 } where done <= started <= names.size, started <= done + 1
   claim (@outcome is some(:completed)) == (@done == @names.size)
+  claim if @outcome is some(:failed(_)) { @started == @done + 1 }
   claim every method { @names == old @names }
 
   // Once it has ended, nothing starts and the record stands.
@@ -62,6 +72,12 @@ pub fn Progress.status(self, step: Size) -> StepStatus {
   claim (result == :done) == (step < @done)
   claim (result is :pending | :canceled) == (step >= @started)
   claim (result is :pending | :running) == (step >= @done and @outcome is none)
+  claim (result == :canceled) == (step >= @started and @outcome is not none)
+
+  // Only the step whose failure ended the playbook is blamed for it.
+  claim (result == :failed) == (step == @done and @outcome is some(:failed(_)))
+  claim (result == :interrupted)
+    == (@done <= step < @started and @outcome is some(why) and why is not :failed(_))
 
   if step < @done { return :done }
   if step >= @started {
@@ -80,12 +96,25 @@ pub fn Progress.report(self, serial: Serial) -> Report {
   claim result.steps.size == @names.size
   claim every at, step in result.steps { step.name == @names[at] and step.status == @status(at) }
 
+  // It says where the playbook stopped, unless that has completed.
+  claim (result.stopped_at() is none) == (@outcome is some(:completed))
+  claim if result.stopped_at() is some(step) { step == result.steps[@done] }
+
   steps = List.filled_by(@names.size, at => StepReport { name: @names[at], status: @status(at) })
   Report { serial, steps, outcome: @outcome }
 }
 
 // Starts the next step and returns its position, unless one is running or the playbook has ended.
 pub fn Progress.start_step(edit self) -> Size? {
+  claim (result is not none) == (old @outcome is none and old @started == old @done)
+  claim if result is some(step) {
+    step == old @started and @started == step + 1
+  } else {
+    @started == old @started
+  }
+
+  claim @done == old @done and @outcome == old @outcome
+
   if not @is_ready() { return none }
   @started += 1
   @done
@@ -94,6 +123,16 @@ pub fn Progress.start_step(edit self) -> Size? {
 // Records that the running step has returned or failed. If the playbook ended meanwhile, the step
 // stays interrupted.
 pub fn Progress.finish_step(edit self, take failure: Text?) {
+  claim if (old self).status(old @done) != :running {
+    self == old self
+  } else if old failure is some(reason) {
+    @outcome == :failed(reason) and @status(old @done) == :failed
+  } else {
+    @done == old @done + 1 and @outcome is none | some(:completed)
+  }
+
+  claim @started == old @started
+
   if @outcome is not none or @started == @done { return }
   if failure is some(reason) {
     @outcome = :failed(reason)
@@ -105,5 +144,8 @@ pub fn Progress.finish_step(edit self, take failure: Text?) {
 
 // Ends the playbook early, unless it has ended already.
 pub fn Progress.stop(edit self, take why: Interruption) {
+  claim @outcome == (old @outcome else old why)
+  claim @started == old @started and @done == old @done
+
   if @outcome is none { @outcome = why }
 }

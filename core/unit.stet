@@ -3,7 +3,7 @@
 
 must only panic explicitly
 
-import ./progress { Interruption, Progress }
+import ./progress { Interruption, Outcome, Progress }
 
 // A unit is `registered` while the terminal knows it but it isn't in service, either because it's
 // still being ranged or because it has dropped out of operational state.
@@ -42,12 +42,24 @@ pub type Unit {
       and every at in playbook.started..playbook.names.size { not @ran.has(playbook.names[at]) }
   }
 
+  claim if @latest is none {
+    not @is_attached and every name: Text { not @ran.has(name) }
+  }
+
   // Only the terminal's word makes a unit operational, or lets a step run again.
   claim every method except [hear] {
     (old @is_operational or not @is_operational) and every name: Text {
       if (old @ran).has(name) { @ran.has(name) }
     }
   }
+
+  // Nothing else holds a unit's steps up, either.
+  claim every method except [hear, lose_sight] { @is_operational == old @is_operational }
+  claim every method except [hear, start_step] { identical(@ran, old @ran) }
+
+  // Only `detach` makes way for another playbook, and only `attach` changes which steps there are.
+  claim every method except [attach, detach] { @is_attached == old @is_attached }
+  claim every method except [attach] { @latest?.names == (old @latest)?.names }
 
   // Only `start_step` starts a step, only `finish_step` marks one as done, and a playbook that has
   // ended stays as it is.
@@ -69,12 +81,31 @@ spec fn done(latest: Progress?) -> Int { latest?.done else 0 }
 
 spec fn has_ended(latest: Progress?) -> Bool { latest is none or latest?.outcome is not none }
 
+// Whether `after` is `before`, stopped for this reason. If it had ended, it's the same as it was.
+pub spec fn is_stopped(before: Progress?, after: Progress?, why: Outcome) -> Bool {
+  if before is some(going) and going.outcome is none {
+    after is some(stopped)
+      and stopped.outcome == why
+      and stopped.names == going.names
+      and stopped.started == going.started
+      and stopped.done == going.done
+  } else {
+    after == before
+  }
+}
+
 pub fn Unit.new() -> Unit { Unit {} }
 
 // Whether no step is left to run.
-pub fn Unit.has_ended(self) -> Bool { @latest is none or @latest?.outcome is not none }
+pub fn Unit.has_ended(self) -> Bool {
+  claim result == has_ended(@latest)
+
+  @latest is none or @latest?.outcome is not none
+}
 
 pub fn Unit.can_start_step(self) -> Bool {
+  claim result == (@is_operational and not has_ended(@latest) and started(@latest) == done(@latest))
+
   @is_operational and @latest is some(playbook) and playbook.is_ready()
 }
 
@@ -93,6 +124,11 @@ pub fn Unit.attach(edit self, take names: List<Text>) fails Refusal {
 
   claim if fails { identical(self, old self) }
 
+  // A refusal's reason is true.
+  claim (fails :already_attached) == old @is_attached
+  claim if fails :repeated_step(name) { (old names).count(each => each == name) > 1 }
+  claim if fails :already_ran(name) { (old names).has(name) and @ran.has(name) }
+
   if @is_attached { fail :already_attached }
   var seen = Set<Text>()
   for at, name in names {
@@ -109,6 +145,9 @@ pub fn Unit.attach(edit self, take names: List<Text>) fails Refusal {
 
 // Makes way for another playbook, once this one has ended and its last step has returned.
 pub fn Unit.detach(edit self) {
+  claim @is_attached == not has_ended(@latest)
+  claim @latest == old @latest
+
   if @has_ended() { @is_attached = false }
 }
 
@@ -116,6 +155,10 @@ pub fn Unit.detach(edit self) {
 pub fn Unit.hear(edit self, state: UnitState) {
   claim @is_operational == (state == :operational)
   claim if state != :deregistered { @latest == old @latest and identical(@ran, old @ran) }
+  claim if state == :deregistered {
+    is_stopped(old @latest, @latest, :deregistered) and every name: Text { not @ran.has(name) }
+  }
+
   claim if state == :deregistered and old @latest is some(before) and before.outcome is none {
     @latest is some(after) and after.outcome == :deregistered and every at in 0..before.names.size {
       after.status(at) == match before.status(at) {
@@ -138,6 +181,7 @@ pub fn Unit.hear(edit self, state: UnitState) {
 pub fn Unit.lose_sight(edit self) {
   claim not @is_operational
   claim if started(old @latest) > 0 { has_ended(@latest) } else { @latest == old @latest }
+  claim if started(old @latest) > 0 { is_stopped(old @latest, @latest, :terminal_lost) }
 
   @is_operational = false
   if @latest is some(playbook) and playbook.started > 0 { @stop(:terminal_lost) }
@@ -160,6 +204,9 @@ pub fn Unit.start_step(edit self) -> Size? {
       and every earlier in 0..step { before.status(earlier) == :done }
       and not (old @ran).has(before.names[step])
       and @ran.has(before.names[step])
+      and every name: Text {
+        name == before.names[step] or @ran.has(name) == (old @ran).has(name)
+      }
   }
 
   if not @is_operational { return none }
@@ -178,9 +225,22 @@ pub fn Unit.finish_step(edit self, take failure: Text?) {
     }
   }
 
+  // A failure ends the playbook with its reason, and a success ends it only after the last step.
+  claim if old @latest is some(before) and before.status(before.done) == :running {
+    if old failure is some(reason) {
+      @latest?.outcome == :failed(reason)
+    } else {
+      @latest?.outcome is none | some(:completed)
+    }
+  } else {
+    @latest == old @latest
+  }
+
   if edit @latest is some(playbook) { playbook.finish_step(failure) }
 }
 
 pub fn Unit.stop(edit self, take why: Interruption) {
+  claim is_stopped(old @latest, @latest, old why)
+
   if edit @latest is some(playbook) { playbook.stop(why) }
 }
