@@ -32,7 +32,7 @@ Refusal is Shown {
 //   interrupted step never overlaps the next playbook's.
 pub type Unit {
   pub readonly is_operational: Bool = false,
-  ran: Set<Text> = Set(),
+  pub readonly ran: Set<Text> = Set(),
   pub readonly latest: Progress? = none,
   pub readonly is_attached: Bool = false,
 }
@@ -109,11 +109,12 @@ pub fn Unit.can_start_step(self) -> Bool {
   @is_operational and @latest is some(playbook) and playbook.is_ready()
 }
 
+pub spec fn Unit.accepts(self, names: [Text]) -> Bool {
+  not @is_attached and are_distinct(names) and every name in names { not @ran.has(name) }
+}
+
 pub fn Unit.attach(edit self, take names: List<Text>) fails Refusal {
-  claim succeeds
-    == (not old @is_attached
-      and are_distinct(old names)
-      and every name in old names { not @ran.has(name) })
+  claim succeeds == (old self).accepts(old names)
   claim if succeeds {
     @is_attached
       and @latest is some(playbook)
@@ -187,33 +188,52 @@ pub fn Unit.lose_sight(edit self) {
   if @latest is some(playbook) and playbook.started > 0 { @stop(:terminal_lost) }
 }
 
+// The next step starts exactly when the unit is operational and the playbook is between steps.
+pub spec fn has_started_step(before: Unit, after: Unit, position: Size?) -> Bool {
+  may_start = before.is_operational
+    and not has_ended(before.latest)
+    and started(before.latest) == done(before.latest)
+  step = position else return not may_start and identical(after, before)
+  may_start
+    and before.latest is some(was)
+    and after.latest is some(now)
+    and now.names == was.names
+    and now.started == was.started + 1
+    and was.status(step) == :pending
+    and now.status(step) == :running
+    and every earlier in 0..step { was.status(earlier) == :done }
+    and not before.ran.has(was.names[step])
+    and every name: Text {
+      after.ran.has(name) == (name == was.names[step] or before.ran.has(name))
+    }
+}
+
 // Starts the next step and returns its position, if it may start now.
 pub fn Unit.start_step(edit self) -> Size? {
-  claim (result is not none)
-    == (@is_operational
-      and old @latest is some(before)
-      and before.outcome is none
-      and before.started == before.done)
-  claim if result is none { identical(self, old self) }
-  claim if result is some(step) {
-    old @latest is some(before)
-      and @latest is some(after)
-      and after.started == before.started + 1
-      and before.status(step) == :pending
-      and after.status(step) == :running
-      and every earlier in 0..step { before.status(earlier) == :done }
-      and not (old @ran).has(before.names[step])
-      and @ran.has(before.names[step])
-      and every name: Text {
-        name == before.names[step] or @ran.has(name) == (old @ran).has(name)
-      }
-  }
+  claim has_started_step(old self, self, result)
 
   if not @is_operational { return none }
   edit playbook = @latest else return none
   step = try playbook.start_step()
   @ran.add(playbook.names[step])
   step
+}
+
+// A failure ends the playbook with its reason, and a success ends it only after the last step. If
+// no step was running, nothing changes.
+pub spec fn has_finished_step(before: Progress?, after: Progress?, failure: Text?) -> Bool {
+  if before is some(was) and was.status(was.done) == :running {
+    after is some(now)
+      and now.names == was.names
+      and now.started == was.started
+      and if failure is some(reason) {
+        now.done == was.done and now.outcome == :failed(reason)
+      } else {
+        now.done == was.done + 1 and now.outcome is none | some(:completed)
+      }
+  } else {
+    after == before
+  }
 }
 
 pub fn Unit.finish_step(edit self, take failure: Text?) {
@@ -225,16 +245,7 @@ pub fn Unit.finish_step(edit self, take failure: Text?) {
     }
   }
 
-  // A failure ends the playbook with its reason, and a success ends it only after the last step.
-  claim if old @latest is some(before) and before.status(before.done) == :running {
-    if old failure is some(reason) {
-      @latest?.outcome == :failed(reason)
-    } else {
-      @latest?.outcome is none | some(:completed)
-    }
-  } else {
-    @latest == old @latest
-  }
+  claim has_finished_step(old @latest, @latest, old failure)
 
   if edit @latest is some(playbook) { playbook.finish_step(failure) }
 }

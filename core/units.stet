@@ -3,9 +3,9 @@
 must only panic explicitly
 
 import tasks
-import ./progress { Interruption, Report }
+import ./progress { Interruption, Progress, Report }
 import ./serial { Serial }
-import ./unit { Refusal, Unit, UnitState }
+import ./unit { Refusal, Unit, UnitState, has_finished_step, has_started_step, is_stopped }
 
 pub data Event { serial: Serial, state: UnitState }
 
@@ -13,6 +13,66 @@ pub data Event { serial: Serial, state: UnitState }
 type Entry { unit: Unit, changed: tasks.Notify }
 
 pub type Tracker { entries: Map<Serial, Entry> = Map(), is_open: Bool = true, closed: tasks.Notify }
+  // Once the watch has ended, so has every playbook, for good.
+  claim @is_open or every _, entry in @entries { entry.unit.has_ended() }
+  claim every method except [close, entry] { @is_open == old @is_open }
+
+  // A unit that has had a playbook is never forgotten, and keeps the key that its tasks wait on.
+  claim every method except [entry] {
+    @closed == old @closed and every serial, before in old @entries {
+      before.unit.latest is none
+        or (@unit(serial).latest is not none and @entries.get(serial)?.changed == before.changed)
+    }
+  }
+
+  // Only the terminal's word changes a unit's state, or lets a step run again, and only `detach`
+  // makes way for another playbook.
+  claim every method except [hear, lose_sight, entry] {
+    every serial: Serial {
+      @unit(serial).is_operational == (old self).unit(serial).is_operational
+    }
+  }
+  claim every method except [hear, start_step, entry] {
+    every serial: Serial { identical(@unit(serial).ran, (old self).unit(serial).ran) }
+  }
+  claim every method except [attach, detach, entry] {
+    every serial: Serial {
+      @unit(serial).is_attached == (old self).unit(serial).is_attached
+    }
+  }
+
+// A unit that has no entry is the same as one that nothing has happened to.
+spec fn Tracker.unit(self, serial: Serial) -> Unit {
+  if @entries.get(serial) is some(entry) { entry.unit } else { Unit.new() }
+}
+
+spec fn Tracker.latest(self, serial: Serial) -> Progress? { @unit(serial).latest }
+
+spec fn others_are_unchanged(before: Tracker, after: Tracker, serial: Serial) -> Bool {
+  every other: Serial {
+    other == serial or identical(after.unit(other), before.unit(other))
+  }
+}
+
+// What a batch makes of one unit. Only that unit's own events count. The last of them gives its
+// state, and a deregistration anywhere among them stops its playbook and ends its registration.
+spec fn has_heard(before: Unit, after: Unit, serial: Serial, events: [Event]) -> Bool {
+  has_left = any event in events { event.serial == serial and event.state == :deregistered }
+  after.is_operational == is_operational_after(before.is_operational, serial, events)
+    and after.is_attached == before.is_attached
+    and if has_left {
+      is_stopped(before.latest, after.latest, :deregistered)
+        and every name: Text { not after.ran.has(name) }
+    } else {
+      after.latest == before.latest and identical(after.ran, before.ran)
+    }
+}
+
+spec fn is_operational_after(at_first: Bool, serial: Serial, events: [Event]) -> Bool {
+  last = events.last() else return at_first
+  if last.serial == serial { return last.state == :operational }
+  is_operational_after(at_first, serial, events[..events.size - 1])
+}
 
 pub shared port Units = Tracker {
   hear,
@@ -35,11 +95,30 @@ pub shared port Units = Tracker {
 
 pub fn wait_until_closed() { _ = Units.closed_key().wait_until(() => Units.is_closed()) }
 
-pub fn Tracker.new() -> Tracker { Tracker { closed: tasks.Notify.new() } }
+pub fn Tracker.new() -> Tracker {
+  claim result.is_open and result.entries.is_empty()
+
+  Tracker { closed: tasks.Notify.new() }
+}
 
 // Takes in a whole batch at once, so that no step starts on an event that a later one has undone.
 fn Tracker.hear(edit self, events: [Event]) {
-  for event in events {
+  claim every serial: Serial {
+    has_heard((old self).unit(serial), @unit(serial), serial, events)
+  }
+
+  // Another unit's events change nothing.
+  claim every serial: Serial {
+    if every event in events { event.serial != serial } {
+      identical(@unit(serial), (old self).unit(serial))
+    }
+  }
+
+  for at, event in events {
+    invariant every serial: Serial {
+      has_heard((old self).unit(serial), @unit(serial), serial, events[..at])
+    }
+
     edit entry = @entries.get_or_insert_by(event.serial, new_entry)
     entry.unit.hear(event.state)
     entry.changed.wake_all()
@@ -50,6 +129,16 @@ fn Tracker.hear(edit self, events: [Event]) {
 }
 
 fn Tracker.lose_sight(edit self) {
+  claim every serial: Serial { not @unit(serial).is_operational }
+  claim every serial: Serial {
+    before = (old self).latest(serial)
+    if (before?.started else 0) > 0 {
+      is_stopped(before, @latest(serial), :terminal_lost)
+    } else {
+      @latest(serial) == before
+    }
+  }
+
   for _, edit entry in @entries {
     entry.unit.lose_sight()
     entry.changed.wake_all()
@@ -58,6 +147,18 @@ fn Tracker.lose_sight(edit self) {
 
 // Returns the key that's woken when the unit changes.
 fn Tracker.attach(edit self, serial: Serial, take names: List<Text>) -> tasks.Notify fails Refusal {
+  claim succeeds == (@is_open and (old self).unit(serial).accepts(old names))
+  claim (fails :watch_ended) == not @is_open
+  claim if succeeds {
+    @unit(serial).is_attached
+      and @latest(serial) == Progress.new(old names)
+      and @entries.get(serial)?.changed == result
+  } else {
+    identical(@unit(serial), (old self).unit(serial))
+  }
+
+  claim others_are_unchanged(old self, self, serial)
+
   if not @is_open { fail :watch_ended }
   edit entry = @entries.get_or_insert_by(serial, new_entry)
   entry.unit.attach(names)
@@ -66,23 +167,47 @@ fn Tracker.attach(edit self, serial: Serial, take names: List<Text>) -> tasks.No
 
 // Returns the report of a playbook that has ended.
 fn Tracker.detach(edit self, serial: Serial) -> Report {
+  claim @unit(serial).is_attached == not @unit(serial).has_ended()
+  claim @latest(serial) == (old self).latest(serial)
+  claim @latest(serial) is some(playbook) and result == playbook.report(serial)
+  claim others_are_unchanged(old self, self, serial)
+
   edit entry = @entry(serial)
   entry.unit.detach()
   entry.changed.wake_all()
   @report(serial) else panic("only an attached playbook is detached")
 }
 
-fn Tracker.can_start_step(self, serial: Serial) -> Bool { @entry(serial).unit.can_start_step() }
+fn Tracker.can_start_step(self, serial: Serial) -> Bool {
+  claim result == @unit(serial).can_start_step()
 
-fn Tracker.has_ended(self, serial: Serial) -> Bool { @entry(serial).unit.has_ended() }
+  @entry(serial).unit.can_start_step()
+}
 
-fn Tracker.start_step(edit self, serial: Serial) -> Size? { @entry(serial).unit.start_step() }
+fn Tracker.has_ended(self, serial: Serial) -> Bool {
+  claim result == @unit(serial).has_ended()
+
+  @entry(serial).unit.has_ended()
+}
+
+fn Tracker.start_step(edit self, serial: Serial) -> Size? {
+  claim has_started_step((old self).unit(serial), @unit(serial), result)
+  claim others_are_unchanged(old self, self, serial)
+
+  @entry(serial).unit.start_step()
+}
 
 fn Tracker.finish_step(edit self, serial: Serial, take failure: Text?) {
+  claim has_finished_step((old self).latest(serial), @latest(serial), old failure)
+  claim others_are_unchanged(old self, self, serial)
+
   @entry(serial).unit.finish_step(failure)
 }
 
 fn Tracker.stop(edit self, serial: Serial, take why: Interruption) {
+  claim is_stopped((old self).latest(serial), @latest(serial), old why)
+  claim others_are_unchanged(old self, self, serial)
+
   edit entry = @entry(serial)
   entry.unit.stop(why)
   entry.changed.wake_all()
@@ -90,6 +215,10 @@ fn Tracker.stop(edit self, serial: Serial, take why: Interruption) {
 
 // Returns false if the unit had no playbook that was still going.
 fn Tracker.withdraw(edit self, serial: Serial) -> Bool {
+  claim result == not (old self).unit(serial).has_ended()
+  claim is_stopped((old self).latest(serial), @latest(serial), :withdrawn)
+  claim others_are_unchanged(old self, self, serial)
+
   entry = @entries.get(serial) else return false
   if entry.unit.has_ended() { return false }
   @stop(serial, :withdrawn)
@@ -98,18 +227,31 @@ fn Tracker.withdraw(edit self, serial: Serial) -> Bool {
 
 // Whether the playbook has ended, but its last step may not have returned.
 fn Tracker.is_stopping(self, serial: Serial) -> Bool {
+  claim result == (@unit(serial).is_attached and @unit(serial).has_ended())
+
   @entries.get(serial) is some(entry) and entry.unit.is_attached and entry.unit.has_ended()
 }
 
 fn Tracker.changed_key(self, serial: Serial) -> tasks.Notify { @entry(serial).changed }
 
 fn Tracker.report(self, serial: Serial) -> Report? {
+  claim if @latest(serial) is some(playbook) {
+    result == playbook.report(serial)
+  } else {
+    result is none
+  }
+
   entry = try @entries.get(serial)
   (try entry.unit.latest).report(serial)
 }
 
 // Ends every playbook, and refuses any more.
 fn Tracker.close(edit self) {
+  claim not @is_open
+  claim every serial: Serial {
+    is_stopped((old self).latest(serial), @latest(serial), :watch_ended)
+  }
+
   if not @is_open { return }
   @is_open = false
   @closed.wake_all()
