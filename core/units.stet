@@ -54,6 +54,15 @@ spec fn others_are_unchanged(before: Tracker, after: Tracker, serial: Serial) ->
   }
 }
 
+// A task that isn't woken would miss its unit's change, and might wait forever.
+spec fn Tracker.has_woken(self, serial: Serial) -> Bool {
+  if @entries.get(serial) is some(entry) and entry.unit.latest is not none {
+    wake(entry.changed) called
+  } else {
+    true
+  }
+}
+
 // What a batch makes of one unit. Only that unit's own events count. The last of them gives its
 // state, and a deregistration anywhere among them stops its playbook and ends its registration.
 spec fn has_heard(before: Unit, after: Unit, serial: Serial, events: [Event]) -> Bool {
@@ -114,14 +123,17 @@ fn Tracker.hear(edit self, events: [Event]) {
     }
   }
 
+  claim every event in events { @has_woken(event.serial) }
+
   for at, event in events {
+    invariant every earlier in events[..at] { @has_woken(earlier.serial) }
     invariant every serial: Serial {
       has_heard((old self).unit(serial), @unit(serial), serial, events[..at])
     }
 
     edit entry = @entries.get_or_insert_by(event.serial, new_entry)
     entry.unit.hear(event.state)
-    entry.changed.wake_all()
+    wake(entry.changed)
     if event.state == :deregistered and entry.unit.latest is none {
       _ = @entries.swap_remove(event.serial)
     }
@@ -139,9 +151,11 @@ fn Tracker.lose_sight(edit self) {
     }
   }
 
+  claim every serial: Serial { @has_woken(serial) }
+
   for _, edit entry in @entries {
     entry.unit.lose_sight()
-    entry.changed.wake_all()
+    wake(entry.changed)
   }
 }
 
@@ -170,11 +184,12 @@ fn Tracker.detach(edit self, serial: Serial) -> Report {
   claim @unit(serial).is_attached == not @unit(serial).has_ended()
   claim @latest(serial) == (old self).latest(serial)
   claim @latest(serial) is some(playbook) and result == playbook.report(serial)
+  claim @has_woken(serial)
   claim others_are_unchanged(old self, self, serial)
 
   edit entry = @entry(serial)
   entry.unit.detach()
-  entry.changed.wake_all()
+  wake(entry.changed)
   @report(serial) else panic("only an attached playbook is detached")
 }
 
@@ -206,17 +221,19 @@ fn Tracker.finish_step(edit self, serial: Serial, take failure: Text?) {
 
 fn Tracker.stop(edit self, serial: Serial, take why: Interruption) {
   claim is_stopped((old self).latest(serial), @latest(serial), old why)
+  claim @has_woken(serial)
   claim others_are_unchanged(old self, self, serial)
 
   edit entry = @entry(serial)
   entry.unit.stop(why)
-  entry.changed.wake_all()
+  wake(entry.changed)
 }
 
 // Returns false if the unit had no playbook that was still going.
 fn Tracker.withdraw(edit self, serial: Serial) -> Bool {
   claim result == not (old self).unit(serial).has_ended()
   claim is_stopped((old self).latest(serial), @latest(serial), :withdrawn)
+  claim if result { @has_woken(serial) }
   claim others_are_unchanged(old self, self, serial)
 
   entry = @entries.get(serial) else return false
@@ -252,12 +269,16 @@ fn Tracker.close(edit self) {
     is_stopped((old self).latest(serial), @latest(serial), :watch_ended)
   }
 
+  claim if old @is_open {
+    wake(@closed) called and every serial: Serial { @has_woken(serial) }
+  }
+
   if not @is_open { return }
   @is_open = false
-  @closed.wake_all()
+  wake(@closed)
   for _, edit entry in @entries {
     entry.unit.stop(:watch_ended)
-    entry.changed.wake_all()
+    wake(entry.changed)
   }
 }
 
@@ -270,3 +291,6 @@ fn Tracker.entry(self, serial: Serial) -> edit Entry {
 }
 
 fn new_entry() -> Entry { Entry { unit: Unit.new(), changed: tasks.Notify.new() } }
+
+// This is here for the claims, which can't ask about calls of `wake_all` itself.
+fn wake(key: tasks.Notify) { key.wake_all() }
