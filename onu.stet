@@ -98,6 +98,21 @@ fn listen_until_closed() {
 }
 
 fn listen() {
+  // Each batch is passed on as it came, and each gap is, before the terminal is asked again.
+  claim before Units.hear(heard) {
+    last Terminal.next_events returned :events(events) and events == heard
+  }
+
+  claim before Terminal.next_events {
+    after Terminal.next_events returned :events(events) { Units.hear(events) called }
+  }
+
+  claim before Terminal.next_events {
+    after Terminal.next_events returned :lost | :timed_out | :malformed | :canceled {
+      Units.lose_sight called
+    }
+  }
+
   while tasks.may_wait() {
     match Terminal.next_events() {
       :events(events) => Units.hear(events)

@@ -30,8 +30,17 @@ pub fn Playbook.add<E: Shown>(edit self, name: Str, action: concurrent fn(Serial
 
 internal fn Playbook.names(self) -> List<Text> { @steps.map(step => step.name) }
 
+// Returns the reason if the step fails.
+fn Playbook.run_step(self, step: Size, serial: Serial) -> Text? { @steps[step].action(serial) }
+
 // Starts a task that outlasts this call, and that runs the playbook when its unit is ready.
 pub fn attach(serial: Serial, take playbook: Playbook, take on_end: later fn(Report)) {
+  // There's no way around the claims of `run_next_step` and `send_report`.
+  claim never uses Playbook.run_step except [run_next_step]
+  claim never uses Units.start_step except [run_next_step]
+  claim never uses Units.finish_step except [run_next_step]
+  claim never uses Units.detach except [send_report]
+
   changed = Units.attach(serial, playbook.names())
   _ = runs.start(
     () => play(serial, playbook, changed),
@@ -66,11 +75,34 @@ fn play(serial: Serial, playbook: Playbook, changed: tasks.Notify) {
 }
 
 fn run_next_step(serial: Serial, playbook: Playbook) {
+  // A step's code runs just when the record has started that step, and only once.
+  claim before Playbook.run_step(_, step, unit) {
+    unit == serial
+      and last Units.start_step(serial) returned some(started)
+      and started == step
+      and Playbook.run_step never called
+  } except [Playbook.run_step]
+
+  claim (Playbook.run_step called) == (Units.start_step returned some(_)) except [Playbook.run_step]
+
+  // The record is told how the step ended, and only once it has.
+  claim before Units.finish_step(unit, failure) {
+    unit == serial and last Playbook.run_step returned told and told == failure
+  } except [Playbook.run_step]
+
+  claim after Playbook.run_step returned _ { Units.finish_step called } except [Playbook.run_step]
+
+  // It looks for a cancel before it starts a step, and again before it marks one as done.
+  claim before Units.start_step { stop_if_canceled(serial) called } except [Playbook.run_step]
+  claim before Units.finish_step {
+    after Playbook.run_step returned _ { stop_if_canceled(serial) called }
+  } except [Playbook.run_step]
+
   stop_if_canceled(serial)
 
   // Nothing may wait between these two lines, or the unit could leave in between.
   step = Units.start_step(serial) else return
-  failure = playbook.steps[step].action(serial)
+  failure = playbook.run_step(step, serial)
 
   // If the step never waited, the watch hasn't had a turn to hear what happened meanwhile.
   _ = tasks.sleep(0s)
@@ -85,6 +117,17 @@ fn stop_if_canceled(serial: Serial) {
 
 // This is outside the playbook's run, so there's a report even if that was killed.
 fn send_report(serial: Serial, ending: runs.Ending, take on_end: later fn(Report)) {
+  // A playbook whose run was cut off is ended first, or it would keep its serial for good.
+  claim before Units.detach(unit) {
+    unit == serial and match ending {
+      :returned => true
+      :panicked => Units.stop(serial, :crashed) called
+      :stopped => Units.stop(serial, :watch_ended) called
+    }
+  } except [on_end]
+
+  claim Units.detach called
+
   match ending {
     :returned => {}
     :panicked => Units.stop(serial, :crashed)
