@@ -1,0 +1,196 @@
+// Compares a whole watch with a plain model of SPEC.md and NOTES.md, one action at a time. The
+// races check that nothing forbidden happens. This also checks that all that should happen does,
+// and that each answer and report is exactly right.
+
+import onu { Desk, Event, Outcome, Playbook, Refusal, Report, Serial, StepReport, UnitState }
+import tasks
+import ./helpers { Journal, Lines, ann, bo, note, wait }
+
+with onu, Journal = Lines.new(), Valves = Orders {}
+
+type Customer = ann | bo
+type Name = vlan | profile | billing
+type Names = List<Name> where it.size <= 3
+type Batch = List<(Customer, UnitState)> where it.size <= 3
+
+// A step runs until an action has it succeed or fail, or until it's canceled.
+type Action =
+  | attach(Customer, Names)
+  | withdraw(Customer)
+  | succeed(Customer)
+  | break_down(Customer)
+  | plug_in(Customer)
+  | send(Batch)
+  | drop_connection
+
+type Actions = List<Action> where it.size <= 24
+
+fn serial_of(customer: Customer) -> Serial {
+  if customer == :ann { ann() } else { bo() }
+}
+
+// `lines` is what the journal should have of this unit.
+type Model {
+  serial: Serial,
+  state: UnitState = :deregistered,
+  ran: List<Text> = [],
+  report: Report? = none,
+  lines: List<Text> = [],
+}
+
+fn Model.is_going(self) -> Bool { @report is some(report) and report.outcome is none }
+
+fn Model.steps(self) -> List<StepReport> { @report?.steps else [] }
+
+fn Model.running(self) -> Size? { @steps().find_where(step => step.status == :running) }
+
+fn Model.set(edit self, at: Size, status: onu.StepStatus) {
+  if edit @report is some(report) { report.steps[at].status = status }
+}
+
+fn Model.end(edit self, outcome: Outcome) {
+  if not @is_going() { return }
+  edit report = @report else return
+  for edit step in report.steps {
+    if step.status == :pending { step.status = :canceled }
+    if step.status == :running {
+      step.status = :interrupted
+      @lines.push("{@serial} abandon {step.name}")
+    }
+  }
+
+  report.outcome = outcome
+  @lines.push("{report}")
+}
+
+// Does whatever needs no further action.
+fn Model.settle(edit self) {
+  if not @is_going() or @running() is not none { return }
+  at = @steps().find_where(step => step.status == :pending) else return @end(:completed)
+  if @state != :operational { return }
+  name = @steps()[at].name
+  @set(at, :running)
+  @ran.push(name)
+  @lines.push("{@serial} start {name}")
+}
+
+fn Model.attach(edit self, names: [Text]) -> Refusal? {
+  if @is_going() { return :already_attached }
+  for at, name in names {
+    if names[..at].has(name) { return :repeated_step(name) }
+    if @ran.has(name) { return :already_ran(name) }
+  }
+
+  steps = names.map(name => StepReport { name, status: :pending })
+  @report = Report { serial: @serial, steps, outcome: none }
+  none
+}
+
+fn Model.hear(edit self, state: UnitState) {
+  @state = state
+  if state == :deregistered {
+    @end(:deregistered)
+    @ran = []
+  }
+}
+
+// Tells a unit's running step how to end.
+shared port Valves = Orders { order, take_order }
+
+type Orders { succeeds_by_serial: Map<Serial, Bool> = Map() }
+
+fn Orders.order(edit self, serial: Serial, is_success: Bool) {
+  @succeeds_by_serial[serial] = is_success
+}
+
+fn Orders.take_order(edit self, serial: Serial) -> Bool? { @succeeds_by_serial.swap_remove(serial) }
+
+data Trouble {}
+
+fn run_step(serial: Serial, name: Str) {
+  Journal.add("{serial} start {name}")
+  while tasks.sleep(1s) is :woke {
+    is_success = Valves.take_order(serial) else continue
+    if is_success { return }
+    fail Trouble {}
+  }
+
+  Journal.add("{serial} abandon {name}")
+}
+
+fn attach(desk: Desk, serial: Serial, names: [Text]) -> Refusal? {
+  var playbook = Playbook.new()
+  for name in names { playbook.add(name, unit => run_step(unit, name)) }
+  desk.attach(serial, playbook, note) catch refusal { return refusal }
+  none
+}
+
+fn act(desk: Desk, edit models: [Model], action: Action) {
+  match action {
+    :attach(customer, steps) => {
+      names = steps.map(name => "{name}")
+      expect attach(desk, serial_of(customer), names) == models[Int(customer)].attach(names)
+    }
+    :withdraw(customer) => {
+      expect desk.withdraw(serial_of(customer)) == models[Int(customer)].is_going()
+      models[Int(customer)].end(:withdrawn)
+    }
+    :succeed(customer) | :break_down(customer) => {
+      edit model = models[Int(customer)]
+      at = model.running() else return
+      is_success = action is :succeed(_)
+      Valves.order(model.serial, is_success)
+      model.set(at, if is_success { :done } else { :failed })
+      if not is_success { model.end(:failed("Trouble")) }
+    }
+    :plug_in(customer) => {
+      onu.plug_in(serial_of(customer))
+      models[Int(customer)].hear(:operational)
+    }
+    :send(batch) => {
+      onu.send(batch.map(((customer, state)) => Event { serial: serial_of(customer), state }))
+      for (customer, state) in batch { models[Int(customer)].hear(state) }
+    }
+    :drop_connection => {
+      onu.drop_connection()
+      for edit model in models {
+        if model.steps().any(step => step.status != :pending) { model.end(:terminal_lost) }
+      }
+    }
+  }
+}
+
+fn lines_of(serial: Serial) -> List<Text> {
+  Journal.lines().filter(line => line.starts_with("{serial}"))
+}
+
+data NoMoreOrders {}
+
+fn compare(actions: [Action]) {
+  expect onu.watch(desk => {
+    var models = [Model { serial: ann() }, Model { serial: bo() }]
+    for action in actions {
+      act(desk, edit models, action)
+      wait(2s)
+      for edit model in models {
+        model.settle()
+        expect desk.report(model.serial) == model.report
+        expect lines_of(model.serial) == model.lines
+      }
+    }
+
+    fail NoMoreOrders {}
+  }) fails NoMoreOrders {}
+}
+
+test "a watch agrees with the model" (actions: Actions) { compare(actions) }
+
+test "a watch agrees with the model from the middle of two playbooks" (actions: Actions) {
+  busy: List<Action> = [
+    :attach(:ann, [:vlan, :profile, :billing]),
+    :attach(:bo, [:vlan]),
+    :plug_in(:ann),
+    :succeed(:ann),
+  ]
+  compare(busy + actions)
+}
