@@ -22,3 +22,7 @@ test "anything but four letters and eight hexadecimal digits is refused" {
   )
   expect Serial.parse(text) fails InvalidSerial {}
 }
+
+test "a refusal says what a serial looks like" {
+  expect "{InvalidSerial {}}" == "a serial is four letters followed by eight hexadecimal digits"
+}

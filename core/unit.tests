@@ -54,3 +54,10 @@ test "a step can run again only in another registration" {
 test "a playbook can't have the same step twice" {
   expect unit_with(["vlan", "billing", "vlan"]) fails Refusal.repeated_step("vlan")
 }
+
+test "a refusal says why" {
+  expect "{Refusal.already_attached}" == "this serial has a playbook that hasn't reported yet"
+  expect "{Refusal.repeated_step("vlan")}" == "the playbook has two steps named vlan"
+  expect "{Refusal.already_ran("vlan")}"
+    == "the step vlan has already run since this unit registered"
+}

@@ -101,3 +101,38 @@ test "a playbook that's attached again runs in the next registration, after the 
     "HWTC0000000A completed: vlan done",
   ]
 }
+
+test "a playbook that a step has attached outlasts that step's interruption" {
+  onu.watch(desk => {
+    var playbook = Playbook.new()
+    playbook.add("order another", _ => {
+      desk.attach(bo(), slow_steps(["vlan"]), note)
+      wait(forever)
+    })
+
+    desk.attach(ann(), playbook, note)
+    onu.plug_in(bo())
+    onu.plug_in(ann())
+    wait(5s)
+    onu.unplug(ann())
+  })
+
+  expect Journal.lines() == [
+    "start vlan",
+    "HWTC0000000A deregistered: order another interrupted",
+    "end vlan",
+    "ALCL0000000B completed: vlan done",
+  ]
+}
+
+test "a playbook that on_end has attached is interrupted at once, like any other" {
+  onu.watch(desk => {
+    desk.attach(ann(), Playbook.new(), _ => desk.attach(ann(), slow_steps(["vlan"]), note))
+    onu.plug_in(ann())
+    wait(1s)
+    onu.unplug(ann())
+    wait(100ms)
+    expect Journal.lines()
+      == ["start vlan", "abandon vlan", "HWTC0000000A deregistered: vlan interrupted"]
+  })
+}

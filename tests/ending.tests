@@ -1,4 +1,5 @@
 import onu
+import sim
 import tasks
 import ./helpers { Journal, Lines, ann, bo, note, slow_steps, wait }
 
@@ -145,4 +146,16 @@ test "a step that ignores the watch's cancel doesn't make it a crash" {
   }
 
   expect Journal.lines() == ["HWTC0000000A watch_ended: vlan interrupted"]
+}
+
+test "a panic while taking orders ends the watch at once, with no further step and no report" {
+  sim.allow_panics(1)
+  expect tasks.isolated(() => onu.watch(desk => {
+    attach_two(desk)
+    wait(5s)
+    panic("a bug")
+  })) fails tasks.StopReport { .. }
+
+  wait(1h)
+  expect Journal.lines() == ["start vlan"]
 }

@@ -96,3 +96,24 @@ test "one unit's slow step doesn't hold up another's" {
     expect Journal.lines() == ["start first", "start second"]
   })
 }
+
+// Always has an answer ready, as a terminal with a flapping unit might.
+type Chatter { serial: Serial }
+
+Chatter is onu.Terminal {
+  fn next_events(self) -> onu.Terminal.next_events {
+    :events([Event { serial: @serial, state: :operational }])
+  }
+}
+
+test "a terminal that never waits doesn't starve the playbooks" {
+  with onu.Terminal = Chatter { serial: ann() } {
+    onu.watch(desk => {
+      var playbook = Playbook.new()
+      playbook.add("vlan", _ => {})
+      desk.attach(ann(), playbook, note)
+    })
+  }
+
+  expect Journal.lines() == ["HWTC0000000A completed: vlan done"]
+}
