@@ -1,0 +1,77 @@
+// The harms that the spec rules out, proved over any series of calls on one unit's record. They're
+// stated by what a customer would see, and not by what the record keeps.
+
+import ./core/progress { Interruption }
+import ./core/unit { Unit }
+
+// All that can happen to a unit within one registration.
+pub type Call =
+  | attach(List<Text>)
+  | detach
+  | come_up
+  | drop_out
+  | lose_sight
+  | start_step
+  | finish_step(Text?)
+  | stop(Interruption)
+
+// Returns the name of the step that the call started, if it did.
+fn apply(edit unit: Unit, call: Call) -> Text? {
+  match call {
+    :attach(names) => unit.attach(names) catch _ {}
+    :detach => unit.detach()
+    :come_up => unit.hear(:operational)
+    :drop_out => unit.hear(:registered)
+    :lose_sight => unit.lose_sight()
+    :finish_step(failure) => unit.finish_step(failure)
+    :stop(why) => unit.stop(why)
+    :start_step => {
+      step = try unit.start_step()
+      return (try unit.latest).names[step]
+    }
+  }
+
+  none
+}
+
+// Nobody is billed twice: however many playbooks are attached, no step starts a second time.
+pub fn starts_of_one_step(take unit: Unit, calls: [Call], name: Text) -> Int {
+  claim result <= 1
+
+  var starts = 0
+  for call in calls {
+    invariant starts == 0 or (starts == 1 and unit.ran.has(name))
+
+    if apply(edit unit, call) == name { starts += 1 }
+  }
+
+  starts
+}
+
+// Once a unit has left, its playbook gets no further, even if the unit comes back and the step that
+// was running returns.
+pub fn leaving_is_final(take unit: Unit, calls: [Call]) -> Bool {
+  require every call in calls { call is not :attach(_) }
+  claim result
+
+  done_before = unit.latest?.done
+  unit.hear(:deregistered)
+  for call in calls {
+    invariant unit.has_ended() and unit.latest?.done == done_before
+
+    if apply(edit unit, call) is not none { return false }
+  }
+
+  unit.latest?.done == done_before
+}
+
+// Nobody is locked out: whatever has run before, a step can run once its unit has registered again.
+pub fn runs_after_registering_again(take unit: Unit, name: Text) -> Bool {
+  claim result
+
+  unit.hear(:deregistered)
+  _ = apply(edit unit, :detach)
+  _ = apply(edit unit, :attach([name]))
+  _ = apply(edit unit, :come_up)
+  apply(edit unit, :start_step) == name
+}
