@@ -126,7 +126,7 @@ fn Tracker.hear(edit self, events: [Event]) {
   claim every event in events { @has_woken(event.serial) }
 
   for at, event in events {
-    invariant every earlier in events[..at] { @has_woken(earlier.serial) }
+    // Each unit has heard just the part of the batch that's done.
     invariant every serial: Serial {
       has_heard((old self).unit(serial), @unit(serial), serial, events[..at])
     }
