@@ -5,6 +5,7 @@
 - **When are two steps the same step?** Here, when they have the same name and serial. So a playbook is refused if one of its steps has already started in the unit's present registration, even a step that failed. To repeat one on purpose, give it another name.
 - **What follows a step that fails?** The spec doesn't say. Here the rest are canceled, so that billing isn't confirmed for a service that wasn't set up.
 - **Should playbooks survive a restart?** Steps are code, so they're kept in memory. After a restart the operator attaches the open orders again, and the package doesn't know which steps ran before it.
+- **Should playbooks report when the watch itself panics?** Here a panic in the terminal's provider, or in the code that takes orders, counts as a restart: no further step starts, and nothing reports. A failure there, or a panic in a step or in `on_end`, loses no other report.
 
 ## Rules that must always hold
 1. A serial is accepted only as four letters and then eight hexadecimal digits, and letter case never makes it another unit.
@@ -22,5 +23,6 @@
 - A serial takes another playbook only once the last one's step has returned, so that the two never overlap. `on_end` may attach it.
 - `withdraw` waits for the running step only until its own caller is canceled or out of time. So a step that withdraws its own playbook doesn't wait for itself, except inside `as_cleanup`, where it waits out the cleanup's 5 s.
 - When events are lost, no unit counts as operational until the terminal says so again, and it's asked again after a second. A playbook that hasn't begun goes on waiting. The steps that have run stay refused until a deregistration is heard.
+- A cancel of the watch stops every playbook at once, even if the provider or the code that takes orders is still cleaning up.
 - Steps have no time limit and aren't retried.
 - Each serial's latest report is kept for as long as the watch lasts.

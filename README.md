@@ -59,15 +59,38 @@ A report has each step's status, `stopped_at()` for the first that isn't done, a
 `with onu` gives a test a fake terminal. Inside `watch`, drive it with `onu.plug_in`, `onu.unplug`, `onu.send` and `onu.drop_connection`. A second `watch` in the same test is told each unit's state, as after a restart. demo/main.tests has an example.
 
 ## What's proved
-- A serial is accepted exactly when it's four letters and eight hexadecimal digits, and two name the same unit exactly when they differ only in case.
+**Serials.** A serial is accepted exactly when it's four letters and eight hexadecimal digits, and two name the same unit exactly when they differ only in case.
 
-The rest is proved of the record that's kept for each unit (core/unit.stet), which decides when a step starts:
+**The record that's kept for each unit,** which decides when a step starts (core/unit.stet, core/progress.stet, proved.stet):
 - It lets a step start exactly when the unit is operational, the playbook hasn't ended and no step is running, and only when all the earlier steps are done.
+- It never lets two steps with the same name start in one registration, even in different playbooks. After a deregistration it lets that step run again.
 - A deregistration marks the running step as interrupted and those after it as canceled. Once a playbook has ended, no step of it starts and its record never changes.
-- A step is marked as done only if it was still running and didn't fail.
-- It never lets two steps with the same name start in one registration, even in different playbooks.
+- A step is marked as done exactly if it was still running and didn't fail. If it failed, the playbook ends with that reason. Only such a step shows as `failed`, and one that was running at any other ending shows as `interrupted`.
+- A stop ends a playbook with the reason given, unless it had ended already.
+- A report has each step's status, and `stopped_at()` is the first that isn't done. It's none exactly when the playbook has completed.
+- A playbook is refused only for the reasons in the table above, or because the watch has ended. The reason that's given is true, and a refusal changes no record.
+
+**All the units' records together** (core/units.stet):
+- An event, or a call that names a serial, changes that unit's record and no other.
+- A batch is taken whole and in order. A unit's last event gives its state, and a deregistration anywhere in the batch stops its playbook.
+- When events are lost, no unit stays operational, and every playbook that has begun is stopped. When the watch closes, every playbook is stopped, and no more are accepted.
+- A unit that has had a playbook is never forgotten, and it's signaled at each of its events, each loss, and when its playbook is stopped or makes way for another.
+
+**The calls that the tasks make** (core/playbook.stet, onu.stet):
+- A playbook's task runs a step just when the record has started that step, and once for each start. When the step returns, and not before, the task tells the record whether it failed.
+- Each batch from the terminal is passed to the records as it came, and so is each loss, before the terminal is asked again.
+
+These proofs say what a call does if it returns, and which calls come before which. They don't say that a task gets to run or how soon, or cover what your steps, `on_end` and provider do.
 
 ## What's only tested
-- That the tasks keep to that record: each event reaches the right unit, a step's code runs just when the record says so, and an interrupted step's waits are canceled. Simulations try this with operators and the terminal acting at once, and with late answers and cancels.
-- That each playbook reports once, including after a panic or a cancel. A report is lost if the process ends, or if memory runs out just as it's delivered.
+- Timing: that nothing waits between the record's starting a step and its code, that waiting tasks wake, that an interrupted step's waits are canceled, and that a cancel of the watch stops every playbook at once.
+- That each name goes with its own step's code, that a failure's text becomes the reason, and that `Desk` passes its calls on.
+- That `withdraw` waits for the running step, so that two playbooks never overlap.
+- That each playbook reports once, including after a cancel or a step's panic. A report is lost if the process ends, if your provider or the code that you gave `watch` panics, or if memory runs out just as it's delivered.
+- That the fake terminal keeps the port's promises.
 - Size: test/many_units.stet runs 32,768 playbooks at once, in about a second.
+
+tests/model.tests compares every answer, report and step of a whole watch with a plain model, over generated actions. tests/races.tests simulates operators and the terminal acting at once, with late answers and cancels.
+
+## What's checked at run time
+A playbook's task checks that its unit has a record with a playbook in it, and that the step it's told to run exists. Only a bug in this package could make either check panic.
