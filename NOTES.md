@@ -18,7 +18,7 @@
 ## Other rules
 - A unit that drops out of operational state without deregistering is reported as `registered`. Its running step goes on, and the next one waits for it to be operational again.
 - Any deregistration that's heard after a playbook was attached cancels it, even if the unit was never operational.
-- A step that returns just as its unit's deregistration is heard is recorded as interrupted.
+- The watch gets a millisecond to hear from the terminal before each step starts, and another after it returns. So a step that returns just as its unit's deregistration arrives is recorded as interrupted.
 - A playbook attached to a unit that's already operational starts at once. One with no steps completes at once.
 - A serial takes another playbook only once the last one's step has returned, so that the two never overlap. `on_end` may attach it.
 - `withdraw` waits for the running step only until its own caller is canceled or out of time. So a step that withdraws its own playbook doesn't wait for itself, except inside `as_cleanup`, where it waits out the cleanup's 5 s.

@@ -52,6 +52,7 @@ A report has each step's status, `stopped_at()` for the first that isn't done, a
 
 - A step is interrupted by canceling its waits, so one that's `interrupted` or has `failed` may still have taken effect.
 - The package knows a unit's state only from the events that have reached it. Have your provider pass on all that it holds at each call, and every deregistration.
+- No event is read while code holds the watch's core, so other units' steps may then start on old news. Put a step's long computing in `cores.compute`, and its blocking calls on another thread.
 - Playbooks are kept in memory, and take up to about 10 KB each. After a restart, attach your open orders again.
 - Steps run as tasks on the watch's core, so a provider that they change has to be a `shared type`.
 
@@ -84,6 +85,7 @@ These proofs say what a call does if it returns, and which calls come before whi
 
 ## What's only tested
 - Timing: that nothing waits between the record's starting a step and its code, that waiting tasks wake, that an interrupted step's waits are canceled, and that a cancel of the watch stops every playbook at once.
+- That an event which has arrived is heard before a step starts or is marked as done. test/real_socket.stet tries that over TCP.
 - That each name goes with its own step's code, that a failure's text becomes the reason, and that `Desk` passes its calls on.
 - That `withdraw` waits for the running step, so that two playbooks never overlap.
 - That each playbook reports once, including after a cancel or a step's panic. A report is lost if the process ends, if your provider or the code that you gave `watch` panics, or if memory runs out just as it's delivered.

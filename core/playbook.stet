@@ -6,6 +6,10 @@ import ./progress { Report }
 import ./serial { Serial }
 import ./units { Units, wait_until_closed }
 
+// Long enough that the runtime looks at its sockets, and the terminal's provider gets all the turns
+// that it needs. A sleep of 0s does neither: it only lets the tasks that are ready have one turn.
+const catch_up_time = 1ms
+
 pub type Playbook { steps: List<Step> = [] }
 
 // `action` returns the reason if it fails.
@@ -98,17 +102,20 @@ fn run_next_step(serial: Serial, playbook: Playbook) {
     after Playbook.run_step returned _ { stop_if_canceled(serial) called }
   } except [Playbook.run_step]
 
+  let_watch_catch_up()
   stop_if_canceled(serial)
 
   // Nothing may wait between these two lines, or the unit could leave in between.
   step = Units.start_step(serial) else return
   failure = playbook.run_step(step, serial)
 
-  // If the step never waited, the watch hasn't had a turn to hear what happened meanwhile.
-  _ = tasks.sleep(0s)
+  let_watch_catch_up()
   stop_if_canceled(serial)
   Units.finish_step(serial, failure)
 }
+
+// The record may be behind the terminal, whose events are only read while other code waits.
+fn let_watch_catch_up() { _ = tasks.sleep(catch_up_time) }
 
 // A step that a cancel cut short may return as if all were well, and mustn't be recorded as done.
 fn stop_if_canceled(serial: Serial) {
