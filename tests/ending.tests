@@ -79,6 +79,25 @@ test "a playbook outlasts the request that attached it, and that request's deadl
   expect Journal.lines() == ["start vlan", "end vlan", "HWTC0000000A completed: vlan done"]
 }
 
+fn serial_of(number: Int) -> onu.Serial { onu.Serial.parse("HWTC{number.hex(8)}") }
+
+test "a request that runs out of CPU time while it attaches leaves no serial locked" {
+  sim.allow_panics(1)
+  order_count = 1000
+  limits = tasks.Limits { cpu: :total(1us * each(1..10)) }
+  tasks.limit_waits(1h, () => onu.watch(desk => {
+    expect tasks.isolated(
+      limits,
+      () => for n in 0..order_count { desk.attach(serial_of(n), slow_steps(["vlan"]), note) },
+    ) fails tasks.StopReport { reason: :cpu, .. }
+
+    accepted = List.filled_by(order_count, serial_of).filter(one => desk.report(one) is not none)
+    for serial in accepted { onu.plug_in(serial) }
+    wait(1m)
+    expect Journal.lines().count(line => line.ends_with("completed: vlan done")) == accepted.size
+  }))
+}
+
 test "an on_end that hangs doesn't hold up a cancel for more than 5 s" {
   began = Clock.monotonic()
   is_taking_orders = each(true, false)
