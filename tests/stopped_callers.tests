@@ -1,0 +1,50 @@
+// A server stops a request wherever it has got to, as at a limit. Each of its calls then has to
+// have happened in full or not at all.
+
+import onu { Desk }
+import sim
+import tasks
+import ./helpers { Journal, Lines, ann, note, slow_steps, wait }
+
+with onu, Journal = Lines.new()
+
+type Call = attach | withdraw | report
+type Calls = List<Call> where 1 <= it.size <= 4
+type Microseconds = Int where 1 <= it <= 40
+
+fn call_until_stopped(desk: Desk, calls: Calls) {
+  var round = 0
+  loop {
+    for call in calls {
+      round += 1
+      match call {
+        :attach => desk.attach(ann(), slow_steps(["step {round}"]), note) catch _ {}
+        :withdraw => _ = desk.withdraw(ann())
+        :report => _ = desk.report(ann())
+      }
+    }
+  }
+}
+
+test "wherever a request is stopped, what it attached ends, reports once and frees its serial" (
+  calls: Calls,
+  cpu_time: Microseconds,
+) {
+  sim.allow_panics(1)
+  tasks.limit_waits(1h, () => onu.watch(desk => {
+    limits = tasks.Limits { cpu: :total(1us * cpu_time) }
+    expect tasks.isolated(limits, () => call_until_stopped(desk, calls)) fails tasks.StopReport {
+      reason: :cpu,
+      ..,
+    }
+
+    onu.plug_in(ann())
+    wait(1m)
+    if desk.report(ann()) is some(latest) {
+      expect latest.outcome is not none
+      expect Journal.lines().count(line => line == "{latest}") == 1
+    }
+
+    expect desk.attach(ann(), slow_steps(["billing"]), note) succeeds
+  }))
+}
