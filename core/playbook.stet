@@ -45,11 +45,19 @@ pub fn attach(serial: Serial, take playbook: Playbook, take on_end: later fn(Rep
   claim never uses Units.finish_step except [run_next_step]
   claim never uses Units.detach except [send_report]
 
-  changed = Units.attach(serial, playbook.names())
+  // A limit may stop the caller at any line, and a serial that had no run would never be freed. So
+  // the run starts first, and does nothing unless the record has accepted it by its next turn.
+  names = playbook.names()
+  ticket = Units.new_ticket()
   _ = runs.start(
-    () => play(serial, playbook, changed),
-    at_end: ending => send_report(serial, ending, on_end),
+    () => {
+      _ = tasks.sleep(0s)
+      if Units.has_accepted(serial, ticket) { play(serial, playbook) }
+    },
+    at_end: ending => if Units.has_accepted(serial, ticket) { send_report(serial, ending, on_end) },
   )
+
+  Units.attach(serial, names, ticket)
 }
 
 // A playbook that had ended already may still be in its last step, so this waits for that too.
@@ -63,9 +71,8 @@ pub fn withdraw(serial: Serial) -> Bool {
 }
 
 // Returns once the playbook has ended, and its last step has returned.
-fn play(serial: Serial, playbook: Playbook, changed: tasks.Notify) {
-  // A run begins inside its caller, and no step should.
-  _ = tasks.sleep(0s)
+fn play(serial: Serial, playbook: Playbook) {
+  changed = Units.changed_key(serial)
   while not Units.has_ended(serial) {
     _ = changed.wait_until(() => Units.can_start_step(serial) or Units.has_ended(serial))
     tasks.cancel_when(

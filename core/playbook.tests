@@ -10,7 +10,7 @@ with Units = Tracker.new(), Journal = Lines.new()
 fn ready_playbook() -> Playbook {
   playbook = slow_steps(["vlan", "billing"])
   Units.hear([Event { serial: ann(), state: :operational }])
-  _ = Units.attach(ann(), playbook.names())
+  Units.attach(ann(), playbook.names(), Units.new_ticket())
   playbook
 }
 
@@ -32,7 +32,7 @@ test "a run that's canceled while it waits ends the watch before its playbook re
   runs.scope(() => {
     playbook = ready_playbook()
     Units.hear([Event { serial: ann(), state: :registered }])
-    tasks.limit_waits(5s, () => play(ann(), playbook, Units.changed_key(ann())))
+    tasks.limit_waits(5s, () => play(ann(), playbook))
   })
 
   expect shown_report() == "HWTC0000000A watch_ended: vlan canceled, billing canceled"
@@ -48,5 +48,5 @@ test "a run that's cut off in a step reports why, and frees its serial" {
   })
 
   expect Journal.lines() == ["HWTC0000000A {outcome}: vlan interrupted, billing canceled"]
-  expect Units.attach(ann(), ["profile"]) succeeds
+  expect Units.attach(ann(), ["profile"], Units.new_ticket()) succeeds
 }

@@ -9,10 +9,18 @@ import ./unit { Refusal, Unit, UnitState, has_finished_step, has_started_step, i
 
 pub data Event { serial: Serial, state: UnitState }
 
-// `changed` wakes the tasks that wait for this unit alone.
-type Entry { unit: Unit, changed: tasks.Notify }
+// Tells one call of `attach` from every other.
+pub type Ticket { number: Int }
 
-pub type Tracker { entries: Map<Serial, Entry> = Map(), is_open: Bool = true, closed: tasks.Notify }
+// `changed` wakes the tasks that wait for this unit alone, and `ticket` is its latest playbook's.
+type Entry { unit: Unit, changed: tasks.Notify, ticket: Ticket? = none }
+
+pub type Tracker {
+  entries: Map<Serial, Entry> = Map(),
+  ticket_count: Int = 0,
+  is_open: Bool = true,
+  closed: tasks.Notify,
+}
   // Once the watch has ended, so has every playbook, for good.
   claim @is_open or every _, entry in @entries { entry.unit.has_ended() }
   claim every method except [close, entry] { @is_open == old @is_open }
@@ -41,12 +49,21 @@ pub type Tracker { entries: Map<Serial, Entry> = Map(), is_open: Bool = true, cl
     }
   }
 
+  // A playbook's run can tell that it's the unit's until another is attached.
+  claim every method except [attach, entry] {
+    every serial, before in old @entries {
+      before.unit.latest is none or @entries.get(serial)?.ticket == before.ticket
+    }
+  }
+
 // A unit that has no entry is the same as one that nothing has happened to.
 spec fn Tracker.unit(self, serial: Serial) -> Unit {
   if @entries.get(serial) is some(entry) { entry.unit } else { Unit.new() }
 }
 
 spec fn Tracker.latest(self, serial: Serial) -> Progress? { @unit(serial).latest }
+
+spec fn Tracker.ticket(self, serial: Serial) -> Ticket? { @entries.get(serial)?.ticket }
 
 spec fn others_are_unchanged(before: Tracker, after: Tracker, serial: Serial) -> Bool {
   every other: Serial {
@@ -86,7 +103,9 @@ spec fn is_operational_after(at_first: Bool, serial: Serial, events: [Event]) ->
 pub shared port Units = Tracker {
   hear,
   lose_sight,
+  new_ticket,
   attach,
+  has_accepted,
   detach,
   can_start_step,
   has_ended,
@@ -159,24 +178,40 @@ fn Tracker.lose_sight(edit self) {
   }
 }
 
-// Returns the key that's woken when the unit changes.
-fn Tracker.attach(edit self, serial: Serial, take names: List<Text>) -> tasks.Notify fails Refusal {
+fn Tracker.new_ticket(edit self) -> Ticket {
+  claim result.number == @ticket_count and @ticket_count > old @ticket_count
+
+  @ticket_count += 1
+  Ticket { number: @ticket_count }
+}
+
+fn Tracker.attach(edit self, serial: Serial, take names: List<Text>, ticket: Ticket) fails Refusal {
   claim succeeds == (@is_open and (old self).unit(serial).accepts(old names))
   claim (fails :watch_ended) == not @is_open
   claim if succeeds {
     @unit(serial).is_attached
       and @latest(serial) == Progress.new(old names)
-      and @entries.get(serial)?.changed == result
+      and @ticket(serial) == ticket
   } else {
     identical(@unit(serial), (old self).unit(serial))
+      and @ticket(serial) == (old self).ticket(serial)
   }
 
   claim others_are_unchanged(old self, self, serial)
+  claim every other: Serial {
+    other == serial or @ticket(other) == (old self).ticket(other)
+  }
 
   if not @is_open { fail :watch_ended }
   edit entry = @entries.get_or_insert_by(serial, new_entry)
   entry.unit.attach(names)
-  entry.changed
+  entry.ticket = ticket
+}
+
+fn Tracker.has_accepted(self, serial: Serial, ticket: Ticket) -> Bool {
+  claim result == (@ticket(serial) == ticket)
+
+  @entries.get(serial)?.ticket == ticket
 }
 
 // Returns the report of a playbook that has ended.
@@ -249,7 +284,11 @@ fn Tracker.is_stopping(self, serial: Serial) -> Bool {
   @entries.get(serial) is some(entry) and entry.unit.is_attached and entry.unit.has_ended()
 }
 
-fn Tracker.changed_key(self, serial: Serial) -> tasks.Notify { @entry(serial).changed }
+fn Tracker.changed_key(self, serial: Serial) -> tasks.Notify {
+  claim @entries.get(serial)?.changed == result
+
+  @entry(serial).changed
+}
 
 fn Tracker.report(self, serial: Serial) -> Report? {
   claim if @latest(serial) is some(playbook) {
