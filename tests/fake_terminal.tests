@@ -2,7 +2,7 @@
 
 import onu { Event, UnitState }
 import tasks
-import ./helpers { Journal, Lines, ann, bo, note, slow_steps }
+import ./helpers { Journal, Lines, ann, bo, note, slow_steps, wait }
 
 with onu, Journal = Lines.new()
 
@@ -63,4 +63,15 @@ test "a second watch, as after a restart, is told of the units that are already 
   onu.watch(_ => onu.plug_in(ann()))
   tasks.limit_waits(1h, () => onu.watch(desk => desk.attach(ann(), slow_steps(["vlan"]), note)))
   expect Journal.lines() == ["start vlan", "end vlan", "HWTC0000000A completed: vlan done"]
+}
+
+test "a second watch is told of a unit that came up just as the first one ended" {
+  onu.watch(_ => {
+    wait(1s)
+    onu.Line.queue([Event { serial: ann(), state: :operational }])
+    wait(0s)
+  })
+
+  tasks.limit_waits(1h, () => onu.watch(desk => desk.attach(ann(), slow_steps(["vlan"]), note)))
+  expect Journal.lines().last() == "HWTC0000000A completed: vlan done"
 }

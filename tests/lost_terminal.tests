@@ -1,4 +1,5 @@
 import onu { Event }
+import tasks
 import ./helpers { Journal, Lines, ann, bo, note, slow_steps, wait }
 
 with onu, Journal = Lines.new()
@@ -73,4 +74,15 @@ test "the running step is canceled at once, without waiting for the terminal to 
     wait(100ms)
     expect Journal.lines().last() == "HWTC0000000A terminal_lost: vlan interrupted"
   })
+}
+
+test "a unit that's up is known to be so again after a call of the terminal has timed out" {
+  tasks.limit_waits(1h, () => onu.watch(desk => {
+    onu.plug_in(ann())
+    onu.Terminal.next_events.answer_next(:timed_out)
+    onu.plug_in(bo())
+    desk.attach(ann(), slow_steps(["vlan"]), note)
+  }))
+
+  expect Journal.lines().last() == "HWTC0000000A completed: vlan done"
 }
