@@ -86,3 +86,24 @@ test "a unit that's up is known to be so again after a call of the terminal has 
 
   expect Journal.lines().last() == "HWTC0000000A completed: vlan done"
 }
+
+type Milliseconds = Int where 0 <= it <= 12
+
+test "an order for a unit that's up is carried out, whatever became of the earlier calls" (
+  first_watch_time: Milliseconds,
+) {
+  onu.Line.queue([Event { serial: ann(), state: :operational }])
+  tasks.limit_waits(1ms * first_watch_time, () => onu.watch(_ => wait(forever)))
+  tasks.limit_waits(24h, () => onu.watch(desk => {
+    simulate(() => {
+      onu.plug_in(bo())
+      onu.drop_connection()
+      onu.plug_in(bo())
+    })
+
+    wait(1h)  // Any fault is over by then.
+    for serial in [ann(), bo()] { desk.attach(serial, slow_steps(["vlan"]), note) }
+  }))
+
+  expect Journal.lines().count(line => line.ends_with("completed: vlan done")) == 2
+}
