@@ -46,12 +46,12 @@ A report has each step's status, `stopped_at()` for the first that isn't done, a
 | `failed(reason)` | A step failed. |
 | `crashed` | A step panicked, or memory ran out. |
 | `deregistered` | The unit deregistered. |
-| `terminal_lost` | Your provider answered `lost` after the first step had started, so a deregistration may have been missed. |
+| `terminal_lost` | Your provider answered `lost`, or anything else but `events`, after the first step had started, so a deregistration may have been missed. |
 | `withdrawn` | You withdrew it. |
 | `watch_ended` | The watch was canceled, or your code in it failed. |
 
 - A step is interrupted by canceling its waits, so one that's `interrupted` or has `failed` may still have taken effect.
-- The package knows a unit's state only from the events that have reached it. Have your provider pass on all that it holds at each call, and every deregistration.
+- The package knows a unit's state only from the events that have reached it. Have your provider pass on all that it holds at each call, and every deregistration. When it's asked `from_scratch`, it has to begin with the state of each unit that's registered.
 - No event is read while code holds the watch's core, so other units' steps may then start on old news. Put a step's long computing in `cores.compute`, and its blocking calls on another thread.
 - Playbooks are kept in memory, and take up to about 10 KB each. After a restart, attach your open orders again.
 - Steps run as tasks on the watch's core, so a provider that they change has to be a `shared type`.
@@ -79,7 +79,7 @@ A report has each step's status, `stopped_at()` for the first that isn't done, a
 
 **The calls that the tasks make** (core/playbook.stet, onu.stet):
 - A playbook's task runs a step just when the record has started that step, and once for each start. When the step returns, and not before, the task tells the record whether it failed.
-- Each batch from the terminal is passed to the records as it came, and so is each loss, before the terminal is asked again.
+- Each batch from the terminal is passed to the records as it came, and so is each loss, before the terminal is asked again. It's asked `from_scratch` exactly at the first call and after each loss.
 
 These proofs say what a call does if it returns, and which calls come before which. They don't say that a task gets to run or how soon, or cover what your steps, `on_end` and provider do.
 

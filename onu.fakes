@@ -27,7 +27,7 @@ pub fn drop_connection() {
 fn wait_until_heard() { _ = Line.changed().wait_until(() => Line.is_heard()) }
 
 // `Line.queue(events)` doesn't wait, so it can also set the scene before a watch begins.
-pub shared port Line = Fiber { queue, drop, changed, is_heard, ask, hang_up }
+pub shared port Line = Fiber { queue, drop, changed, is_heard, start_over, ask, hang_up }
 
 // `is_listening` says that the watch has taken in its last answer, and is waiting for another.
 pub type Fiber {
@@ -58,10 +58,16 @@ fn Fiber.drop(edit self) {
   @changed_key.wake_all()
 }
 
-// Whoever asks next, whether the same watch or another, is told each unit's present state.
 fn Fiber.hang_up(edit self) {
   @is_listening = false
-  @queued = @registered.map((serial, state) => Event { serial, state })
+  @queued = []
+}
+
+// Has the next answer give each unit's present state. One with events queued needs only those.
+fn Fiber.start_over(edit self) {
+  mentioned = Set.of(@queued.map(event => event.serial))
+  present = @registered.map((serial, state) => Event { serial, state })
+  @queued = present.filter(event => not mentioned.has(event.serial)) + @queued
 }
 
 fn Fiber.changed(self) -> tasks.Notify { @changed_key }
@@ -89,7 +95,8 @@ fn Fiber.ask(edit self) -> Terminal.next_events? {
 pub type FakeTerminal {}
 
 pub FakeTerminal is Terminal {
-  fn next_events(self) -> Terminal.next_events {
+  fn next_events(self, from_scratch: Bool) -> Terminal.next_events {
+    if from_scratch { Line.start_over() }
     :ok(answer) = Line.changed().wait_for_item(() => Line.ask()) else {
       Line.hang_up()
       return :canceled

@@ -28,9 +28,12 @@ const reconnect_delay = 1s
 // provider may own a connection.
 pub port Terminal {
   // Waits for an event, and returns all that have arrived, oldest first. Answer `lost` if some may
-  // have been missed, as when a connection drops, and connect again at the next call. The first
-  // events, and the first after `lost`, give the present state of each unit that's registered.
-  next_events() within forever -> events(List<Event>) | lost
+  // have been missed, as when a connection drops, and connect again at the next call. Any answer
+  // but `events` counts as that, so don't time out on a terminal that's only quiet.
+  //
+  // `from_scratch` says that the watch knows no unit's state, as at its first call and after a
+  // loss. Then begin with the present state of each unit that's registered.
+  next_events(from_scratch: Bool) within forever -> events(List<Event>) | lost
 }
 
 // Where playbooks are attached while a watch lasts. Tasks, steps and `on_end` may all use it.
@@ -113,8 +116,16 @@ fn listen() {
     }
   }
 
+  // The terminal is asked for every state just when the watch has none.
+  claim before Terminal.next_events(from_scratch) {
+    from_scratch == not (last Terminal.next_events returned :events(_))
+  }
+
+  var is_in_touch = false
   while tasks.may_wait() {
-    match Terminal.next_events() {
+    answer = Terminal.next_events(from_scratch: not is_in_touch)
+    is_in_touch = answer is :events(_)
+    match answer {
       :events(events) => Units.hear(events)
       :lost | :timed_out | :malformed | :canceled => {
         if tasks.is_canceled() { return }

@@ -62,7 +62,8 @@ PrintedCommands is Provisioning {
   }
 }
 
-// Reports each event after its delay.
+// Reports each event after its delay. It starts with no units and is never lost, so it has nothing
+// to add when it's asked from scratch.
 type ScriptedTerminal { script: List<(Duration, Event)> }
 
 fn scripted(delay: Duration, serial: Str, state: UnitState) -> (Duration, Event) {
@@ -70,7 +71,7 @@ fn scripted(delay: Duration, serial: Str, state: UnitState) -> (Duration, Event)
 }
 
 ScriptedTerminal is onu.Terminal {
-  fn next_events(edit self) -> onu.Terminal.next_events {
+  fn next_events(edit self, _from_scratch: Bool) -> onu.Terminal.next_events {
     delay = if @script.first() is some(next) { next.0 } else { forever }
     if tasks.sleep(delay) is not :woke { return :canceled }
     (_, event) = @script.remove(0)

@@ -29,7 +29,7 @@ fn wait_for(what: Str, count: Int) -> Bool {
 type PowerCut { batches_sent: Int = 0 }
 
 PowerCut is onu.Terminal {
-  fn next_events(edit self) -> onu.Terminal.next_events {
+  fn next_events(edit self, _from_scratch: Bool) -> onu.Terminal.next_events {
     @batches_sent += 1
     if @batches_sent == 1 and wait_for("attached", unit_count) {
       :events(List.filled_by(unit_count, n => Event { serial: serial_of(n), state: :operational }))

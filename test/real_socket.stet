@@ -12,7 +12,7 @@ const max_line_bytes = 64
 type SocketTerminal { connection: net.Conn, lines: streams.LineReader, serial: Serial }
 
 SocketTerminal is onu.Terminal {
-  fn next_events(edit self) -> onu.Terminal.next_events {
+  fn next_events(edit self, _from_scratch: Bool) -> onu.Terminal.next_events {
     has_line = @connection.next_line(edit @lines) catch _ { false }
     if not has_line { return :lost }
     state = UnitState.from_name(@lines.line().utf8_lossy()) else return :lost

@@ -18,8 +18,8 @@ const names: List<Text> = ["vlan", "profile", "billing"]
 type Relay { turns: Turns }
 
 Relay is onu.Terminal {
-  fn next_events(self) -> onu.Terminal.next_events {
-    answer = onu.Terminal.next_events()
+  fn next_events(self, from_scratch: Bool) -> onu.Terminal.next_events {
+    answer = onu.Terminal.next_events(from_scratch)
     let_others_run(@turns)
     answer
   }

@@ -135,8 +135,8 @@ test "taking orders ends with the watch, even if a cancel reaches only the termi
 type SlowToHangUp {}
 
 SlowToHangUp is onu.Terminal {
-  fn next_events(self) -> onu.Terminal.next_events {
-    answer = onu.Terminal.next_events()
+  fn next_events(self, from_scratch: Bool) -> onu.Terminal.next_events {
+    answer = onu.Terminal.next_events(from_scratch)
     if tasks.is_canceled() { as_cleanup(() => wait(3s)) }
     answer
   }

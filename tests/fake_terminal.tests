@@ -7,8 +7,8 @@ import ./helpers { Journal, Lines, ann, bo, note, slow_steps, wait }
 with onu, Journal = Lines.new()
 
 // Returns the events of the terminal's next answer, which are none if it has nothing to say.
-fn next_batch() -> List<Event> {
-  answer = tasks.limit_waits(1s, () => onu.Terminal.next_events())
+fn next_batch(from_scratch: Bool = false) -> List<Event> {
+  answer = tasks.limit_waits(1s, () => onu.Terminal.next_events(from_scratch))
   expect answer is not :lost
   if answer is :events(events) { events } else { [] }
 }
@@ -38,8 +38,8 @@ test "after a drop, it gives the present state of each unit that's registered, a
 
   if is_heard_first { _ = next_batch() }
   onu.Line.drop()
-  expect onu.Terminal.next_events() is :lost
-  expect next_batch().sorted_by(event => event.serial) == present
+  expect onu.Terminal.next_events(from_scratch: false) is :lost
+  expect next_batch(from_scratch: true).sorted_by(event => event.serial) == present
 }
 
 test "a unit that's only registered is reported again when the watch reconnects" {

@@ -101,7 +101,7 @@ test "one unit's slow step doesn't hold up another's" {
 type Chatter { serial: Serial }
 
 Chatter is onu.Terminal {
-  fn next_events(self) -> onu.Terminal.next_events {
+  fn next_events(self, _from_scratch: Bool) -> onu.Terminal.next_events {
     :events([Event { serial: @serial, state: :operational }])
   }
 }
