@@ -79,7 +79,7 @@ A report has each step's status, `stopped_at()` for the first that isn't done, a
 
 **The calls that the tasks make** (core/playbook.stet, onu.stet):
 - A playbook's task runs a step just when the record has started that step, and once for each start. When the step returns, and not before, the task tells the record whether it failed.
-- Each batch from the terminal is passed to the records as it came, and so is each loss, before the terminal is asked again. It's asked `from_scratch` exactly at the first call and after each loss.
+- Each batch from the terminal is passed to the records as it came, and so is each loss, before the terminal is asked again. A good answer is never taken for a loss. The terminal is asked `from_scratch` exactly at the first call and after each loss.
 
 These proofs say what a call does if it returns, and which calls come before which. They don't say that a task gets to run or how soon, or cover what your steps, `on_end` and provider do.
 

@@ -116,6 +116,9 @@ fn listen() {
     }
   }
 
+  // No playbook is stopped for a loss that didn't happen.
+  claim before Units.lose_sight { not (last Terminal.next_events returned :events(_)) }
+
   // The terminal is asked for every state just when the watch has none.
   claim before Terminal.next_events(from_scratch) {
     from_scratch == not (last Terminal.next_events returned :events(_))
