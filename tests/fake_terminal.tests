@@ -75,3 +75,26 @@ test "a second watch is told of a unit that came up just as the first one ended"
   tasks.limit_waits(1h, () => onu.watch(desk => desk.attach(ann(), slow_steps(["vlan"]), note)))
   expect Journal.lines().last() == "HWTC0000000A completed: vlan done"
 }
+
+// Takes a second to pass each answer on.
+type SlowRelay {}
+
+SlowRelay is onu.Terminal {
+  fn next_events(self, from_scratch: Bool) -> onu.Terminal.next_events {
+    answer = onu.Terminal.next_events(from_scratch)
+    wait(1s)
+    answer
+  }
+}
+
+test "sending returns only once the watch has heard, even if the answer is on its way already" {
+  with onu.Terminal = SlowRelay {} {
+    onu.watch(desk => {
+      desk.attach(ann(), slow_steps(["vlan"]), note)
+      onu.Line.queue([Event { serial: ann(), state: :deregistered }])
+      wait(500ms)
+      onu.send([])
+      expect desk.report(ann())?.outcome == :deregistered
+    })
+  }
+}
