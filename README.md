@@ -15,19 +15,21 @@ port Network { assign_vlan(serial: Serial, vlan: Int) within 30s -> assigned | r
 
 data VlanNotAssigned {}
 
-fn activate(serial_text: Str, vlan: Int) {
-  onu.watch(desk => {
+fn activate(orders: [(Text, Int)]) {
+  onu.watch(desk => for (serial_text, vlan) in orders {
     var playbook = Playbook.new()
     playbook.add("vlan", serial => {
       if Network.assign_vlan(serial, vlan) is not :assigned { fail VlanNotAssigned {} }
     })
     playbook.add("billing", serial => Console.print("bill {serial}"))
-    desk.attach(Serial.parse(serial_text), playbook, report => Console.print("{report}"))
+    desk.attach(Serial.parse(serial_text), playbook, report => Console.print("{report}")) catch e {
+      Log.line("refused an order: {e}")
+    }
   })
 }
 ```
 
-A service calls `watch` once, and takes orders in a loop inside it. demo/main.stet is a whole program with a scripted terminal, which `stet run demo/main.stet` builds and runs.
+A service calls `watch` once, and takes orders in a loop inside it. Catch each order's failure there, or one mistyped serial ends the watch and cancels every other playbook. demo/main.stet is a whole program with a scripted terminal, which `stet run demo/main.stet` builds and runs.
 
 | Call | What it does |
 |-|-|

@@ -47,7 +47,10 @@ fn main() {
           Serial.parse(order.serial),
           playbook_for(order),
           report => Console.print("{report}"),
-        )
+        ) catch problem {
+          // A failure that left this closure would end the watch, and every other order with it.
+          Log.line("refused the order for {order.serial}: {problem}")
+        }
       }
     )
   }
