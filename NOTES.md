@@ -4,8 +4,12 @@
 - **Does a playbook go on when its unit registers again?** The spec says that no further step starts after a deregistration, but also "at most once per registration". Here a playbook that has stopped stays stopped, and the operator may attach it again.
 - **When are two steps the same step?** Here, when they have the same name and serial. So a playbook is refused if one of its steps has already started in the unit's present registration, even a step that failed. To repeat one on purpose, give it another name.
 - **What follows a step that fails?** The spec doesn't say. Here the rest are canceled, so that billing isn't confirmed for a service that wasn't set up.
-- **Should playbooks survive a restart?** Steps are code, so they're kept in memory. After a restart the operator attaches the open orders again, and the package doesn't know which steps ran before it.
+- **Should playbooks survive a restart?** Steps are code, so they're kept in memory. After a restart the operator attaches the open orders again, and the package doesn't know which steps ran before it. So a step such as billing can run twice in one registration. To prevent that, the package would need somewhere to save the steps that have started.
 - **Should playbooks report when the watch itself panics?** Here a panic in the terminal's provider, or in the code that takes orders, counts as a restart: no further step starts, and nothing reports. A failure there, or a panic in a step or in `on_end`, loses no other report.
+- **Should there be a limit on how many playbooks are attached?** Here there's none. Near the process's memory limit, `attach` panics, and `on_end` may be stopped, with only a line in the log. A limit would refuse orders before that.
+- **Has a unit deregistered if the terminal doesn't mention it after a loss?** Here it hasn't, since a provider may give the states in several batches. So when it registers again, the steps that ran before are still refused, and a playbook that hadn't begun runs instead of being canceled. To count it as deregistered, the port would have to mark where the states end.
+- **Should a deregistration cancel the playbook of a unit that wasn't registered?** Here any that's heard after `attach` does, even one that the terminal repeats. It could be ignored instead, and the playbook would go on waiting.
+- **May a step end the whole watch?** Here one does if it stops its own run, by `runs.current()`, and every playbook then reports `watch_ended`. It could end just its own playbook, as `withdraw` does.
 
 ## Rules that must always hold
 1. A serial is accepted only as four letters and then eight hexadecimal digits, and letter case never makes it another unit.
@@ -17,12 +21,12 @@
 
 ## Other rules
 - A unit that drops out of operational state without deregistering is reported as `registered`. Its running step goes on, and the next one waits for it to be operational again.
-- Any deregistration that's heard after a playbook was attached cancels it, even if the unit was never operational.
+- A deregistration cancels a playbook even if the unit was never operational.
 - The watch gets a millisecond to hear from the terminal before each step starts, and another after it returns. So a step that returns just as its unit's deregistration arrives is recorded as interrupted.
 - A playbook attached to a unit that's already operational starts at once. One with no steps completes at once.
 - A serial takes another playbook only once the last one's step has returned, so that the two never overlap. `on_end` may attach it.
-- `withdraw` waits for the running step only until its own caller is canceled or out of time. So a step that withdraws its own playbook doesn't wait for itself, except inside `as_cleanup`, where it waits out the cleanup's 5 s.
-- When events are lost, no unit counts as operational until the terminal says so again, and it's asked again after a second. A playbook that hasn't begun goes on waiting. The steps that have run stay refused until a deregistration is heard.
+- `withdraw` waits for the running step only until its own caller is canceled or out of time. So a step that withdraws its own playbook doesn't wait for itself, except inside `as_cleanup` or `tasks.uncanceled`, where it waits out all the time that those allow.
+- When events are lost, no unit counts as operational until the terminal says so again, and it's asked again after a second. A playbook that hasn't begun goes on waiting.
 - A cancel of the watch stops every playbook at once, even if the provider or the code that takes orders is still cleaning up.
 - Steps have no time limit and aren't retried.
 - Each serial's latest report is kept for as long as the watch lasts.

@@ -55,7 +55,8 @@ A report has each step's status, `stopped_at()` for the first that isn't done, a
 - A step is interrupted by canceling its waits, so one that's `interrupted` or has `failed` may still have taken effect.
 - The package knows a unit's state only from the events that have reached it. Have your provider pass on all that it holds at each call, and every deregistration. When it's asked `from_scratch`, it has to begin with the state of each unit that's registered.
 - No event is read while code holds the watch's core, so other units' steps may then start on old news. Put a step's long computing in `cores.compute`, and its blocking calls on another thread.
-- Playbooks are kept in memory, and take up to about 10 KB each. After a restart, attach your open orders again.
+- Playbooks are kept in memory, and take about 12 KB each while a step runs. Leave room for all of them to run at once, as after a power cut, because near the memory limit `attach` panics and reports are lost.
+- After a restart, attach your open orders again. The package doesn't know which steps have run, so leave those out, or make them safe to repeat.
 - Steps run as tasks on the watch's core, so a provider that they change has to be a `shared type`.
 
 ## Testing your playbooks
@@ -64,14 +65,14 @@ A report has each step's status, `stopped_at()` for the first that isn't done, a
 ## What's proved
 **Serials.** A serial is accepted exactly when it's four letters and eight hexadecimal digits, and two name the same unit exactly when they differ only in case.
 
-**The record that's kept for each unit,** which decides when a step starts (core/unit.stet, core/progress.stet, proved.stet):
+**The record that's kept for each unit,** which decides when a step starts (core/unit.stet, core/progress.stet, proved.stet). It goes by the events that this watch has heard, so for the record a registration lasts until a deregistration is heard:
 - It lets a step start exactly when the unit is operational, the playbook hasn't ended and no step is running, and only when all the earlier steps are done.
 - It never lets two steps with the same name start in one registration, even in different playbooks. After a deregistration it lets that step run again.
 - A deregistration marks the running step as interrupted and those after it as canceled. Once a playbook has ended, no step of it starts and its record never changes.
 - A step is marked as done exactly if it was still running and didn't fail. If it failed, the playbook ends with that reason. Only such a step shows as `failed`, and one that was running at any other ending shows as `interrupted`.
 - A stop ends a playbook with the reason given, unless it had ended already.
 - A report has each step's status, and `stopped_at()` is the first that isn't done. It's none exactly when the playbook has completed.
-- A playbook is refused only for the reasons in the table above, or because the watch has ended. The reason that's given is true, and a refusal changes no record.
+- A playbook is refused only for the reasons in the table above, or because the watch has ended. The reason that's given is true of the record, and a refusal changes no record.
 
 **All the units' records together** (core/units.stet):
 - An event, or a call that names a serial, changes that unit's record and no other.
@@ -91,7 +92,7 @@ These proofs say what a call does if it returns, and which calls come before whi
 - That each name goes with its own step's code, that a failure's text becomes the reason, and that `Desk` passes its calls on.
 - That a caller who's stopped inside `attach` or `withdraw`, as at a request's limit, has made the call in full or not at all.
 - That `withdraw` waits for the running step, so that two playbooks never overlap.
-- That each playbook reports once, including after a cancel or a step's panic. A report is lost if the process ends, if your provider or the code that you gave `watch` panics, or if memory runs out just as it's delivered.
+- That each playbook reports once, including after a cancel or a step's panic. A report is lost if the process ends, if your provider or the code that you gave `watch` panics, or if memory runs out as it's delivered, which may also leave its serial unable to take another playbook.
 - That the fake terminal keeps the port's promises.
 - Size: test/many_units.stet runs 32,768 playbooks at once, in about a second.
 
