@@ -1,11 +1,6 @@
 # Notes
 
 ## Open questions
-- **Does a playbook go on when its unit registers again?** The spec says that no further step starts after a deregistration, but also "at most once per registration". Here a playbook that has stopped stays stopped, and the operator may attach it again.
-- **When are two steps the same step?** Here, when they have the same name and serial. So a playbook is refused if one of its steps has already started in the unit's present registration, even a step that failed. To repeat one on purpose, give it another name.
-- **What follows a step that fails?** The spec doesn't say. Here the rest are canceled, so that billing isn't confirmed for a service that wasn't set up.
-- **Should playbooks survive a restart?** Steps are code, so they're kept in memory. After a restart the operator attaches the open orders again, and the package doesn't know which steps ran before it. So a step such as billing can run twice in one registration. To prevent that, the package would need somewhere to save the steps that have started.
-- **Should playbooks report when the watch itself panics?** Here a panic in the terminal's provider, or in the code that takes orders, counts as a restart: no further step starts, and nothing reports. A failure there, or a panic in a step or in `on_end`, loses no other report.
 - **Should there be a limit on how many playbooks are attached?** Here there's none. Near the process's memory limit, `attach` panics, and `on_end` may be stopped, with only a line in the log. A limit would refuse orders before that.
 - **Has a unit deregistered if the terminal doesn't mention it after a loss?** Here it hasn't, since a provider may give the states in several batches. So when it registers again, the steps that ran before are still refused, and a playbook that hadn't begun runs instead of being canceled. To count it as deregistered, the port would have to mark where the states end.
 - **Should a deregistration cancel the playbook of a unit that wasn't registered?** Here any that's heard after `attach` does, even one that the terminal repeats. It could be ignored instead, and the playbook would go on waiting.
@@ -16,10 +11,14 @@
 2. No step starts while its unit is out of operational state.
 3. Steps run one at a time and in order, and none starts unless all those before it are done.
 4. After a deregistration no further step of that playbook starts, and the step that was running is recorded as interrupted, never as done.
-5. No step runs twice in one registration.
-6. No playbook is lost: each one that ends reports once, and says where it stopped.
+5. No step runs twice in one registration, as far as one watch has heard. A new watch doesn't know which steps ran before it, so after a restart they can run again.
+6. No playbook is lost: each one that ends reports once, and says where it stopped. That stops at a restart, when nothing reports, and where memory runs out as a report is delivered.
 
 ## Other rules
+- A playbook that has stopped stays stopped, even if its unit registers again. The operator may attach it again.
+- A step is known by its name and serial. So a playbook is refused if one of its steps has already started in the unit's present registration, even a step that failed. To repeat one on purpose, give it another name.
+- A step's failure cancels the remaining steps.
+- A panic in the terminal's provider, or in the code that takes orders, counts as a restart: no further step starts, and nothing reports. A failure there, or a panic in a step or in `on_end`, loses no other report.
 - A unit that drops out of operational state without deregistering is reported as `registered`. Its running step goes on, and the next one waits for it to be operational again.
 - A deregistration cancels a playbook even if the unit was never operational.
 - The watch gets a millisecond to hear from the terminal before each step starts, and another after it returns. So a step that returns just as its unit's deregistration arrives is recorded as interrupted.
