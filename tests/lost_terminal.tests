@@ -107,3 +107,45 @@ test "an order for a unit that's up is carried out, whatever became of the earli
 
   expect Journal.lines().count(line => line.ends_with("completed: vlan done")) == 2
 }
+
+// The deregistration is among the events that the drop loses.
+fn unplug_in_a_gap(serial: onu.Serial) {
+  onu.Line.queue([Event { serial, state: :deregistered }])
+  onu.drop_connection()
+}
+
+test "steps can run again if their unit left in the gap, and not if it stayed" {
+  has_left = each(true, false)
+  onu.watch(desk => {
+    playbook = slow_steps(["vlan", "billing"])
+    desk.attach(ann(), playbook, note)
+    onu.plug_in(ann())
+    wait(5s)
+    if has_left { unplug_in_a_gap(ann()) } else { onu.drop_connection() }
+    wait(1h)
+    expect Journal.lines().last()
+      == "HWTC0000000A terminal_lost: vlan interrupted, billing canceled"
+
+    onu.plug_in(ann())
+    if has_left {
+      expect desk.attach(ann(), playbook, note) succeeds
+      wait(1m)
+      expect Journal.lines().last() == "HWTC0000000A completed: vlan done, billing done"
+    } else {
+      expect desk.attach(ann(), playbook, note) fails :already_ran("vlan")
+    }
+  })
+}
+
+test "a waiting playbook is canceled if its unit left in the gap, even if no unit is left" {
+  onu.watch(desk => {
+    for serial in [ann(), bo()] { desk.attach(serial, slow_steps(["vlan", "billing"]), note) }
+    onu.send([Event { serial: ann(), state: :registered }])
+    unplug_in_a_gap(ann())
+    wait(1h)
+    expect Journal.lines() == ["HWTC0000000A deregistered: vlan canceled, billing canceled"]
+    onu.plug_in(bo())
+  })
+
+  expect Journal.lines().last() == "ALCL0000000B completed: vlan done, billing done"
+}
