@@ -21,7 +21,7 @@ type Action =
   | break_down(Customer)
   | plug_in(Customer)
   | send(Batch)
-  | drop_connection
+  | drop_connection(missed: Batch)
 
 type Actions = List<Action> where it.size <= 24
 
@@ -94,6 +94,12 @@ fn Model.hear(edit self, state: UnitState) {
   }
 }
 
+// Of the states that the unit went through in a gap, only the last shows afterward.
+fn Model.miss(edit self, states: [UnitState]) {
+  if @steps().any(step => step.status != :pending) { @end(:terminal_lost) }
+  if states.last() is some(state) and state != @state { @hear(state) }
+}
+
 // Tells a unit's running step how to end.
 shared port Valves = Orders { order, take_order }
 
@@ -125,6 +131,10 @@ fn attach(desk: Desk, serial: Serial, names: [Text]) -> Refusal? {
   none
 }
 
+fn events_of(batch: Batch) -> List<Event> {
+  batch.map(((customer, state)) => Event { serial: serial_of(customer), state })
+}
+
 fn act(desk: Desk, edit models: [Model], action: Action) {
   match action {
     :attach(customer, steps) => {
@@ -148,13 +158,15 @@ fn act(desk: Desk, edit models: [Model], action: Action) {
       models[Int(customer)].hear(:operational)
     }
     :send(batch) => {
-      onu.send(batch.map(((customer, state)) => Event { serial: serial_of(customer), state }))
+      onu.send(events_of(batch))
       for (customer, state) in batch { models[Int(customer)].hear(state) }
     }
-    :drop_connection => {
+    :drop_connection(missed) => {
+      events = events_of(missed)
+      onu.Line.queue(events)
       onu.drop_connection()
       for edit model in models {
-        if model.steps().any(step => step.status != :pending) { model.end(:terminal_lost) }
+        model.miss(events.filter(event => event.serial == model.serial).map(event => event.state))
       }
     }
   }
