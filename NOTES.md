@@ -2,7 +2,6 @@
 
 ## Open questions
 - **Should there be a limit on how many playbooks are attached?** Here there's none. Near the process's memory limit, `attach` panics, and `on_end` may be stopped, with only a line in the log. A limit would refuse orders before that.
-- **Has a unit deregistered if the terminal doesn't mention it after a loss?** Here it hasn't, since a provider may give the states in several batches. So when it registers again, the steps that ran before are still refused, and a playbook that hadn't begun runs instead of being canceled. To count it as deregistered, the port would have to mark where the states end.
 - **Should a deregistration cancel the playbook of a unit that wasn't registered?** Here any that's heard after `attach` does, even one that the terminal repeats. It could be ignored instead, and the playbook would go on waiting.
 - **May a step end the whole watch?** Here one does if it stops its own run, by `runs.current()`, and every playbook then reports `watch_ended`. It could end just its own playbook, as `withdraw` does.
 
@@ -11,7 +10,7 @@
 2. No step starts while its unit is out of operational state.
 3. Steps run one at a time and in order, and none starts unless all those before it are done.
 4. After a deregistration no further step of that playbook starts, and the step that was running is recorded as interrupted, never as done.
-5. No step runs twice in one registration, as far as one watch has heard. A new watch doesn't know which steps ran before it, so after a restart they can run again.
+5. No step runs twice in one registration, as far as one watch has heard. A new watch doesn't know which steps ran before it, so after a restart they can run again. Within a watch, a unit's steps may run again only after it has deregistered, or was missing from states that the provider called complete. A loss alone never allows it.
 6. No playbook is lost: each one that ends reports once, and says where it stopped. That stops at a restart, when nothing reports, and where memory runs out as a report is delivered.
 
 ## Other rules
@@ -26,6 +25,8 @@
 - A serial takes another playbook only once the last one's step has returned, so that the two never overlap. `on_end` may attach it.
 - `withdraw` waits for the running step only until its own caller is canceled or out of time. So a step that withdraws its own playbook doesn't wait for itself, except inside `as_cleanup` or `tasks.uncanceled`, where it waits out all the time that those allow.
 - When events are lost, no unit counts as operational until the terminal says so again, and it's asked again after a second. A playbook that hasn't begun goes on waiting.
+- When the provider answers `complete`, each unit that was last known as registered or operational, and hasn't been mentioned since the latest loss, deregisters. That also cancels an order that was attached during the gap. If the provider never says so, no unit is taken to have left.
+- A unit that leaves and comes back within one gap is still in the same registration, for all that the watch knows.
 - A cancel of the watch stops every playbook at once, even if the provider or the code that takes orders is still cleaning up.
 - Steps have no time limit and aren't retried.
 - Each serial's latest report is kept for as long as the watch lasts.

@@ -47,27 +47,28 @@ A report has each step's status, `stopped_at()` for the first that isn't done, a
 | `completed` | Every step is done. |
 | `failed(reason)` | A step failed. |
 | `crashed` | A step panicked, or memory ran out. |
-| `deregistered` | The unit deregistered. |
-| `terminal_lost` | Your provider answered `lost`, or anything else but `events`, after the first step had started, so a deregistration may have been missed. |
+| `deregistered` | The unit deregistered, or was missing from states that your provider called `complete`. |
+| `terminal_lost` | Your provider answered `lost`, or anything else but `events` or `complete`, after the first step had started, so a deregistration may have been missed. |
 | `withdrawn` | You withdrew it. |
 | `watch_ended` | The watch was canceled, or your code in it failed. |
 
 - A step is interrupted by canceling its waits, so one that's `interrupted` or has `failed` may still have taken effect.
 - The package knows a unit's state only from the events that have reached it. Have your provider pass on all that it holds at each call, and every deregistration. When it's asked `from_scratch`, it has to begin with the state of each unit that's registered.
+- Have it answer `complete` once it has given all of those states, even if there were none. Each unit that was registered, and that it hasn't mentioned since the latest loss, then deregisters. If it never says so, a unit that left during a loss never counts as gone.
 - No event is read while code holds the watch's core, so other units' steps may then start on old news. Put a step's long computing in `cores.compute`, and its blocking calls on another thread.
 - Playbooks are kept in memory, and take about 12 KB each while a step runs. Leave room for all of them to run at once, as after a power cut, because near the memory limit `attach` panics and reports are lost.
 - After a restart, attach your open orders again. The package doesn't know which steps have run, so leave those out, or make them safe to repeat.
 - Steps run as tasks on the watch's core, so a provider that they change has to be a `shared type`.
 
 ## Testing your playbooks
-`with onu` gives a test a fake terminal. Inside `watch`, drive it with `onu.plug_in`, `onu.unplug`, `onu.send` and `onu.drop_connection`. A second `watch` in the same test is told each unit's state, as after a restart. demo/main.tests has an example.
+`with onu` gives a test a fake terminal. Inside `watch`, drive it with `onu.plug_in`, `onu.unplug`, `onu.send` and `onu.drop_connection`. Each time that it's asked from scratch, it gives the states and then answers `complete`. To have a unit leave during a loss, pass its deregistration to `onu.Line.queue`, and then drop the connection. A second `watch` in the same test is told each unit's state, as after a restart. demo/main.tests has an example.
 
 ## What's proved
 **Serials.** A serial is accepted exactly when it's four letters and eight hexadecimal digits, and two name the same unit exactly when they differ only in case.
 
-**The record that's kept for each unit,** which decides when a step starts (core/unit.stet, core/progress.stet, proved.stet). It goes by the events that this watch has heard, so for the record a registration lasts until a deregistration is heard:
+**The record that's kept for each unit,** which decides when a step starts (core/unit.stet, core/progress.stet, proved.stet). It goes by the events that this watch has heard, so for the record a registration lasts until a deregistration is heard, or the unit is missing from complete states:
 - It lets a step start exactly when the unit is operational, the playbook hasn't ended and no step is running, and only when all the earlier steps are done.
-- It never lets two steps with the same name start in one registration, even in different playbooks. After a deregistration it lets that step run again.
+- It never lets two steps with the same name start in one registration, even in different playbooks, and however often the terminal is lost. After a deregistration it lets that step run again.
 - A deregistration marks the running step as interrupted and those after it as canceled. Once a playbook has ended, no step of it starts and its record never changes.
 - A step is marked as done exactly if it was still running and didn't fail. If it failed, the playbook ends with that reason. Only such a step shows as `failed`, and one that was running at any other ending shows as `interrupted`.
 - A stop ends a playbook with the reason given, unless it had ended already.
@@ -78,11 +79,12 @@ A report has each step's status, `stopped_at()` for the first that isn't done, a
 - An event, or a call that names a serial, changes that unit's record and no other.
 - A batch is taken whole and in order. A unit's last event gives its state, and a deregistration anywhere in the batch stops its playbook.
 - When events are lost, no unit stays operational, and every playbook that has begun is stopped. When the watch closes, every playbook is stopped, and no more are accepted.
-- A unit that has had a playbook is never forgotten, and it's signaled at each of its events, each loss, and when its playbook is stopped or makes way for another.
+- When the states are complete, each unit that was registered and hasn't been mentioned since the latest loss deregisters, and no other changes.
+- A unit that has had a playbook is never forgotten, and it's signaled at each of its events, each loss, when it's found missing, and when its playbook is stopped or makes way for another.
 
 **The calls that the tasks make** (core/playbook.stet, onu.stet):
 - A playbook's task runs a step just when the record has started that step, and once for each start. When the step returns, and not before, the task tells the record whether it failed.
-- Each batch from the terminal is passed to the records as it came, and so is each loss, before the terminal is asked again. A good answer is never taken for a loss. The terminal is asked `from_scratch` exactly at the first call and after each loss.
+- Each batch from the terminal is passed to the records as it came, and so is each loss and each `complete`, before the terminal is asked again. A good answer is never taken for a loss, and no other for `complete`. The terminal is asked `from_scratch` exactly at the first call and after each loss.
 
 These proofs say what a call does if it returns, and which calls come before which. They don't say that a task gets to run or how soon, or cover what your steps, `on_end` and provider do.
 

@@ -18,7 +18,8 @@ pub fn send(events: [Event]) {
   wait_until_heard()
 }
 
-// Loses the events that are queued. The watch connects again, and is told each unit's state.
+// Loses the events that are queued. The watch connects again, and is told each unit's state,
+// and then that those are complete. So a unit whose deregistration was queued leaves in the gap.
 pub fn drop_connection() {
   Line.drop()
   wait_until_heard()
@@ -29,10 +30,12 @@ fn wait_until_heard() { _ = Line.changed().wait_until(() => Line.is_heard()) }
 // `Line.queue(events)` doesn't wait, so it can also set the scene before a watch begins.
 pub shared port Line = Fiber { queue, drop, changed, is_heard, start_over, ask, hang_up }
 
-// `is_listening` says that the watch has taken in its last answer, and is waiting for another.
+// - `opening` is what's left of the answers that follow a call from scratch.
+// - `is_listening` says that the watch has taken in its last answer, and is waiting for another.
 pub type Fiber {
   changed_key: tasks.Notify,
   registered: Map<Serial, UnitState> = Map(),
+  opening: List<Terminal.next_events> = [],
   queued: List<Event> = [],
   is_dropped: Bool = false,
   is_listening: Bool = false,
@@ -60,14 +63,17 @@ fn Fiber.drop(edit self) {
 
 fn Fiber.hang_up(edit self) {
   @is_listening = false
+  @opening = []
   @queued = []
 }
 
-// Has the next answer give each unit's present state. One with events queued needs only those.
+// Has the next answers give each unit's present state, and say that those are complete. A unit with
+// events queued needs only those.
 fn Fiber.start_over(edit self) {
   mentioned = Set.of(@queued.map(event => event.serial))
   present = @registered.map((serial, state) => Event { serial, state })
-  @queued = present.filter(event => not mentioned.has(event.serial)) + @queued
+  states = present.filter(event => not mentioned.has(event.serial)) + replace(edit @queued, [])
+  @opening = if states.is_empty() { [:complete] } else { [:events(states), :complete] }
 }
 
 fn Fiber.changed(self) -> tasks.Notify { @changed_key }
@@ -80,6 +86,11 @@ fn Fiber.ask(edit self) -> Terminal.next_events? {
     @is_dropped = false
     @hang_up()
     return :lost
+  }
+
+  if not @opening.is_empty() {
+    @is_listening = false
+    return @opening.remove(0)
   }
 
   if not @queued.is_empty() {

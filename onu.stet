@@ -29,11 +29,13 @@ const reconnect_delay = 1s
 pub port Terminal {
   // Waits for an event, and returns all that have arrived, oldest first. Answer `lost` if some may
   // have been missed, as when a connection drops, and connect again at the next call. Any answer
-  // but `events` counts as that, so don't time out on a terminal that's only quiet.
+  // but `events` or `complete` counts as that, so don't time out on a terminal that's only quiet.
   //
   // `from_scratch` says that the watch knows no unit's state, as at its first call and after a
-  // loss. Then begin with the present state of each unit that's registered.
-  next_events(from_scratch: Bool) within forever -> events(List<Event>) | lost
+  // loss. Then begin with the present state of each unit that's registered, in as many answers as
+  // you like. Once you've given them all, even if there are none, answer `complete`, and each unit
+  // that you've left out since the loss deregisters. Without that, none is taken to have left.
+  next_events(from_scratch: Bool) within forever -> events(List<Event>) | complete | lost
 }
 
 // Where playbooks are attached while a watch lasts. Tasks, steps and `on_end` may all use it.
@@ -116,20 +118,29 @@ fn listen() {
     }
   }
 
-  // No playbook is stopped for a loss that didn't happen.
-  claim before Units.lose_sight { not (last Terminal.next_events returned :events(_)) }
+  claim before Terminal.next_events {
+    after Terminal.next_events returned :complete { Units.regain_sight called }
+  }
+
+  // No playbook is stopped for a loss that didn't happen, or for states that may be incomplete.
+  claim before Units.lose_sight {
+    not (last Terminal.next_events returned :events(_) | :complete)
+  }
+
+  claim before Units.regain_sight { last Terminal.next_events returned :complete }
 
   // The terminal is asked for every state just when the watch has none.
   claim before Terminal.next_events(from_scratch) {
-    from_scratch == not (last Terminal.next_events returned :events(_))
+    from_scratch == not (last Terminal.next_events returned :events(_) | :complete)
   }
 
   var is_in_touch = false
   while tasks.may_wait() {
     answer = Terminal.next_events(from_scratch: not is_in_touch)
-    is_in_touch = answer is :events(_)
+    is_in_touch = answer is :events(_) | :complete
     match answer {
       :events(events) => Units.hear(events)
+      :complete => Units.regain_sight()
       :lost | :timed_out | :malformed | :canceled => {
         if tasks.is_canceled() { return }
         Units.lose_sight()

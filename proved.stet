@@ -4,13 +4,15 @@
 import ./core/progress { Interruption }
 import ./core/unit { Unit }
 
-// All that can happen to a unit within one registration.
+// All that can happen to a unit.
 pub type Call =
   | attach(List<Text>)
   | detach
   | come_up
   | drop_out
+  | leave
   | lose_sight
+  | regain_sight
   | start_step
   | finish_step(Text?)
   | stop(Interruption)
@@ -22,7 +24,9 @@ fn apply(edit unit: Unit, call: Call) -> Text? {
     :detach => unit.detach()
     :come_up => unit.hear(:operational)
     :drop_out => unit.hear(:registered)
+    :leave => unit.hear(:deregistered)
     :lose_sight => unit.lose_sight()
+    :regain_sight => unit.regain_sight()
     :finish_step(failure) => unit.finish_step(failure)
     :stop(why) => unit.stop(why)
     :start_step => {
@@ -34,14 +38,19 @@ fn apply(edit unit: Unit, call: Call) -> Text? {
   none
 }
 
-// Nobody is billed twice: however many playbooks are attached, no step starts a second time.
+// Nobody is billed twice: however many playbooks are attached, and however often the terminal is
+// lost, no step starts a second time until its unit has left or is missing from complete states.
 pub fn starts_of_one_step(take unit: Unit, calls: [Call], name: Text) -> Int {
   claim result <= 1
 
-  var starts = 0
+  var starts = 0, is_mentioned = true
   for call in calls {
     invariant starts == 0 or (starts == 1 and unit.ran.has(name))
+    invariant if starts == 1 and is_mentioned { unit.presence != :unconfirmed }
 
+    if call is :leave or (call is :regain_sight and not is_mentioned) { starts = 0 }
+    if call is :lose_sight { is_mentioned = false }
+    if call is :come_up | :drop_out { is_mentioned = true }
     if apply(edit unit, call) == name { starts += 1 }
   }
 

@@ -48,6 +48,7 @@ pub fn attach(serial: Serial, take playbook: Playbook, take on_end: later fn(Rep
   // A playbook's task never speaks for the terminal.
   claim never uses Units.hear
   claim never uses Units.lose_sight
+  claim never uses Units.regain_sight
 
   // A limit may stop the caller at any line, and a serial that had no run would never be freed. So
   // the run starts first, and does nothing unless the record has accepted it by its next turn.

@@ -9,6 +9,16 @@ import ./progress { Interruption, Outcome, Progress }
 // still being ranged or because it has dropped out of operational state.
 pub type UnitState = registered | operational | deregistered
 
+// What the watch knows of a unit. One that's `unconfirmed` was registered or operational before the
+// latest loss, and hasn't been mentioned since.
+pub type Presence = absent | unconfirmed | registered | operational
+
+pub table presence_of(state: UnitState) -> Presence {
+  :registered   => :registered
+  :operational  => :operational
+  :deregistered => :absent
+}
+
 pub type Refusal =
   | already_attached
   | repeated_step(name: Text)
@@ -31,7 +41,7 @@ Refusal is Shown {
 // - `is_attached` stays true after that has ended, until its last step has returned. So an
 //   interrupted step never overlaps the next playbook's.
 pub type Unit {
-  pub readonly is_operational: Bool = false,
+  pub readonly presence: Presence = :absent,
   pub readonly ran: Set<Text> = Set(),
   pub readonly latest: Progress? = none,
   pub readonly is_attached: Bool = false,
@@ -42,20 +52,18 @@ pub type Unit {
       and every at in playbook.started..playbook.names.size { not @ran.has(playbook.names[at]) }
   }
 
-  claim if @latest is none {
-    not @is_attached and every name: Text { not @ran.has(name) }
-  }
+  claim if @latest is none { not @is_attached and identical(@ran, Set()) }
 
   // Only the terminal's word makes a unit operational, or lets a step run again.
-  claim every method except [hear] {
-    (old @is_operational or not @is_operational) and every name: Text {
+  claim every method except [hear, regain_sight] {
+    (old @presence == :operational or @presence != :operational) and every name: Text {
       if (old @ran).has(name) { @ran.has(name) }
     }
   }
 
   // Nothing else holds a unit's steps up, either.
-  claim every method except [hear, lose_sight] { @is_operational == old @is_operational }
-  claim every method except [hear, start_step] { identical(@ran, old @ran) }
+  claim every method except [hear, lose_sight, regain_sight] { @presence == old @presence }
+  claim every method except [hear, regain_sight, start_step] { identical(@ran, old @ran) }
 
   // Only `detach` makes way for another playbook, and only `attach` changes which steps there are.
   claim every method except [attach, detach] { @is_attached == old @is_attached }
@@ -104,9 +112,10 @@ pub fn Unit.has_ended(self) -> Bool {
 }
 
 pub fn Unit.can_start_step(self) -> Bool {
-  claim result == (@is_operational and not has_ended(@latest) and started(@latest) == done(@latest))
+  claim result
+    == (@presence == :operational and not has_ended(@latest) and started(@latest) == done(@latest))
 
-  @is_operational and @latest is some(playbook) and playbook.is_ready()
+  @presence == :operational and @latest is some(playbook) and playbook.is_ready()
 }
 
 pub spec fn Unit.accepts(self, names: [Text]) -> Bool {
@@ -154,7 +163,7 @@ pub fn Unit.detach(edit self) {
 
 // Takes in the state that the terminal has reported.
 pub fn Unit.hear(edit self, state: UnitState) {
-  claim @is_operational == (state == :operational)
+  claim @presence == presence_of(state)
   claim if state != :deregistered { @latest == old @latest and identical(@ran, old @ran) }
   claim if state == :deregistered {
     is_stopped(old @latest, @latest, :deregistered) and every name: Text { not @ran.has(name) }
@@ -170,7 +179,7 @@ pub fn Unit.hear(edit self, state: UnitState) {
     }
   }
 
-  @is_operational = state == :operational
+  @presence = presence_of(state)
   if state == :deregistered {
     @stop(:deregistered)
     @ran = Set()
@@ -180,17 +189,33 @@ pub fn Unit.hear(edit self, state: UnitState) {
 // Takes in that events may have been missed. One may have been a deregistration, so a playbook that
 // has begun can't go on. It may also not have been, so the steps that have run are remembered.
 pub fn Unit.lose_sight(edit self) {
-  claim not @is_operational
+  claim @presence == if old @presence == :absent { :absent } else { :unconfirmed }
   claim if started(old @latest) > 0 { has_ended(@latest) } else { @latest == old @latest }
   claim if started(old @latest) > 0 { is_stopped(old @latest, @latest, :terminal_lost) }
 
-  @is_operational = false
+  if @presence != :absent { @presence = :unconfirmed }
   if @latest is some(playbook) and playbook.started > 0 { @stop(:terminal_lost) }
+}
+
+// An unconfirmed unit deregisters, and any other stays as it is.
+pub spec fn has_regained_sight(before: Unit, after: Unit) -> Bool {
+  if before.presence != :unconfirmed { return identical(after, before) }
+  after.presence == :absent
+    and after.is_attached == before.is_attached
+    and is_stopped(before.latest, after.latest, :deregistered)
+    and every name: Text { not after.ran.has(name) }
+}
+
+// Takes in that the terminal has now given the state of every unit that's registered.
+pub fn Unit.regain_sight(edit self) {
+  claim has_regained_sight(old self, self)
+
+  if @presence == :unconfirmed { @hear(:deregistered) }
 }
 
 // The next step starts exactly when the unit is operational and the playbook is between steps.
 pub spec fn has_started_step(before: Unit, after: Unit, position: Size?) -> Bool {
-  may_start = before.is_operational
+  may_start = before.presence == :operational
     and not has_ended(before.latest)
     and started(before.latest) == done(before.latest)
   step = position else return not may_start and identical(after, before)
@@ -212,7 +237,7 @@ pub spec fn has_started_step(before: Unit, after: Unit, position: Size?) -> Bool
 pub fn Unit.start_step(edit self) -> Size? {
   claim has_started_step(old self, self, result)
 
-  if not @is_operational { return none }
+  if @presence != :operational { return none }
   edit playbook = @latest else return none
   step = try playbook.start_step()
   @ran.add(playbook.names[step])

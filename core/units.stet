@@ -5,7 +5,10 @@ must only panic explicitly
 import tasks
 import ./progress { Interruption, Progress, Report }
 import ./serial { Serial }
-import ./unit { Refusal, Unit, UnitState, has_finished_step, has_started_step, is_stopped }
+import ./unit {
+  Presence, Refusal, Unit, UnitState, has_finished_step, has_regained_sight, has_started_step,
+  is_stopped, presence_of,
+}
 
 pub data Event { serial: Serial, state: UnitState }
 
@@ -14,6 +17,8 @@ pub type Ticket { number: Int }
 
 // `changed` wakes the tasks that wait for this unit alone, and `ticket` is its latest playbook's.
 type Entry { unit: Unit, changed: tasks.Notify, ticket: Ticket? = none }
+
+fn Entry.is_blank(self) -> Bool { @unit.presence == :absent and @unit.latest is none }
 
 pub type Tracker {
   entries: Map<Serial, Entry> = Map(),
@@ -35,12 +40,10 @@ pub type Tracker {
 
   // Only the terminal's word changes a unit's state, or lets a step run again, and only `detach`
   // makes way for another playbook.
-  claim every method except [hear, lose_sight, entry] {
-    every serial: Serial {
-      @unit(serial).is_operational == (old self).unit(serial).is_operational
-    }
+  claim every method except [hear, lose_sight, regain_sight, entry] {
+    every serial: Serial { @unit(serial).presence == (old self).unit(serial).presence }
   }
-  claim every method except [hear, start_step, entry] {
+  claim every method except [hear, regain_sight, start_step, entry] {
     every serial: Serial { identical(@unit(serial).ran, (old self).unit(serial).ran) }
   }
   claim every method except [attach, detach, entry] {
@@ -84,7 +87,7 @@ spec fn Tracker.has_woken(self, serial: Serial) -> Bool {
 // state, and a deregistration anywhere among them stops its playbook and ends its registration.
 spec fn has_heard(before: Unit, after: Unit, serial: Serial, events: [Event]) -> Bool {
   has_left = any event in events { event.serial == serial and event.state == :deregistered }
-  after.is_operational == is_operational_after(before.is_operational, serial, events)
+  after.presence == presence_after(before.presence, serial, events)
     and after.is_attached == before.is_attached
     and if has_left {
       is_stopped(before.latest, after.latest, :deregistered)
@@ -94,15 +97,16 @@ spec fn has_heard(before: Unit, after: Unit, serial: Serial, events: [Event]) ->
     }
 }
 
-spec fn is_operational_after(at_first: Bool, serial: Serial, events: [Event]) -> Bool {
+spec fn presence_after(at_first: Presence, serial: Serial, events: [Event]) -> Presence {
   last = events.last() else return at_first
-  if last.serial == serial { return last.state == :operational }
-  is_operational_after(at_first, serial, events[..events.size - 1])
+  if last.serial == serial { return presence_of(last.state) }
+  presence_after(at_first, serial, events[..events.size - 1])
 }
 
 pub shared port Units = Tracker {
   hear,
   lose_sight,
+  regain_sight,
   new_ticket,
   attach,
   has_accepted,
@@ -153,14 +157,16 @@ fn Tracker.hear(edit self, events: [Event]) {
     edit entry = @entries.get_or_insert_by(event.serial, new_entry)
     entry.unit.hear(event.state)
     wake(entry.changed)
-    if event.state == :deregistered and entry.unit.latest is none {
-      _ = @entries.swap_remove(event.serial)
-    }
+    if entry.is_blank() { _ = @entries.swap_remove(event.serial) }
   }
 }
 
 fn Tracker.lose_sight(edit self) {
-  claim every serial: Serial { not @unit(serial).is_operational }
+  claim every serial: Serial {
+    was_absent = (old self).unit(serial).presence == :absent
+    @unit(serial).presence == if was_absent { :absent } else { :unconfirmed }
+  }
+
   claim every serial: Serial {
     before = (old self).latest(serial)
     if (before?.started else 0) > 0 {
@@ -176,6 +182,21 @@ fn Tracker.lose_sight(edit self) {
     entry.unit.lose_sight()
     wake(entry.changed)
   }
+}
+
+// Deregisters each unit that the terminal has left out of its states since the latest loss.
+fn Tracker.regain_sight(edit self) {
+  claim every serial: Serial { has_regained_sight((old self).unit(serial), @unit(serial)) }
+  claim every serial: Serial {
+    if (old self).unit(serial).presence == :unconfirmed { @has_woken(serial) }
+  }
+
+  for _, edit entry in @entries {
+    if entry.unit.presence == :unconfirmed { wake(entry.changed) }
+    entry.unit.regain_sight()
+  }
+
+  @entries.retain((_, entry) => not entry.is_blank())
 }
 
 fn Tracker.new_ticket(edit self) -> Ticket {

@@ -6,3 +6,12 @@ test "a unit that never had a playbook takes no room once it has left" {
   tracker.hear([Event { serial, state: :deregistered }])
   expect tracker.entries.is_empty()
 }
+
+test "nor does one that left while the terminal was lost" {
+  var tracker = Tracker.new()
+  tracker.hear([Event { serial: Serial.parse("HWTC00000001"), state: :operational }])
+  tracker.lose_sight()
+  expect tracker.entries.size == 1
+  tracker.regain_sight()
+  expect tracker.entries.is_empty()
+}

@@ -40,6 +40,11 @@ test "after a drop, it gives the present state of each unit that's registered, a
   onu.Line.drop()
   expect onu.Terminal.next_events(from_scratch: false) is :lost
   expect next_batch(from_scratch: true).sorted_by(event => event.serial) == present
+  if not present.is_empty() {
+    expect onu.Terminal.next_events(from_scratch: false) is :complete
+  }
+
+  expect onu.Terminal.next_events.calls.last()?.result is some(:complete)
 }
 
 test "a unit that's only registered is reported again when the watch reconnects" {
@@ -49,8 +54,18 @@ test "a unit that's only registered is reported again when the watch reconnects"
     onu.drop_connection()
   })
 
-  expect onu.Terminal.next_events.calls.filter_map(call => call.result).first_items(3)
-    == [:events([registered]), :lost, :events([registered])]
+  expect onu.Terminal.next_events.calls.filter_map(call => call.result).first_items(5)
+    == [:events([registered]), :complete, :lost, :events([registered]), :complete]
+}
+
+test "an event that comes after the states isn't taken for one of them" {
+  up = Event { serial: ann(), state: :operational }
+  later = Event { serial: bo(), state: :operational }
+  onu.Line.queue([up])
+  expect next_batch(from_scratch: true) == [up]
+  onu.Line.queue([later])
+  expect onu.Terminal.next_events(from_scratch: false) is :complete
+  expect next_batch() == [later]
 }
 
 test "plugging in registers a unit and then makes it operational" {

@@ -18,6 +18,8 @@ pub fn ann() -> Serial { Serial.parse("HWTC0000000A") }
 
 pub fn bo() -> Serial { Serial.parse("ALCL0000000B") }
 
+pub fn cy() -> Serial { Serial.parse("ZTEG0000000C") }
+
 pub fn wait(time: Duration) { _ = tasks.sleep(time) }
 
 pub fn note(report: Report) { Journal.add("{report}") }

@@ -1,6 +1,6 @@
 import onu { Event }
 import tasks
-import ./helpers { Journal, Lines, ann, bo, note, slow_steps, wait }
+import ./helpers { Journal, Lines, ann, bo, cy, note, slow_steps, wait }
 
 with onu, Journal = Lines.new()
 
@@ -148,4 +148,70 @@ test "a waiting playbook is canceled if its unit left in the gap, even if no uni
   })
 
   expect Journal.lines().last() == "ALCL0000000B completed: vlan done, billing done"
+}
+
+// Gives an answer each minute, until it has none left.
+type Scripted { answers: List<onu.Terminal.next_events> }
+
+Scripted is onu.Terminal {
+  fn next_events(edit self, _from_scratch: Bool) -> onu.Terminal.next_events {
+    delay = if @answers.is_empty() { forever } else { 1m }
+    if tasks.sleep(delay) is :woke { @answers.remove(0) } else { :canceled }
+  }
+}
+
+fn states(serials: [onu.Serial], state: onu.UnitState) -> onu.Terminal.next_events {
+  :events(serials.map(serial => Event { serial, state }))
+}
+
+test "a unit that's left out of the states leaves when they're called complete, and only then" {
+  says_complete = each(true, false)
+  serials = [ann(), bo(), cy()]
+  var answers: List<onu.Terminal.next_events> = [
+    states(serials, :registered),
+    :lost,
+    states([ann()], :operational),
+    states([bo()], :operational),
+  ]
+  if says_complete { answers.push(:complete) }
+
+  with onu.Terminal = Scripted { answers } {
+    onu.watch(desk => {
+      for serial in serials { desk.attach(serial, slow_steps(["vlan", "billing"]), note) }
+      wait(5m)
+      expect serials.map(serial => desk.report(serial)?.outcome) == [:completed, :completed, none]
+      wait(2s)
+      if says_complete {
+        expect Journal.lines().last()
+          == "ZTEG0000000C deregistered: vlan canceled, billing canceled"
+      } else {
+        wait(24h)
+        expect desk.withdraw(cy())
+      }
+    })
+  }
+}
+
+test "complete states touch only the units that haven't been mentioned since the latest loss" {
+  answers: List<onu.Terminal.next_events> = [
+    states([ann(), bo()], :registered),
+    :complete,
+    :lost,
+    states([ann()], :registered),
+    :lost,
+    states([bo()], :registered),
+    :complete,
+    :complete,
+  ]
+
+  with onu.Terminal = Scripted { answers } {
+    onu.watch(desk => {
+      for serial in [ann(), bo(), cy()] { desk.attach(serial, slow_steps(["vlan"]), note) }
+      wait(7m)
+      expect Journal.lines().is_empty()
+      wait(1h)
+      expect Journal.lines() == ["HWTC0000000A deregistered: vlan canceled"]
+      expect desk.withdraw(bo()) and desk.withdraw(cy())
+    })
+  }
 }

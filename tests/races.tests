@@ -63,6 +63,10 @@ fn expect_one_report_each() {
   expect reported.sorted() == Witness.accept.calls.map(call => call.args.order).sorted()
 }
 
+fn is_registered(states: [UnitState?]) -> Bool {
+  states.last_where(state => state is not none) is some(some(:registered | :operational))
+}
+
 // Returns what the terminal has said of a unit so far, with none for each gap in its events.
 fn history(serial: Serial) -> List<UnitState?> {
   var states = List<UnitState?>()
@@ -70,6 +74,9 @@ fn history(serial: Serial) -> List<UnitState?> {
     match call.result {
       some(:events(events)) => for event in events {
         if event.serial == serial { states.push(event.state) }
+      }
+      some(:complete) => if states.last() is some(none) and is_registered(states) {
+        states.push(:deregistered)
       }
       some(_) => states.push(none)
       none => {}
