@@ -136,3 +136,32 @@ test "a playbook that on_end has attached is interrupted at once, like any other
       == ["start vlan", "abandon vlan", "HWTC0000000A deregistered: vlan interrupted"]
   })
 }
+
+test "a repeated deregistration leaves a new order waiting" {
+  onu.watch(desk => {
+    onu.plug_in(ann())
+    onu.unplug(ann())
+    desk.attach(ann(), slow_steps(["vlan", "billing"]), note)
+    onu.unplug(ann())
+    wait(1h)
+    expect Journal.lines().is_empty()
+    onu.plug_in(ann())
+  })
+
+  expect Journal.lines().last() == "HWTC0000000A completed: vlan done, billing done"
+}
+
+test "a unit that has never been heard of can't deregister until it has registered" {
+  onu.watch(desk => {
+    desk.attach(bo(), slow_steps(["vlan", "billing"]), note)
+    onu.unplug(bo())
+    wait(1h)
+    expect Journal.lines().is_empty()
+    onu.send([
+      Event { serial: bo(), state: :registered },
+      Event { serial: bo(), state: :deregistered },
+    ])
+  })
+
+  expect Journal.lines() == ["ALCL0000000B deregistered: vlan canceled, billing canceled"]
+}
