@@ -74,6 +74,18 @@ pub fn leaving_is_final(take unit: Unit, calls: [Call]) -> Bool {
   unit.latest?.done == done_before
 }
 
+// No order is canceled by mistake: while a unit hasn't been heard to register, either ever or since
+// it last left, nothing that the terminal says makes a new order report `deregistered`.
+pub fn is_canceled_while_absent(take unit: Unit, names: List<Text>, calls: [Call]) -> Bool {
+  require unit.presence == :absent
+  require every call in calls { call is not :come_up | :drop_out | :stop(:deregistered) }
+  claim not result
+
+  unit.attach(names) catch _ { return false }
+  for call in calls { _ = apply(edit unit, call) }
+  unit.latest?.outcome == :deregistered
+}
+
 // Nobody is locked out: whatever has run before, a step can run once its unit has registered again.
 pub fn runs_after_registering_again(take unit: Unit, name: Text) -> Bool {
   claim result

@@ -87,17 +87,18 @@ fn Model.attach(edit self, names: [Text]) -> Refusal? {
 }
 
 fn Model.hear(edit self, state: UnitState) {
-  @state = state
-  if state == :deregistered {
+  if state == :deregistered and @state != :deregistered {
     @end(:deregistered)
     @ran = []
   }
+
+  @state = state
 }
 
 // Of the states that the unit went through in a gap, only the last shows afterward.
 fn Model.miss(edit self, states: [UnitState]) {
   if @steps().any(step => step.status != :pending) { @end(:terminal_lost) }
-  if states.last() is some(state) and state != @state { @hear(state) }
+  if states.last() is some(state) { @hear(state) }
 }
 
 // Tells a unit's running step how to end.
