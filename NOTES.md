@@ -2,7 +2,6 @@
 
 ## Open questions
 - **Should there be a limit on how many playbooks are attached?** Here there's none. Near the process's memory limit, `attach` panics, and `on_end` may be stopped, with only a line in the log. A limit would refuse orders before that.
-- **Should a deregistration cancel the playbook of a unit that wasn't registered?** Here any that's heard after `attach` does, even one that the terminal repeats. It could be ignored instead, and the playbook would go on waiting.
 - **May a step end the whole watch?** Here one does if it stops its own run, by `runs.current()`, and every playbook then reports `watch_ended`. It could end just its own playbook, as `withdraw` does.
 
 ## Rules that must always hold
@@ -12,6 +11,7 @@
 4. After a deregistration no further step of that playbook starts, and the step that was running is recorded as interrupted, never as done.
 5. No step runs twice in one registration, as far as one watch has heard. A new watch doesn't know which steps ran before it, so after a restart they can run again. Within a watch, a unit's steps may run again only after it has deregistered, or was missing from states that the provider called complete. A loss alone never allows it.
 6. No playbook is lost: each one that ends reports once, and says where it stopped. That stops at a restart, when nothing reports, and where memory runs out as a report is delivered.
+7. A unit that the watch never knew as registered never has its order canceled as `deregistered`.
 
 ## Other rules
 - A playbook that has stopped stays stopped, even if its unit registers again. The operator may attach it again.
@@ -19,7 +19,7 @@
 - A step's failure cancels the remaining steps.
 - A panic in the terminal's provider, or in the code that takes orders, counts as a restart: no further step starts, and nothing reports. A failure there, or a panic in a step or in `on_end`, loses no other report.
 - A unit that drops out of operational state without deregistering is reported as `registered`. Its running step goes on, and the next one waits for it to be operational again.
-- A deregistration cancels a playbook even if the unit was never operational.
+- A deregistration counts only if this watch has heard that the unit is registered or operational, and it hasn't deregistered since. Any other changes nothing. A loss doesn't make the watch forget that a unit was registered.
 - The watch gets a millisecond to hear from the terminal before each step starts, and another after it returns. So a step that returns just as its unit's deregistration arrives is recorded as interrupted.
 - A playbook attached to a unit that's already operational starts at once. One with no steps completes at once.
 - A serial takes another playbook only once the last one's step has returned, so that the two never overlap. `on_end` may attach it.

@@ -54,7 +54,8 @@ A report has each step's status, `stopped_at()` for the first that isn't done, a
 
 - A step is interrupted by canceling its waits, so one that's `interrupted` or has `failed` may still have taken effect.
 - The package knows a unit's state only from the events that have reached it. Have your provider pass on all that it holds at each call, and every deregistration. When it's asked `from_scratch`, it has to begin with the state of each unit that's registered.
-- Have it answer `complete` once it has given all of those states, even if there were none. Each unit that was registered, and that it hasn't mentioned since the latest loss, then deregisters. If it never says so, a unit that left during a loss never counts as gone.
+- A deregistration counts only if this watch has heard that the unit is registered or operational, so one that's repeated leaves a new order waiting.
+- Have your provider answer `complete` once it has given the state of every registered unit, even if there were none. Each unit that was registered, and that it hasn't mentioned since the latest loss, then deregisters. If it never says so, a unit that left during a loss never counts as gone.
 - No event is read while code holds the watch's core, so other units' steps may then start on old news. Put a step's long computing in `cores.compute`, and its blocking calls on another thread.
 - Playbooks are kept in memory, and take about 12 KB each while a step runs. Leave room for all of them to run at once, as after a power cut, because near the memory limit `attach` panics and reports are lost.
 - After a restart, attach your open orders again. The package doesn't know which steps have run, so leave those out, or make them safe to repeat.
@@ -69,7 +70,8 @@ A report has each step's status, `stopped_at()` for the first that isn't done, a
 **The record that's kept for each unit,** which decides when a step starts (core/unit.stet, core/progress.stet, proved.stet). It goes by the events that this watch has heard, so for the record a registration lasts until a deregistration is heard, or the unit is missing from complete states:
 - It lets a step start exactly when the unit is operational, the playbook hasn't ended and no step is running, and only when all the earlier steps are done.
 - It never lets two steps with the same name start in one registration, even in different playbooks, and however often the terminal is lost. After a deregistration it lets that step run again.
-- A deregistration marks the running step as interrupted and those after it as canceled. Once a playbook has ended, no step of it starts and its record never changes.
+- A deregistration of a unit that was registered, even before a loss, marks the running step as interrupted and those after it as canceled. Any other changes nothing. Once a playbook has ended, no step of it starts and its record never changes.
+- While a unit hasn't been heard to register, ever or since it last left, nothing that the terminal says makes a new order report `deregistered`.
 - A step is marked as done exactly if it was still running and didn't fail. If it failed, the playbook ends with that reason. Only such a step shows as `failed`, and one that was running at any other ending shows as `interrupted`.
 - A stop ends a playbook with the reason given, unless it had ended already.
 - A report has each step's status, and `stopped_at()` is the first that isn't done. It's none exactly when the playbook has completed.
@@ -77,7 +79,7 @@ A report has each step's status, `stopped_at()` for the first that isn't done, a
 
 **All the units' records together** (core/units.stet):
 - An event, or a call that names a serial, changes that unit's record and no other.
-- A batch is taken whole and in order. A unit's last event gives its state, and a deregistration anywhere in the batch stops its playbook.
+- A batch is taken whole and in order. A unit's last event gives its state, and a deregistration that counts, anywhere in the batch, stops its playbook.
 - When events are lost, no unit stays operational, and every playbook that has begun is stopped. When the watch closes, every playbook is stopped, and no more are accepted.
 - When the states are complete, each unit that was registered and hasn't been mentioned since the latest loss deregisters, and no other changes.
 - A unit that has had a playbook is never forgotten, and it's signaled at each of its events, each loss, when it's found missing, and when its playbook is stopped or makes way for another.

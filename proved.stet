@@ -60,6 +60,7 @@ pub fn starts_of_one_step(take unit: Unit, calls: [Call], name: Text) -> Int {
 // Once a unit has left, its playbook gets no further, even if the unit comes back and the step that
 // was running returns.
 pub fn leaving_is_final(take unit: Unit, calls: [Call]) -> Bool {
+  require unit.presence != :absent
   require every call in calls { call is not :attach(_) }
   claim result
 
@@ -88,6 +89,8 @@ pub fn is_canceled_while_absent(take unit: Unit, names: List<Text>, calls: [Call
 
 // Nobody is locked out: whatever has run before, a step can run once its unit has registered again.
 pub fn runs_after_registering_again(take unit: Unit, name: Text) -> Bool {
+  // An order that's still waiting for its unit keeps the serial, and is the one that will run.
+  require unit.presence != :absent or unit.has_ended()
   claim result
 
   unit.hear(:deregistered)

@@ -54,6 +54,9 @@ pub type Unit {
 
   claim if @latest is none { not @is_attached and identical(@ran, Set()) }
 
+  // A unit that isn't registered has nothing to repeat.
+  claim if @presence == :absent { identical(@ran, Set()) }
+
   // Only the terminal's word makes a unit operational, or lets a step run again.
   claim every method except [hear, regain_sight] {
     (old @presence == :operational or @presence != :operational) and every name: Text {
@@ -161,15 +164,18 @@ pub fn Unit.detach(edit self) {
   if @has_ended() { @is_attached = false }
 }
 
-// Takes in the state that the terminal has reported.
+// Takes in the state that the terminal has reported. A deregistration counts only if the unit was
+// registered, since a terminal may repeat one after a new playbook has been attached.
 pub fn Unit.hear(edit self, state: UnitState) {
+  spec has_left = state == :deregistered and old @presence != :absent
+
   claim @presence == presence_of(state)
-  claim if state != :deregistered { @latest == old @latest and identical(@ran, old @ran) }
-  claim if state == :deregistered {
+  claim if not has_left { @latest == old @latest and identical(@ran, old @ran) }
+  claim if has_left {
     is_stopped(old @latest, @latest, :deregistered) and every name: Text { not @ran.has(name) }
   }
 
-  claim if state == :deregistered and old @latest is some(before) and before.outcome is none {
+  claim if has_left and old @latest is some(before) and before.outcome is none {
     @latest is some(after) and after.outcome == :deregistered and every at in 0..before.names.size {
       after.status(at) == match before.status(at) {
         :running => :interrupted
@@ -179,11 +185,12 @@ pub fn Unit.hear(edit self, state: UnitState) {
     }
   }
 
-  @presence = presence_of(state)
-  if state == :deregistered {
+  if state == :deregistered and @presence != :absent {
     @stop(:deregistered)
     @ran = Set()
   }
+
+  @presence = presence_of(state)
 }
 
 // Takes in that events may have been missed. One may have been a deregistration, so a playbook that

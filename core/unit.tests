@@ -21,6 +21,7 @@ test "a step starts only while the unit is operational" {
 
 test "a playbook doesn't go on when its unit comes back" {
   var unit = unit_with(["vlan"])
+  unit.hear(:registered)
   unit.hear(:deregistered)
   unit.hear(:operational)
   expect unit.start_step() is none
@@ -31,6 +32,7 @@ test "a serial has one playbook until that has ended and is detached" {
   var unit = unit_with(["vlan"])
   unit.detach()
   expect unit.attach(["billing"]) fails :already_attached
+  unit.hear(:registered)
   unit.hear(:deregistered)
   expect unit.attach(["billing"]) fails :already_attached
   unit.detach()

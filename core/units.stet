@@ -84,17 +84,26 @@ spec fn Tracker.has_woken(self, serial: Serial) -> Bool {
 }
 
 // What a batch makes of one unit. Only that unit's own events count. The last of them gives its
-// state, and a deregistration anywhere among them stops its playbook and ends its registration.
+// state, and if it has left anywhere among them, that stops its playbook and ends its registration.
 spec fn has_heard(before: Unit, after: Unit, serial: Serial, events: [Event]) -> Bool {
-  has_left = any event in events { event.serial == serial and event.state == :deregistered }
   after.presence == presence_after(before.presence, serial, events)
     and after.is_attached == before.is_attached
-    and if has_left {
+    and if has_left(before.presence, serial, events) {
       is_stopped(before.latest, after.latest, :deregistered)
         and every name: Text { not after.ran.has(name) }
     } else {
       after.latest == before.latest and identical(after.ran, before.ran)
     }
+}
+
+// Whether the unit deregistered at a time when it was known to be registered.
+spec fn has_left(at_first: Presence, serial: Serial, events: [Event]) -> Bool {
+  last = events.last() else return false
+  earlier = events[..events.size - 1]
+  has_left(at_first, serial, earlier)
+    or (last.serial == serial
+      and last.state == :deregistered
+      and presence_after(at_first, serial, earlier) != :absent)
 }
 
 spec fn presence_after(at_first: Presence, serial: Serial, events: [Event]) -> Presence {

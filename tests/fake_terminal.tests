@@ -106,6 +106,7 @@ test "sending returns only once the watch has heard, even if the answer is on it
   with onu.Terminal = SlowRelay {} {
     onu.watch(desk => {
       desk.attach(ann(), slow_steps(["vlan"]), note)
+      onu.send([Event { serial: ann(), state: :registered }])
       onu.Line.queue([Event { serial: ann(), state: :deregistered }])
       wait(500ms)
       onu.send([])

@@ -215,3 +215,21 @@ test "complete states touch only the units that haven't been mentioned since the
     })
   }
 }
+
+test "a deregistration that's heard after a loss counts for a unit that was registered before it" {
+  answers: List<onu.Terminal.next_events> = [
+    states([ann()], :registered),
+    :lost,
+    :lost,
+    states([ann(), bo()], :deregistered),
+  ]
+
+  with onu.Terminal = Scripted { answers } {
+    onu.watch(desk => {
+      for serial in [ann(), bo()] { desk.attach(serial, slow_steps(["vlan"]), note) }
+      wait(1h)
+      expect Journal.lines() == ["HWTC0000000A deregistered: vlan canceled"]
+      expect desk.withdraw(bo())
+    })
+  }
+}

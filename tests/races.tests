@@ -73,7 +73,8 @@ fn history(serial: Serial) -> List<UnitState?> {
   for call in onu.Terminal.next_events.calls {
     match call.result {
       some(:events(events)) => for event in events {
-        if event.serial == serial { states.push(event.state) }
+        is_news = event.state != :deregistered or is_registered(states)
+        if event.serial == serial and is_news { states.push(event.state) }
       }
       some(:complete) => if states.last() is some(none) and is_registered(states) {
         states.push(:deregistered)
