@@ -14,6 +14,7 @@ pub type Serial = serials.Serial
 pub type InvalidSerial = serials.InvalidSerial
 pub type UnitState = unit.UnitState
 pub type Event = units.Event
+pub type Limit = units.Limit
 pub type Playbook = playbooks.Playbook
 pub type Refusal = unit.Refusal
 pub type Report = progress.Report
@@ -66,8 +67,8 @@ pub fn Desk.report(self, serial: Serial) -> Report? uses tasks { @find_report(se
 //
 // If this call is canceled or `take_orders` fails, the playbooks that are left report
 // `:watch_ended` first. Their `on_end` can then still wait for up to 5 s.
-pub fn watch<E: Copy>(take_orders: scope concurrent fn(Desk) fails E) fails E uses Terminal, tasks {
-  with Units = Tracker.new() {
+pub fn watch<E: Copy>(max_open: Limit? = none, take_orders: scope concurrent fn(Desk) fails E) fails E uses Terminal, tasks {
+  with Units = Tracker.new(max_open) {
     _ = tasks.all(listen_until_closed, () => {
       runs.scope(
         () => tasks.cancel_when(

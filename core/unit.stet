@@ -24,6 +24,7 @@ pub type Refusal =
   | repeated_step(name: Text)
   | already_ran(name: Text)
   | watch_ended
+  | too_many
 
 Refusal is Shown {
   fn text(self) -> LogLine {
@@ -32,6 +33,7 @@ Refusal is Shown {
       :repeated_step(name) => "the playbook has two steps named {name}"
       :already_ran(name) => "the step {name} has already run since this unit registered"
       :watch_ended => "the terminal is no longer being watched"
+      :too_many => "the watch has as many open playbooks as its limit allows"
     }
   }
 }

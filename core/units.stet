@@ -12,6 +12,9 @@ import ./unit {
 
 pub data Event { serial: Serial, state: UnitState }
 
+// The most playbooks that may be open at once.
+pub type Limit = Int where it >= 1
+
 // Tells one call of `attach` from every other.
 pub type Ticket { number: Int }
 
@@ -23,9 +26,14 @@ fn Entry.is_blank(self) -> Bool { @unit.presence == :absent and @unit.latest is 
 pub type Tracker {
   entries: Map<Serial, Entry> = Map(),
   ticket_count: Int = 0,
+  max_open: Limit?,
   is_open: Bool = true,
   closed: tasks.Notify,
 }
+  // The open playbooks never outnumber the limit.
+  claim if @max_open is some(limit) { @entries.count((_, entry) => entry.unit.is_attached) <= limit }
+  claim every method except [entry] { @max_open == old @max_open }
+
   // Once the watch has ended, so has every playbook, for good.
   claim @is_open or every _, entry in @entries { entry.unit.has_ended() }
   claim every method except [close, entry] { @is_open == old @is_open }
@@ -136,10 +144,10 @@ pub shared port Units = Tracker {
 
 pub fn wait_until_closed() { _ = Units.closed_key().wait_until(() => Units.is_closed()) }
 
-pub fn Tracker.new() -> Tracker {
-  claim result.is_open and result.entries.is_empty()
+pub fn Tracker.new(max_open: Limit? = none) -> Tracker {
+  claim result.is_open and result.entries.is_empty() and result.max_open == max_open
 
-  Tracker { closed: tasks.Notify.new() }
+  Tracker { max_open, closed: tasks.Notify.new() }
 }
 
 // Takes in a whole batch at once, so that no step starts on an event that a later one has undone.

@@ -2,7 +2,7 @@
 // races check that nothing forbidden happens. This also checks that all that should happen does,
 // and that each answer and report is exactly right.
 
-import onu { Desk, Event, Outcome, Playbook, Refusal, Report, Serial, StepReport, UnitState }
+import onu { Desk, Event, Limit, Outcome, Playbook, Refusal, Report, Serial, StepReport, UnitState }
 import tasks
 import ./helpers { Journal, Lines, ann, bo, note, wait }
 
@@ -74,13 +74,14 @@ fn Model.settle(edit self) {
   @lines.push("{@serial} start {name}")
 }
 
-fn Model.attach(edit self, names: [Text]) -> Refusal? {
+fn Model.attach(edit self, names: [Text], is_full: Bool) -> Refusal? {
   if @is_going() { return :already_attached }
   for at, name in names {
     if names[..at].has(name) { return :repeated_step(name) }
     if @ran.has(name) { return :already_ran(name) }
   }
 
+  if is_full { return :too_many }
   steps = names.map(name => StepReport { name, status: :pending })
   @report = Report { serial: @serial, steps, outcome: none }
   none
@@ -136,11 +137,13 @@ fn events_of(batch: Batch) -> List<Event> {
   batch.map(((customer, state)) => Event { serial: serial_of(customer), state })
 }
 
-fn act(desk: Desk, edit models: [Model], action: Action) {
+fn act(desk: Desk, max_open: Limit?, edit models: [Model], action: Action) {
   match action {
     :attach(customer, steps) => {
       names = steps.map(name => "{name}")
-      expect attach(desk, serial_of(customer), names) == models[Int(customer)].attach(names)
+      is_full = models.count(model => model.is_going()) == max_open
+      expect attach(desk, serial_of(customer), names)
+        == models[Int(customer)].attach(names, is_full)
     }
     :withdraw(customer) => {
       expect desk.withdraw(serial_of(customer)) == models[Int(customer)].is_going()
@@ -179,11 +182,11 @@ fn lines_of(serial: Serial) -> List<Text> {
 
 data NoMoreOrders {}
 
-fn compare(actions: [Action]) {
-  expect onu.watch(desk => {
+fn compare(actions: [Action], max_open: Limit? = none) {
+  expect onu.watch(max_open, desk => {
     var models = [Model { serial: ann() }, Model { serial: bo() }]
     for action in actions {
-      act(desk, edit models, action)
+      act(desk, max_open, edit models, action)
       wait(2s)
       for edit model in models {
         model.settle()
@@ -197,6 +200,10 @@ fn compare(actions: [Action]) {
 }
 
 test "a watch agrees with the model" (actions: Actions) { compare(actions) }
+
+test "a watch with room for one playbook agrees with the model" (actions: Actions) {
+  compare(actions, max_open: 1)
+}
 
 test "a watch agrees with the model from the middle of two playbooks" (actions: Actions) {
   busy: List<Action> = [
