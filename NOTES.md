@@ -1,7 +1,6 @@
 # Notes
 
 ## Open questions
-- **Should there be a limit on how many playbooks are attached?** Here there's none. Near the process's memory limit, `attach` panics, and `on_end` may be stopped, with only a line in the log. A limit would refuse orders before that.
 - **May a step end the whole watch?** Here one does if it stops its own run, by `runs.current()`, and every playbook then reports `watch_ended`. It could end just its own playbook, as `withdraw` does.
 
 ## Rules that must always hold
@@ -12,6 +11,7 @@
 5. No step runs twice in one registration, as far as one watch has heard. A new watch doesn't know which steps ran before it, so after a restart they can run again. Within a watch, a unit's steps may run again only after it has deregistered, or was missing from states that the provider called complete. A loss alone never allows it.
 6. No playbook is lost: each one that ends reports once, and says where it stopped. That stops at a restart, when nothing reports, and where memory runs out as a report is delivered.
 7. A unit that the watch never knew as registered never has its order canceled as `deregistered`.
+8. The open playbooks never outnumber the limit, and however a playbook ends, it gives its place back.
 
 ## Other rules
 - A playbook that has stopped stays stopped, even if its unit registers again. The operator may attach it again.
@@ -23,6 +23,7 @@
 - The watch gets a millisecond to hear from the terminal before each step starts, and another after it returns. So a step that returns just as its unit's deregistration arrives is recorded as interrupted.
 - A playbook attached to a unit that's already operational starts at once. One with no steps completes at once.
 - A serial takes another playbook only once the last one's step has returned, so that the two never overlap. `on_end` may attach it.
+- A playbook is open from when it's accepted until its serial can take another. At the limit, `too_many` comes after every other reason to refuse, and the refusal changes nothing. Without a limit, none is refused for that.
 - `withdraw` waits for the running step only until its own caller is canceled or out of time. So a step that withdraws its own playbook doesn't wait for itself, except inside `as_cleanup` or `tasks.uncanceled`, where it waits out all the time that those allow.
 - When events are lost, no unit counts as operational until the terminal says so again, and it's asked again after a second. A playbook that hasn't begun goes on waiting.
 - When the provider answers `complete`, each unit that was last known as registered or operational, and hasn't been mentioned since the latest loss, deregisters. That also cancels an order that was attached during the gap. If the provider never says so, no unit is taken to have left.

@@ -36,7 +36,8 @@ A service calls `watch` once, and takes orders in a loop inside it. Catch each o
 | `Serial.parse(text)` | Reads four letters and eight hexadecimal digits, in either case, or fails. |
 | `playbook.add(name, action)` | Adds a step, which may use your ports, wait and fail. |
 | `watch(desk => …)` | Watches the terminal until your code has returned and every playbook has reported. Canceling it stops them all. |
-| `desk.attach(serial, playbook, on_end)` | Returns at once, and later calls `on_end` with the report. It fails if the serial has a playbook that's unfinished, if two steps have the same name, or if one with that name has already started in this registration. |
+| `watch(max_open: 8192, desk => …)` | The same, with a limit of 1 or more on the playbooks that are open. Without one, there's no limit. |
+| `desk.attach(serial, playbook, on_end)` | Returns at once, and later calls `on_end` with the report. It fails if the serial has a playbook that's unfinished, if two steps have the same name, or if one with that name has already started in this registration. Otherwise it fails as `too_many` if `max_open` playbooks are open. |
 | `desk.report(serial)` | Says how far the serial's latest playbook has come. |
 | `desk.withdraw(serial)` | Stops its playbook, and waits for its running step to return, so that another can be attached. It returns false if there was none to stop, but still waits for the step of one that has just ended. |
 
@@ -57,9 +58,17 @@ A report has each step's status, `stopped_at()` for the first that isn't done, a
 - A deregistration counts only if this watch has heard that the unit is registered or operational, so one that's repeated leaves a new order waiting.
 - Have your provider answer `complete` once it has given the state of every registered unit, even if there were none. Each unit that was registered, and that it hasn't mentioned since the latest loss, then deregisters. If it never says so, a unit that left during a loss never counts as gone.
 - No event is read while code holds the watch's core, so other units' steps may then start on old news. Put a step's long computing in `cores.compute`, and its blocking calls on another thread.
-- Playbooks are kept in memory, and take about 12 KB each while a step runs. Leave room for all of them to run at once, as after a power cut, because near the memory limit `attach` panics and reports are lost.
 - After a restart, attach your open orders again. The package doesn't know which steps have run, so leave those out, or make them safe to repeat.
 - Steps run as tasks on the watch's core, so a provider that they change has to be a `shared type`.
+
+## Choosing a limit
+Playbooks are kept in memory, and near the process's memory limit `attach` panics and reports are lost. Set `max_open` so that orders are refused before that. A playbook is open from when it's accepted until its serial can take another, so its own `on_end` may use its place.
+
+Leave room for all of them to run at once, as after a power cut. Each then takes about 12 KB, plus what its steps hold. Allow 32 KB for one whose steps hold little, since the runtime starts to stop tasks before the limit is reached:
+
+    max_open = (memory limit - what the rest of your program needs) / (32 KB + what a playbook's steps hold)
+
+So 8,192 suits a limit of 300 MB. Count two things with the rest of your program, because `max_open` doesn't bound them: each `on_end` that's still waiting, which takes about as much as a playbook, and the record of each unit that's registered or has had a playbook, which takes about 1 KB.
 
 ## Testing your playbooks
 `with onu` gives a test a fake terminal. Inside `watch`, drive it with `onu.plug_in`, `onu.unplug`, `onu.send` and `onu.drop_connection`. Each time that it's asked from scratch, it gives the states and then answers `complete`. To have a unit leave during a loss, pass its deregistration to `onu.Line.queue`, and then drop the connection. A second `watch` in the same test is told each unit's state, as after a restart. demo/main.tests has an example.
@@ -75,13 +84,14 @@ A report has each step's status, `stopped_at()` for the first that isn't done, a
 - A step is marked as done exactly if it was still running and didn't fail. If it failed, the playbook ends with that reason. Only such a step shows as `failed`, and one that was running at any other ending shows as `interrupted`.
 - A stop ends a playbook with the reason given, unless it had ended already.
 - A report has each step's status, and `stopped_at()` is the first that isn't done. It's none exactly when the playbook has completed.
-- A playbook is refused only for the reasons in the table above, or because the watch has ended. The reason that's given is true of the record, and a refusal changes no record.
 
 **All the units' records together** (core/units.stet):
 - An event, or a call that names a serial, changes that unit's record and no other.
 - A batch is taken whole and in order. A unit's last event gives its state, and a deregistration that counts, anywhere in the batch, stops its playbook.
 - When events are lost, no unit stays operational, and every playbook that has begun is stopped. When the watch closes, every playbook is stopped, and no more are accepted.
 - When the states are complete, each unit that was registered and hasn't been mentioned since the latest loss deregisters, and no other changes.
+- A playbook is refused exactly for the reasons in the table above, or because the watch has ended. The reason that's given is true, it's `too_many` only if no other applies, and a refusal changes no record.
+- The open playbooks never outnumber `max_open`, and a place is taken just while a serial is.
 - A unit that has had a playbook is never forgotten, and it's signaled at each of its events, each loss, when it's found missing, and when its playbook is stopped or makes way for another.
 
 **The calls that the tasks make** (core/playbook.stet, onu.stet):
@@ -96,9 +106,9 @@ These proofs say what a call does if it returns, and which calls come before whi
 - That each name goes with its own step's code, that a failure's text becomes the reason, and that `Desk` passes its calls on.
 - That a caller who's stopped inside `attach` or `withdraw`, as at a request's limit, has made the call in full or not at all.
 - That `withdraw` waits for the running step, so that two playbooks never overlap.
-- That each playbook reports once, including after a cancel or a step's panic. A report is lost if the process ends, if your provider or the code that you gave `watch` panics, or if memory runs out as it's delivered, which may also leave its serial unable to take another playbook.
+- That each playbook reports once and gives its place back, including after a cancel or a step's panic. A report is lost if the process ends, if your provider or the code that you gave `watch` panics, or if memory runs out as it's delivered, which may also leave its serial and its place taken.
 - That the fake terminal keeps the port's promises.
-- Size: test/many_units.stet runs 32,768 playbooks at once, in about a second.
+- Size: test/many_units.stet runs 32,768 playbooks at once, in about a second. test/short_of_memory.stet takes that many orders in 300 MB, with a limit of 8,192.
 
 tests/model.tests compares every answer, report and step of a whole watch with a plain model, over generated actions. tests/races.tests simulates operators and the terminal acting at once, with late answers and cancels.
 

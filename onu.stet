@@ -65,9 +65,13 @@ pub fn Desk.report(self, serial: Serial) -> Report? uses tasks { @find_report(se
 // Watches the terminal, and calls `take_orders` to attach playbooks. Returns once that has returned
 // and every playbook has reported.
 //
+// With `max_open`, a playbook is refused as `too_many` while that many are open. One is open from
+// when it's accepted until its serial can take another, so its own `on_end` may use its place.
+//
 // If this call is canceled or `take_orders` fails, the playbooks that are left report
 // `:watch_ended` first. Their `on_end` can then still wait for up to 5 s.
-pub fn watch<E: Copy>(max_open: Limit? = none, take_orders: scope concurrent fn(Desk) fails E) fails E uses Terminal, tasks {
+pub fn watch<E: Copy>(max_open: Limit? = none, take_orders: scope concurrent fn(Desk) fails E)
+    fails E uses Terminal, tasks {
   with Units = Tracker.new(max_open) {
     _ = tasks.all(listen_until_closed, () => {
       runs.scope(

@@ -50,9 +50,12 @@ pub fn attach(serial: Serial, take playbook: Playbook, take on_end: later fn(Rep
   claim never uses Units.lose_sight
   claim never uses Units.regain_sight
 
+  // A run takes memory until its next turn, so a burst of refused orders mustn't start any.
+  names = playbook.names()
+  Units.check(serial, names)
+
   // A limit may stop the caller at any line, and a serial that had no run would never be freed. So
   // the run starts first, and does nothing unless the record has accepted it by its next turn.
-  names = playbook.names()
   ticket = Units.new_ticket()
   _ = runs.start(
     () => {

@@ -127,6 +127,27 @@ pub spec fn Unit.accepts(self, names: [Text]) -> Bool {
   not @is_attached and are_distinct(names) and every name in names { not @ran.has(name) }
 }
 
+// Fails if this unit can't take a playbook with these steps.
+pub fn Unit.check(self, names: [Text]) fails Refusal {
+  claim succeeds == @accepts(names)
+
+  // A refusal's reason is true.
+  claim (fails :already_attached) == @is_attached
+  claim if fails :repeated_step(name) { names.count(each => each == name) > 1 }
+  claim if fails :already_ran(name) { names.has(name) and @ran.has(name) }
+  claim never (fails :watch_ended | :too_many)
+
+  if @is_attached { fail :already_attached }
+  var seen = Set<Text>()
+  for at, name in names {
+    invariant every earlier: Text { seen.has(earlier) == names[..at].has(earlier) }
+
+    if seen.has(name) { fail :repeated_step(name) }
+    if @ran.has(name) { fail :already_ran(name) }
+    seen.add(name)
+  }
+}
+
 pub fn Unit.attach(edit self, take names: List<Text>) fails Refusal {
   claim succeeds == (old self).accepts(old names)
   claim if succeeds {
@@ -139,21 +160,7 @@ pub fn Unit.attach(edit self, take names: List<Text>) fails Refusal {
 
   claim if fails { identical(self, old self) }
 
-  // A refusal's reason is true.
-  claim (fails :already_attached) == old @is_attached
-  claim if fails :repeated_step(name) { (old names).count(each => each == name) > 1 }
-  claim if fails :already_ran(name) { (old names).has(name) and @ran.has(name) }
-
-  if @is_attached { fail :already_attached }
-  var seen = Set<Text>()
-  for at, name in names {
-    invariant every earlier: Text { seen.has(earlier) == names[..at].has(earlier) }
-
-    if seen.has(name) { fail :repeated_step(name) }
-    if @ran.has(name) { fail :already_ran(name) }
-    seen.add(name)
-  }
-
+  @check(names)
   @latest = Progress.new(names)
   @is_attached = true
 }

@@ -62,4 +62,5 @@ test "a refusal says why" {
   expect "{Refusal.repeated_step("vlan")}" == "the playbook has two steps named vlan"
   expect "{Refusal.already_ran("vlan")}"
     == "the step vlan has already run since this unit registered"
+  expect "{Refusal.too_many}" == "the watch has as many open playbooks as its limit allows"
 }

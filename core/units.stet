@@ -26,12 +26,14 @@ fn Entry.is_blank(self) -> Bool { @unit.presence == :absent and @unit.latest is 
 pub type Tracker {
   entries: Map<Serial, Entry> = Map(),
   ticket_count: Int = 0,
+  open_count: Size = 0,
   max_open: Limit?,
   is_open: Bool = true,
   closed: tasks.Notify,
 }
   // The open playbooks never outnumber the limit.
-  claim if @max_open is some(limit) { @entries.count((_, entry) => entry.unit.is_attached) <= limit }
+  claim @open_count == @entries.count((_, entry) => entry.unit.is_attached)
+  claim if @max_open is some(limit) { @open_count <= limit }
   claim every method except [entry] { @max_open == old @max_open }
 
   // Once the watch has ended, so has every playbook, for good.
@@ -124,6 +126,7 @@ pub shared port Units = Tracker {
   hear,
   lose_sight,
   regain_sight,
+  check,
   new_ticket,
   attach,
   has_accepted,
@@ -204,8 +207,8 @@ fn Tracker.lose_sight(edit self) {
 // Deregisters each unit that the terminal has left out of its states since the latest loss.
 fn Tracker.regain_sight(edit self) {
   claim every serial: Serial { has_regained_sight((old self).unit(serial), @unit(serial)) }
-  claim every serial: Serial {
-    if (old self).unit(serial).presence == :unconfirmed { @has_woken(serial) }
+  claim every _, before in old @entries {
+    if before.unit.presence == :unconfirmed { wake(before.changed) called }
   }
 
   for _, edit entry in @entries {
@@ -216,6 +219,33 @@ fn Tracker.regain_sight(edit self) {
   @entries.retain((_, entry) => not entry.is_blank())
 }
 
+spec fn Tracker.has_room(self) -> Bool {
+  if @max_open is some(limit) { @open_count < limit } else { true }
+}
+
+// Fails just as `attach` would.
+fn Tracker.check(self, serial: Serial, names: [Text]) fails Refusal {
+  spec unit = @unit(serial)
+
+  claim succeeds == (@is_open and unit.accepts(names) and @has_room())
+
+  // A refusal's reason is true, and the limit comes after every other.
+  claim (fails :watch_ended) == not @is_open
+  claim (fails :already_attached) == (@is_open and unit.is_attached)
+  claim if fails :repeated_step(name) { names.count(each => each == name) > 1 }
+  claim if fails :already_ran(name) { names.has(name) and unit.ran.has(name) }
+  claim (fails :too_many) == (@is_open and unit.accepts(names) and not @has_room())
+
+  if not @is_open { fail :watch_ended }
+  if @entries.get(serial) is some(entry) {
+    entry.unit.check(names)
+  } else {
+    Unit.new().check(names)
+  }
+
+  if @open_count == @max_open { fail :too_many }
+}
+
 fn Tracker.new_ticket(edit self) -> Ticket {
   claim result.number == @ticket_count and @ticket_count > old @ticket_count
 
@@ -224,15 +254,17 @@ fn Tracker.new_ticket(edit self) -> Ticket {
 }
 
 fn Tracker.attach(edit self, serial: Serial, take names: List<Text>, ticket: Ticket) fails Refusal {
-  claim succeeds == (@is_open and (old self).unit(serial).accepts(old names))
+  claim succeeds
+    == (@is_open and (old self).unit(serial).accepts(old names) and (old self).has_room())
   claim (fails :watch_ended) == not @is_open
+  claim (fails :too_many)
+    == (@is_open and (old self).unit(serial).accepts(old names) and not (old self).has_room())
   claim if succeeds {
     @unit(serial).is_attached
       and @latest(serial) == Progress.new(old names)
       and @ticket(serial) == ticket
   } else {
-    identical(@unit(serial), (old self).unit(serial))
-      and @ticket(serial) == (old self).ticket(serial)
+    identical(self, old self)
   }
 
   claim others_are_unchanged(old self, self, serial)
@@ -240,10 +272,11 @@ fn Tracker.attach(edit self, serial: Serial, take names: List<Text>, ticket: Tic
     other == serial or @ticket(other) == (old self).ticket(other)
   }
 
-  if not @is_open { fail :watch_ended }
+  @check(serial, names)
   edit entry = @entries.get_or_insert_by(serial, new_entry)
   entry.unit.attach(names)
   entry.ticket = ticket
+  @open_count += 1
 }
 
 fn Tracker.has_accepted(self, serial: Serial, ticket: Ticket) -> Bool {
@@ -252,7 +285,7 @@ fn Tracker.has_accepted(self, serial: Serial, ticket: Ticket) -> Bool {
   @entries.get(serial)?.ticket == ticket
 }
 
-// Returns the report of a playbook that has ended.
+// Frees the serial and the place of a playbook that has ended, and returns its report.
 fn Tracker.detach(edit self, serial: Serial) -> Report {
   claim @unit(serial).is_attached == not @unit(serial).has_ended()
   claim @latest(serial) == (old self).latest(serial)
@@ -261,8 +294,10 @@ fn Tracker.detach(edit self, serial: Serial) -> Report {
   claim others_are_unchanged(old self, self, serial)
 
   edit entry = @entry(serial)
+  was_attached = entry.unit.is_attached
   entry.unit.detach()
   wake(entry.changed)
+  if was_attached and not entry.unit.is_attached { @open_count -= 1 }
   @report(serial) else panic("only an attached playbook is detached")
 }
 

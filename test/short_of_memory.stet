@@ -1,11 +1,12 @@
 // Takes more orders than there's memory for, and then brings every unit up in one batch. Each order
-// has to be refused, or else complete and report once.
+// over the limit has to be refused, and each of the others has to complete and report once.
 
 import onu { Event, Playbook, Report, Serial }
 import tasks
 
 const memory_limit = 300_000_000
 const unit_count = 32_768
+const max_open = 8192
 
 shared port Counts = Tally { add, count }
 
@@ -34,7 +35,7 @@ fn take_order(desk: onu.Desk, serial: Serial) {
     playbook.add(name, _ => { _ = tasks.sleep(10s) })
   }
 
-  desk.attach(serial, playbook, tally) catch _ { Counts.add("refused") }
+  desk.attach(serial, playbook, tally) catch :too_many { Counts.add("refused") }
 }
 
 fn tally(report: Report) {
@@ -47,13 +48,20 @@ fn main() -> u8 {
   with Counts = Tally {}, onu.Terminal = AllAtOnce {} {
     tasks.limit_waits(
       50s,
-      () => onu.watch(desk => for number in 0..unit_count { take_order(desk, serial_of(number)) }),
+      () => onu.watch(
+        max_open,
+        desk => for number in 0..unit_count { take_order(desk, serial_of(number)) },
+      ),
     )
 
     refused = Counts.count("refused")
     reports = Counts.count("reports")
     completed = List.filled_by(unit_count, serial_of).count(one => Counts.count("{one}") == 1)
     Console.print("{refused} refused, {reports} reports, {completed} completed")
-    if refused + reports == unit_count and completed == reports { 0 } else { 1 }
+    if refused == unit_count - max_open and reports == max_open and completed == reports {
+      0
+    } else {
+      1
+    }
   }
 }

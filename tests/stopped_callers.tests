@@ -26,12 +26,14 @@ fn call_until_stopped(desk: Desk, calls: Calls) {
   }
 }
 
-test "wherever a request is stopped, what it attached ends, reports once and frees its serial" (
+test "wherever a request is stopped, what it attached ends, reports once and frees its place" (
   calls: Calls,
   cpu_time: Microseconds,
+  is_limited: Bool,
 ) {
+  max_open: onu.Limit? = if is_limited { 1 } else { none }
   sim.allow_panics(1)
-  tasks.limit_waits(1h, () => onu.watch(desk => {
+  tasks.limit_waits(1h, () => onu.watch(max_open, desk => {
     limits = tasks.Limits { cpu: :total(1us * cpu_time) }
     expect tasks.isolated(limits, () => call_until_stopped(desk, calls)) fails tasks.StopReport {
       reason: :cpu,
