@@ -50,6 +50,9 @@ pub fn attach(serial: Serial, take playbook: Playbook, take on_end: later fn(Rep
   claim never uses Units.lose_sight
   claim never uses Units.regain_sight
 
+  // Nor does it end the watch, whatever its steps do to it.
+  claim never uses Units.close
+
   // A run takes memory until its next turn, so a burst of refused orders mustn't start any.
   names = playbook.names()
   Units.check(serial, names)
