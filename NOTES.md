@@ -1,7 +1,7 @@
 # Notes
 
 ## Open questions
-- **May a step end the whole watch?** Here one does if it stops its own run, by `runs.current()`, and every playbook then reports `watch_ended`. It could end just its own playbook, as `withdraw` does.
+None.
 
 ## Rules that must always hold
 1. A serial is accepted only as four letters and then eight hexadecimal digits, and letter case never makes it another unit.
@@ -28,6 +28,7 @@
 - When events are lost, no unit counts as operational until the terminal says so again, and it's asked again after a second. A playbook that hasn't begun goes on waiting.
 - When the provider answers `complete`, each unit that was last known as registered or operational, and hasn't been mentioned since the latest loss, deregisters. That also cancels an order that was attached during the gap. If the provider never says so, no unit is taken to have left.
 - A unit that leaves and comes back within one gap is still in the same registration, for all that the watch knows.
+- A step that stops its own run, by `runs.current()`, ends just its own playbook, as `withdrawn`, with that step interrupted. `runs.stop_all()` does that to every open playbook. Either way, the watch goes on.
 - A cancel of the watch stops every playbook at once, even if the provider or the code that takes orders is still cleaning up.
 - Steps have no time limit and aren't retried.
 - Each serial's latest report is kept for as long as the watch lasts.

@@ -50,7 +50,7 @@ A report has each step's status, `stopped_at()` for the first that isn't done, a
 | `crashed` | A step panicked, or memory ran out. |
 | `deregistered` | The unit deregistered, or was missing from states that your provider called `complete`. |
 | `terminal_lost` | Your provider answered `lost`, or anything else but `events` or `complete`, after the first step had started, so a deregistration may have been missed. |
-| `withdrawn` | You withdrew it. |
+| `withdrawn` | You withdrew it, or a step stopped its run, as by `runs.current()`. |
 | `watch_ended` | The watch was canceled, or your code in it failed. |
 
 - A step is interrupted by canceling its waits, so one that's `interrupted` or has `failed` may still have taken effect.
@@ -95,7 +95,8 @@ So 8,192 suits a limit of 300 MB. Count two things with the rest of your program
 - A unit that has had a playbook is never forgotten, and it's signaled at each of its events, each loss, when it's found missing, and when its playbook is stopped or makes way for another.
 
 **The calls that the tasks make** (core/playbook.stet, onu.stet):
-- A playbook's task runs a step just when the record has started that step, and once for each start. When the step returns, and not before, the task tells the record whether it failed.
+- A playbook's task runs a step just when the record has started that step, and once for each start. When the step returns, and not before, the task tells the record whether it failed, unless it has been canceled. A task that finds itself canceled starts no step and marks none as done.
+- A playbook's task never closes the watch, and ends its playbook before it frees the serial.
 - Each batch from the terminal is passed to the records as it came, and so is each loss and each `complete`, before the terminal is asked again. A good answer is never taken for a loss, and no other for `complete`. The terminal is asked `from_scratch` exactly at the first call and after each loss.
 
 These proofs say what a call does if it returns, and which calls come before which. They don't say that a task gets to run or how soon, or cover what your steps, `on_end` and provider do.
@@ -103,6 +104,7 @@ These proofs say what a call does if it returns, and which calls come before whi
 ## What's only tested
 - Timing: that nothing waits between the record's starting a step and its code, that waiting tasks wake, that an interrupted step's waits are canceled, and that a cancel of the watch stops every playbook at once.
 - That an event which has arrived is heard before a step starts or is marked as done. test/real_socket.stet tries that over TCP.
+- That a step that stops its own run gets `withdrawn` while the others go on, and that a cancel of the watch gets `watch_ended`.
 - That each name goes with its own step's code, that a failure's text becomes the reason, and that `Desk` passes its calls on.
 - That a caller who's stopped inside `attach` or `withdraw`, as at a request's limit, has made the call in full or not at all.
 - That `withdraw` waits for the running step, so that two playbooks never overlap.

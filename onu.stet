@@ -98,8 +98,8 @@ fn new_desk() -> Desk {
 }
 
 fn listen_until_closed() {
-  tasks.cancel_when(listen, () => {
-    units.wait_until_closed()
+  _ = tasks.race(listen, units.wait_until_closed, () => {
+    playbooks.withdraw_stopped_runs()
 
     // Nobody would hear of a deregistration now, so no step may go on. This doesn't wait for
     // `listen` to return, since a provider may take seconds to clean up after a cancel.

@@ -39,11 +39,11 @@ fn Playbook.run_step(self, step: Size, serial: Serial) -> Text? { @steps[step].a
 
 // Starts a task that outlasts this call, and that runs the playbook when its unit is ready.
 pub fn attach(serial: Serial, take playbook: Playbook, take on_end: later fn(Report)) {
-  // There's no way around the claims of `run_next_step` and `send_report`.
+  // There's no way around the claims of `run_next_step` and `free_serial`.
   claim never uses Playbook.run_step except [run_next_step]
   claim never uses Units.start_step except [run_next_step]
   claim never uses Units.finish_step except [run_next_step]
-  claim never uses Units.detach except [send_report]
+  claim never uses Units.detach except [free_serial]
 
   // A playbook's task never speaks for the terminal.
   claim never uses Units.hear
@@ -81,19 +81,27 @@ pub fn withdraw(serial: Serial) -> Bool {
   was_going
 }
 
-// Returns once the playbook has ended, and its last step has returned.
+// Returns once the playbook has ended or its run is canceled, and its last step has returned.
+//
+// A step can stop its own run, and from here that looks just like a cancel of the watch. So each
+// cancel is referred to the watch, which knows whether it has been canceled itself.
 fn play(serial: Serial, playbook: Playbook) {
   changed = Units.changed_key(serial)
-  while not Units.has_ended(serial) {
+  while not Units.has_ended(serial) and not is_canceled() {
     _ = changed.wait_until(() => Units.can_start_step(serial) or Units.has_ended(serial))
     tasks.cancel_when(
       () => run_next_step(serial, playbook),
-      () => { _ = changed.wait_until(() => Units.has_ended(serial)) },
+      () => {
+        _ = changed.wait_until(() => Units.has_ended(serial))
+
+        // Only a cancel gets here during a step, and the step may be slow to return.
+        if Units.is_in_step(serial) { Units.refer(serial) }
+      },
     )
   }
 
-  // A cancel of the watch may reach this run first, and `on_end` mustn't be able to attach then.
-  if tasks.is_canceled() { Units.close() }
+  // This is for a playbook that has ended too, since `on_end` mustn't attach to a canceled watch.
+  if is_canceled() { Units.refer(serial) }
 }
 
 fn run_next_step(serial: Serial, playbook: Playbook) {
@@ -112,60 +120,81 @@ fn run_next_step(serial: Serial, playbook: Playbook) {
     unit == serial and last Playbook.run_step returned told and told == failure
   } except [Playbook.run_step]
 
-  claim after Playbook.run_step returned _ { Units.finish_step called } except [Playbook.run_step]
+  claim after Playbook.run_step returned _ {
+    Units.finish_step called or is_canceled returned true
+  } except [Playbook.run_step]
 
-  // It looks for a cancel before it starts a step, and again before it marks one as done.
-  claim before Units.start_step { stop_if_canceled(serial) called } except [Playbook.run_step]
+  // A run that's canceled starts no step, and marks none as done.
+  claim before Units.start_step { last is_canceled returned false } except [Playbook.run_step]
   claim before Units.finish_step {
-    after Playbook.run_step returned _ { stop_if_canceled(serial) called }
+    after Playbook.run_step returned _ { is_canceled returned false }
   } except [Playbook.run_step]
 
   let_watch_catch_up()
-  stop_if_canceled(serial)
+  if is_canceled() { return }
 
   // Nothing may wait between these two lines, or the unit could leave in between.
   step = Units.start_step(serial) else return
   failure = playbook.run_step(step, serial)
 
+  // A step that a cancel cut short may return as if all were well.
   let_watch_catch_up()
-  stop_if_canceled(serial)
-  Units.finish_step(serial, failure)
+  if not is_canceled() { Units.finish_step(serial, failure) }
 }
 
 // The record may be behind the terminal, whose events are only read while other code waits.
 fn let_watch_catch_up() { _ = tasks.sleep(catch_up_time) }
 
-// A step that a cancel cut short may return as if all were well, and mustn't be recorded as done.
-fn stop_if_canceled(serial: Serial) {
-  if tasks.is_canceled() { Units.stop(serial, :watch_ended) }
+// This is here for the claims, which can't ask about calls of `tasks.is_canceled` itself.
+fn is_canceled() -> Bool { tasks.is_canceled() }
+
+// Withdraws each playbook whose run was canceled, until the caller is canceled too. That has to be
+// one of the watch's own tasks, which a cancel of the watch reaches no later than any run.
+pub fn withdraw_stopped_runs() {
+  while Units.referral_key().wait_for_item(() => Units.withdraw_referred()) is :ok(_) {}
 }
 
-// This is outside the playbook's run, so there's a report even if that was killed.
+// This is outside the playbook's run, so there's a report even if that was killed. It can't wait,
+// so a playbook that's still referred to the watch is freed by the run that reports it.
 fn send_report(serial: Serial, ending: runs.Ending, take on_end: later fn(Report)) {
+  claim free_serial called or Units.is_referred returned true except [on_end]
+
+  settled: Report? = if Units.is_referred(serial) { none } else { free_serial(serial, ending) }
+
+  // A run that starts after the watch's cancel doesn't get that cancel, so it's passed on here. A
+  // panic in `on_end` is logged, and ends nothing else.
+  _ = runs.try_start(() => {
+    report = settled else free_serial_once_settled(serial, ending)
+    tasks.cancel_when(() => as_cleanup(() => on_end(report)), wait_until_closed)
+  }) catch runs.Panicked(_) {
+    return
+  }
+}
+
+fn free_serial_once_settled(serial: Serial, ending: runs.Ending) -> Report {
+  claim free_serial called
+
+  _ = as_cleanup(() => Units.changed_key(serial).wait_until(() => not Units.is_referred(serial)))
+  free_serial(serial, ending)
+}
+
+fn free_serial(serial: Serial, ending: runs.Ending) -> Report {
   // A playbook whose run was cut off is ended first, or it would keep its serial for good.
   claim before Units.detach(unit) {
     unit == serial and match ending {
-      :returned => true
+      :returned => Units.stop(serial, :withdrawn) called
       :panicked => Units.stop(serial, :crashed) called
       :stopped => Units.stop(serial, :watch_ended) called
     }
-  } except [on_end]
+  }
 
   claim Units.detach called
 
   match ending {
-    :returned => {}
+    :returned => Units.stop(serial, :withdrawn)  // It has ended, unless the watch never said why.
     :panicked => Units.stop(serial, :crashed)
     :stopped => Units.stop(serial, :watch_ended)
   }
 
-  report = Units.detach(serial)
-
-  // A run that starts after the watch's cancel doesn't get that cancel, so it's passed on here. A
-  // panic in `on_end` is logged, and ends nothing else.
-  _ = runs.try_start(
-    () => tasks.cancel_when(() => as_cleanup(() => on_end(report)), wait_until_closed)
-  ) catch runs.Panicked(_) {
-    return
-  }
+  Units.detach(serial)
 }

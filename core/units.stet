@@ -23,6 +23,8 @@ type Entry { unit: Unit, changed: tasks.Notify, ticket: Ticket? = none }
 
 fn Entry.is_blank(self) -> Bool { @unit.presence == :absent and @unit.latest is none }
 
+// `referred` has the serials whose runs were canceled, until the watch has withdrawn them or
+// closed.
 pub type Tracker {
   entries: Map<Serial, Entry> = Map(),
   ticket_count: Int = 0,
@@ -30,6 +32,8 @@ pub type Tracker {
   max_open: Limit?,
   is_open: Bool = true,
   closed: tasks.Notify,
+  referred: Set<Serial> = Set(),
+  referral: tasks.Notify,
 }
   // The open playbooks never outnumber the limit.
   claim @open_count == @entries.count((_, entry) => entry.unit.is_attached)
@@ -138,6 +142,11 @@ pub shared port Units = Tracker {
   stop,
   withdraw,
   is_stopping,
+  is_in_step,
+  refer,
+  is_referred,
+  withdraw_referred,
+  referral_key,
   changed_key,
   report,
   close,
@@ -150,7 +159,7 @@ pub fn wait_until_closed() { _ = Units.closed_key().wait_until(() => Units.is_cl
 pub fn Tracker.new(max_open: Limit? = none) -> Tracker {
   claim result.is_open and result.entries.is_empty() and result.max_open == max_open
 
-  Tracker { max_open, closed: tasks.Notify.new() }
+  Tracker { max_open, closed: tasks.Notify.new(), referral: tasks.Notify.new() }
 }
 
 // Takes in a whole batch at once, so that no step starts on an event that a later one has undone.
@@ -290,6 +299,7 @@ fn Tracker.detach(edit self, serial: Serial) -> Report {
   claim @unit(serial).is_attached == not @unit(serial).has_ended()
   claim @latest(serial) == (old self).latest(serial)
   claim @latest(serial) is some(playbook) and result == playbook.report(serial)
+  claim not @referred.has(serial)  // Its run's cancel can't reach the next playbook.
   claim @has_woken(serial)
   claim others_are_unchanged(old self, self, serial)
 
@@ -298,6 +308,7 @@ fn Tracker.detach(edit self, serial: Serial) -> Report {
   entry.unit.detach()
   wake(entry.changed)
   if was_attached and not entry.unit.is_attached { @open_count -= 1 }
+  _ = @referred.swap_remove(serial)
   @report(serial) else panic("only an attached playbook is detached")
 }
 
@@ -356,6 +367,42 @@ fn Tracker.is_stopping(self, serial: Serial) -> Bool {
 
   @entries.get(serial) is some(entry) and entry.unit.is_attached and entry.unit.has_ended()
 }
+
+fn Tracker.is_in_step(self, serial: Serial) -> Bool {
+  @entry(serial).unit.latest is some(playbook) and playbook.status(playbook.done) == :running
+}
+
+// Has the watch decide what the cancel of this serial's run means.
+fn Tracker.refer(edit self, serial: Serial) {
+  claim identical(@entries, old @entries)
+  claim wake(@referral) called
+
+  @referred.add(serial)
+  wake(@referral)
+}
+
+fn Tracker.is_referred(self, serial: Serial) -> Bool { @is_open and @referred.has(serial) }
+
+// Withdraws one of the playbooks that were referred, and returns its serial.
+fn Tracker.withdraw_referred(edit self) -> Serial? {
+  claim if result is some(serial) {
+    (old @referred).has(serial)
+      and not @referred.has(serial)
+      and is_stopped((old self).latest(serial), @latest(serial), :withdrawn)
+      and @has_woken(serial)
+      and others_are_unchanged(old self, self, serial)
+  } else {
+    @referred.is_empty() and identical(self, old self)
+  }
+
+  if @referred.is_empty() { return none }
+  serial = copy @referred.key_at(0)
+  _ = @referred.swap_remove(serial)
+  @stop(serial, :withdrawn)
+  serial
+}
+
+fn Tracker.referral_key(self) -> tasks.Notify { @referral }
 
 fn Tracker.changed_key(self, serial: Serial) -> tasks.Notify {
   claim @entries.get(serial)?.changed == result

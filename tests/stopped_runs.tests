@@ -86,6 +86,20 @@ test "a step that ignores the stop of its run doesn't make it a crash" {
   expect Journal.lines() == ["HWTC0000000A withdrawn: vlan interrupted"]
 }
 
+test "a step that stops every run withdraws the open playbooks, and the watch goes on" {
+  onu.watch(desk => {
+    var playbook = Playbook.new()
+    playbook.add("vlan", _ => runs.stop_all())
+    desk.attach(ann(), playbook, note)
+    desk.attach(bo(), slow_steps(["vlan"]), note)
+    onu.plug_in(ann())
+    wait(1m)
+    expect Journal.lines().sorted()
+      == ["ALCL0000000B withdrawn: vlan canceled", "HWTC0000000A withdrawn: vlan interrupted"]
+    expect desk.attach(cy(), Playbook.new(), note) succeeds
+  })
+}
+
 test "a cancel of the watch is never taken for a step's, and no on_end can attach after it" (
   sequel: Sequel,
   is_deadline: Bool,
