@@ -171,6 +171,8 @@ fn send_report(serial: Serial, ending: runs.Ending, take on_end: later fn(Report
   }
 }
 
+// A step's stop doesn't reach this new run, but the watch's cancel may. So if the wait runs out, as
+// when a step has held the core all that time, the playbook ends as `watch_ended`.
 fn free_serial_once_settled(serial: Serial, ending: runs.Ending) -> Report {
   claim free_serial called
 
@@ -182,18 +184,16 @@ fn free_serial(serial: Serial, ending: runs.Ending) -> Report {
   // A playbook whose run was cut off is ended first, or it would keep its serial for good.
   claim before Units.detach(unit) {
     unit == serial and match ending {
-      :returned => Units.stop(serial, :withdrawn) called
       :panicked => Units.stop(serial, :crashed) called
-      :stopped => Units.stop(serial, :watch_ended) called
+      :returned | :stopped => Units.stop(serial, :watch_ended) called
     }
   }
 
   claim Units.detach called
 
   match ending {
-    :returned => Units.stop(serial, :withdrawn)  // It has ended, unless the watch never said why.
     :panicked => Units.stop(serial, :crashed)
-    :stopped => Units.stop(serial, :watch_ended)
+    :returned | :stopped => Units.stop(serial, :watch_ended)
   }
 
   Units.detach(serial)

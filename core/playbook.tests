@@ -49,7 +49,7 @@ test "a run that's canceled while it waits reports only once the watch has said 
   expect Units.is_closed() == is_watch_canceled
 }
 
-test "a report isn't held up for good if the watch never says" {
+test "a cancel that outlasts even the report's wait for the watch is taken for the watch's" {
   runs.scope(() => {
     playbook = ready_playbook()
     tasks.limit_waits(5s, () => play(ann(), playbook))
@@ -57,7 +57,7 @@ test "a report isn't held up for good if the watch never says" {
     runs.stop_all()
   })
 
-  expect Journal.lines().last() == "HWTC0000000A withdrawn: vlan interrupted, billing canceled"
+  expect Journal.lines().last() == "HWTC0000000A watch_ended: vlan interrupted, billing canceled"
   expect not Units.is_referred(ann())
 }
 
