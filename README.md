@@ -105,7 +105,7 @@ These proofs say what a call does if it returns, and which calls come before whi
 - Timing: that nothing waits between the record's starting a step and its code, that waiting tasks wake, that an interrupted step's waits are canceled, and that a cancel of the watch stops every playbook at once.
 - That an event which has arrived is heard before a step starts or is marked as done. test/real_socket.stet tries that over TCP.
 - That a step that stops its own run gets `withdrawn` while the others go on, and that a cancel of the watch gets `watch_ended`.
-- That each name goes with its own step's code, that a failure's text becomes the reason, and that `Desk` passes its calls on.
+- That each name goes with its own step's code, that a failure's text becomes the reason, that `Desk` passes its calls on, and that `watch` gives the records its `max_open`.
 - That a caller who's stopped inside `attach` or `withdraw`, as at a request's limit, has made the call in full or not at all.
 - That `withdraw` waits for the running step, so that two playbooks never overlap.
 - That each playbook reports once and gives its place back, including after a cancel or a step's panic. A report is lost if the process ends, if your provider or the code that you gave `watch` panics, or if memory runs out as it's delivered, which may also leave its serial and its place taken.
