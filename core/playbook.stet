@@ -4,7 +4,7 @@ import runs
 import tasks
 import ./progress { Report }
 import ./serial { Serial }
-import ./units { Units, wait_until_closed }
+import ./units { Ticket, Units, wait_until_closed }
 
 // Long enough that the runtime looks at its sockets, and the terminal's provider gets all the turns
 // that it needs. A sleep of 0s does neither: it only lets the tasks that are ready have one turn.
@@ -39,7 +39,8 @@ fn Playbook.run_step(self, step: Size, serial: Serial) -> Text? { @steps[step].a
 
 // Starts a task that outlasts this call, and that runs the playbook when its unit is ready.
 pub fn attach(serial: Serial, take playbook: Playbook, take on_end: later fn(Report)) {
-  // There's no way around the claims of `run_next_step` and `free_serial`.
+  // There's no way around the claims of `play_if_accepted`, `run_next_step` and `free_serial`.
+  claim never uses run_next_step except [play_if_accepted]
   claim never uses Playbook.run_step except [run_next_step]
   claim never uses Units.start_step except [run_next_step]
   claim never uses Units.finish_step except [run_next_step]
@@ -61,10 +62,7 @@ pub fn attach(serial: Serial, take playbook: Playbook, take on_end: later fn(Rep
   // the run starts first, and does nothing unless the record has accepted it by its next turn.
   ticket = Units.new_ticket()
   _ = runs.start(
-    () => {
-      _ = tasks.sleep(0s)
-      if Units.has_accepted(serial, ticket) { play(serial, playbook) }
-    },
+    () => play_if_accepted(serial, playbook, ticket),
     at_end: ending => if Units.has_accepted(serial, ticket) { send_report(serial, ending, on_end) },
   )
 
@@ -79,6 +77,14 @@ pub fn withdraw(serial: Serial) -> Bool {
   }
 
   was_going
+}
+
+fn play_if_accepted(serial: Serial, playbook: Playbook, ticket: Ticket) {
+  // An order that wasn't accepted never runs, even if another for its serial was.
+  claim before play { Units.has_accepted(serial, ticket) returned true } except [play]
+
+  _ = tasks.sleep(0s)
+  if Units.has_accepted(serial, ticket) { play(serial, playbook) }
 }
 
 // Returns once the playbook has ended or its run is canceled, and its last step has returned.

@@ -50,3 +50,23 @@ test "wherever a request is stopped, what it attached ends, reports once and fre
     expect desk.attach(ann(), slow_steps(["billing"]), note) succeeds
   }))
 }
+
+// The first order's run has been started by then, and finds that its serial has a playbook.
+test "an order that's cut off before it's accepted never runs or reports, though another follows" {
+  is_plugged_in = each(true, false)
+  simulate(replay: "task_panic(Units.attach, 1)", () => onu.watch(desk => {
+    if is_plugged_in { onu.plug_in(ann()) }
+    _ = tasks.all(
+      () => desk.attach(ann(), slow_steps(["gold"]), note),
+      () => {
+        expect tasks.isolated(
+          () => desk.attach(ann(), slow_steps(["silver"]), note)
+        ) fails tasks.StopReport { .. }
+      },
+    )
+
+    onu.plug_in(ann())
+  }))
+
+  expect Journal.lines() == ["start gold", "end gold", "HWTC0000000A completed: gold done"]
+}
