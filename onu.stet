@@ -45,6 +45,7 @@ pub type Desk {
   attach_playbook: later fn(Serial, take Playbook, take later fn(Report)) fails Refusal,
   withdraw_playbook: later fn(Serial) -> Bool,
   find_report: later fn(Serial) -> Report?,
+  list_reports: later fn() -> List<Report>,
 }
 
 // Attaches a playbook and returns at once. Its steps run when the unit is operational, which it may
@@ -61,6 +62,10 @@ pub fn Desk.withdraw(self, serial: Serial) -> Bool uses tasks { @withdraw_playbo
 
 // Reports on the last playbook that was attached to this serial, whether or not it has ended.
 pub fn Desk.report(self, serial: Serial) -> Report? uses tasks { @find_report(serial) }
+
+// Returns the latest report of each serial whose playbook is unfinished, or ended as anything but
+// `completed` or `withdrawn`, in order of serial.
+pub fn Desk.list(self) -> List<Report> uses tasks { @list_reports() }
 
 // Watches the terminal, and calls `take_orders` to attach playbooks. Returns once that has returned
 // and every playbook has reported.
@@ -94,6 +99,7 @@ fn new_desk() -> Desk {
     attach_playbook: playbooks.attach,
     withdraw_playbook: playbooks.withdraw,
     find_report: serial => Units.report(serial),
+    list_reports: () => Units.list(),
   }
 }
 

@@ -68,6 +68,9 @@ pub fn Progress.new(take names: List<Text>) -> Progress {
 
 pub fn Progress.is_ready(self) -> Bool { @outcome is none and @started == @done }
 
+// Whether the operator still has to see to this order.
+pub fn Progress.is_listed(self) -> Bool { @outcome is not some(:completed | :withdrawn) }
+
 pub fn Progress.status(self, step: Size) -> StepStatus {
   claim (result == :done) == (step < @done)
   claim (result is :pending | :canceled) == (step >= @started)

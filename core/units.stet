@@ -149,6 +149,7 @@ pub shared port Units = Tracker {
   referral_key,
   changed_key,
   report,
+  list,
   close,
   is_closed,
   closed_key,
@@ -419,6 +420,19 @@ fn Tracker.report(self, serial: Serial) -> Report? {
 
   entry = try @entries.get(serial)
   (try entry.unit.latest).report(serial)
+}
+
+// Returns the latest report of each serial that's listed, in order of serial.
+fn Tracker.list(self) -> List<Report> {
+  var reports = List<Report>()
+  for serial, entry in @entries {
+    if entry.unit.latest is some(playbook) and playbook.is_listed() {
+      reports.push(playbook.report(serial))
+    }
+  }
+
+  reports.sort_by(report => report.serial)
+  reports
 }
 
 // Ends every playbook, and refuses any more.

@@ -1,6 +1,6 @@
 // What the tests of the public interface share.
 
-import onu { Playbook, Report, Serial }
+import onu { Desk, Playbook, Report, Serial }
 import tasks
 
 // What the steps did and what was reported, in order.
@@ -23,6 +23,8 @@ pub fn cy() -> Serial { Serial.parse("ZTEG0000000C") }
 pub fn wait(time: Duration) { _ = tasks.sleep(time) }
 
 pub fn note(report: Report) { Journal.add("{report}") }
+
+pub fn listed(desk: Desk) -> List<Text> { desk.list().map(report => "{report}") }
 
 // Returns a playbook whose steps take 10 s each, unless they're canceled. They never fail.
 pub fn slow_steps(names: [Str]) -> Playbook {

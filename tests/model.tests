@@ -40,6 +40,10 @@ type Model {
 
 fn Model.is_going(self) -> Bool { @report is some(report) and report.outcome is none }
 
+fn Model.listed(self) -> Report? {
+  if @report?.outcome == :completed or @report?.outcome == :withdrawn { none } else { @report }
+}
+
 fn Model.steps(self) -> List<StepReport> { @report?.steps else [] }
 
 fn Model.running(self) -> Size? { @steps().find_where(step => step.status == :running) }
@@ -193,6 +197,9 @@ fn compare(actions: [Action], max_open: Limit? = none) {
         expect desk.report(model.serial) == model.report
         expect lines_of(model.serial) == model.lines
       }
+
+      // Bo's serial comes before Ann's.
+      expect desk.list() == models.reversed().filter_map(model => model.listed())
     }
 
     fail NoMoreOrders {}
