@@ -42,7 +42,7 @@ pub port Terminal {
 // Where playbooks are attached while a watch lasts. Tasks, steps and `on_end` may all use it.
 pub type Desk {
   // These are written inside `watch`, so they reach its state wherever they're called.
-  attach_playbook: later fn(Serial, take Playbook, take later fn(Report)) fails Refusal,
+  attach_playbook: later fn(Serial, take Playbook, take later fn(Report), unit.Start) fails Refusal,
   withdraw_playbook: later fn(Serial) -> Bool,
   find_report: later fn(Serial) -> Report?,
   list_reports: later fn() -> List<Report>,
@@ -52,7 +52,20 @@ pub type Desk {
 // be already. `on_end` is called once, when the playbook has ended and no step of it is running.
 pub fn Desk.attach(self, serial: Serial, take playbook: Playbook, take on_end: later fn(Report))
     fails Refusal uses tasks {
-  @attach_playbook(serial, playbook, on_end)
+  @attach_playbook(serial, playbook, on_end, :afresh)
+}
+
+// Carries this serial's listed order on as a new playbook, which has to have the same steps. Those
+// that its report shows as done don't run. With `took_effect`, nor does the one that was
+// interrupted or failed, which otherwise may run again only in a later registration.
+pub fn Desk.resume(
+  self,
+  serial: Serial,
+  take playbook: Playbook,
+  take on_end: later fn(Report),
+  took_effect: Bool = false,
+) fails Refusal uses tasks {
+  @attach_playbook(serial, playbook, on_end, :resumed(took_effect))
 }
 
 // Stops this serial's playbook, as when an order is canceled, and waits for its running step to

@@ -2,11 +2,11 @@
 // stated by what a customer would see, and not by what the record keeps.
 
 import ./core/progress { Interruption }
-import ./core/unit { Unit }
+import ./core/unit { Start, Unit }
 
 // All that can happen to a unit.
 pub type Call =
-  | attach(List<Text>)
+  | attach(List<Text>, Start)
   | detach
   | come_up
   | drop_out
@@ -20,7 +20,7 @@ pub type Call =
 // Returns the name of the step that the call started, if it did.
 fn apply(edit unit: Unit, call: Call) -> Text? {
   match call {
-    :attach(names) => unit.attach(names) catch _ {}
+    :attach(names, start) => unit.attach(names, start) catch _ {}
     :detach => unit.detach()
     :come_up => unit.hear(:operational)
     :drop_out => unit.hear(:registered)
@@ -61,7 +61,7 @@ pub fn starts_of_one_step(take unit: Unit, calls: [Call], name: Text) -> Int {
 // was running returns.
 pub fn leaving_is_final(take unit: Unit, calls: [Call]) -> Bool {
   require unit.presence != :absent
-  require every call in calls { call is not :attach(_) }
+  require every call in calls { call is not :attach(_, _) }
   claim result
 
   done_before = unit.latest?.done
@@ -77,12 +77,17 @@ pub fn leaving_is_final(take unit: Unit, calls: [Call]) -> Bool {
 
 // No order is canceled by mistake: while a unit hasn't been heard to register, either ever or since
 // it last left, nothing that the terminal says makes a new order report `deregistered`.
-pub fn is_canceled_while_absent(take unit: Unit, names: List<Text>, calls: [Call]) -> Bool {
+pub fn is_canceled_while_absent(
+  take unit: Unit,
+  names: List<Text>,
+  start: Start,
+  calls: [Call],
+) -> Bool {
   require unit.presence == :absent
   require every call in calls { call is not :come_up | :drop_out | :stop(:deregistered) }
   claim not result
 
-  unit.attach(names) catch _ { return false }
+  unit.attach(names, start) catch _ { return false }
   for call in calls { _ = apply(edit unit, call) }
   unit.latest?.outcome == :deregistered
 }
@@ -95,7 +100,7 @@ pub fn runs_after_registering_again(take unit: Unit, name: Text) -> Bool {
 
   unit.hear(:deregistered)
   _ = apply(edit unit, :detach)
-  _ = apply(edit unit, :attach([name]))
+  _ = apply(edit unit, :attach([name], :afresh))
   _ = apply(edit unit, :come_up)
   apply(edit unit, :start_step) == name
 }

@@ -4,6 +4,7 @@ import runs
 import tasks
 import ./progress { Report }
 import ./serial { Serial }
+import ./unit { Start }
 import ./units { Ticket, Units, wait_until_closed }
 
 // Long enough that the runtime looks at its sockets, and the terminal's provider gets all the turns
@@ -38,7 +39,12 @@ internal fn Playbook.names(self) -> List<Text> { @steps.map(step => step.name) }
 fn Playbook.run_step(self, step: Size, serial: Serial) -> Text? { @steps[step].action(serial) }
 
 // Starts a task that outlasts this call, and that runs the playbook when its unit is ready.
-pub fn attach(serial: Serial, take playbook: Playbook, take on_end: later fn(Report)) {
+pub fn attach(
+  serial: Serial,
+  take playbook: Playbook,
+  take on_end: later fn(Report),
+  start: Start,
+) {
   // There's no way around the claims of `play_if_accepted`, `run_next_step` and `free_serial`.
   claim never uses run_next_step except [play_if_accepted]
   claim never uses Playbook.run_step except [run_next_step]
@@ -56,7 +62,7 @@ pub fn attach(serial: Serial, take playbook: Playbook, take on_end: later fn(Rep
 
   // A run takes memory until its next turn, so a burst of refused orders mustn't start any.
   names = playbook.names()
-  Units.check(serial, names)
+  Units.check(serial, names, start)
 
   // A limit may stop the caller at any line, and a serial that had no run would never be freed. So
   // the run starts first, and does nothing unless the record has accepted it by its next turn.
@@ -66,7 +72,7 @@ pub fn attach(serial: Serial, take playbook: Playbook, take on_end: later fn(Rep
     at_end: ending => if Units.has_accepted(serial, ticket) { send_report(serial, ending, on_end) },
   )
 
-  Units.attach(serial, names, ticket)
+  Units.attach(serial, names, start, ticket)
 }
 
 // A playbook that had ended already may still be in its last step, so this waits for that too.

@@ -10,7 +10,7 @@ with Units = Tracker.new(), Journal = Lines.new()
 fn ready_playbook() -> Playbook {
   playbook = slow_steps(["vlan", "billing"])
   Units.hear([Event { serial: ann(), state: :operational }])
-  Units.attach(ann(), playbook.names(), Units.new_ticket())
+  Units.attach(ann(), playbook.names(), :afresh, Units.new_ticket())
   playbook
 }
 
@@ -70,5 +70,5 @@ test "a run that's cut off in a step reports why, and frees its serial" {
   })
 
   expect Journal.lines() == ["HWTC0000000A {outcome}: vlan interrupted, billing canceled"]
-  expect Units.attach(ann(), ["profile"], Units.new_ticket()) succeeds
+  expect Units.attach(ann(), ["profile"], :afresh, Units.new_ticket()) succeeds
 }

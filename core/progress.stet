@@ -45,26 +45,33 @@ pub fn Report.stopped_at(self) -> StepReport? {
   @steps.first_where(step => step.status != :done)
 }
 
-// Steps run one at a time and in order, so two counts give the status of each.
+// Steps run one at a time and in order, so two counts give the status of each. Both include the
+// `skipped` steps, which a resumed playbook takes as done.
 pub type Progress {
   pub readonly names: List<Text>,
-  pub readonly started: Size = 0,
-  pub readonly done: Size = 0,
+  pub readonly skipped: Size,
+  pub readonly started: Size,
+  pub readonly done: Size,
   pub readonly outcome: Outcome?,
-} where done <= started <= names.size, started <= done + 1
+} where skipped <= done <= started <= names.size, started <= done + 1
   claim (@outcome is some(:completed)) == (@done == @names.size)
   claim if @outcome is some(:failed(_)) { @started == @done + 1 }
-  claim every method { @names == old @names }
+  claim every method { @names == old @names and @skipped == old @skipped }
 
   // Once it has ended, nothing starts and the record stands.
   claim every method {
     if old @outcome is not none { self == old self }
   }
 
-pub fn Progress.new(take names: List<Text>) -> Progress {
-  outcome: Outcome? = if names.is_empty() { :completed } else { none }
-  Progress { names, outcome }
+pub fn Progress.new(take names: List<Text>, skipped: Size = 0) -> Progress {
+  require skipped <= names.size
+
+  outcome: Outcome? = if skipped == names.size { :completed } else { none }
+  Progress { names, skipped, started: skipped, done: skipped, outcome }
 }
+
+// Whether one of its own steps has started.
+pub fn Progress.has_begun(self) -> Bool { @started > @skipped }
 
 pub fn Progress.is_ready(self) -> Bool { @outcome is none and @started == @done }
 

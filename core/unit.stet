@@ -19,8 +19,14 @@ pub table presence_of(state: UnitState) -> Presence {
   :deregistered => :absent
 }
 
+// Whether a new playbook begins at its first step, or carries on the unit's latest order.
+// `took_effect` is the operator's word on the step that was interrupted or failed.
+pub type Start = afresh | resumed(took_effect: Bool)
+
 pub type Refusal =
   | already_attached
+  | nothing_to_resume
+  | different_steps
   | repeated_step(name: Text)
   | already_ran(name: Text)
   | watch_ended
@@ -30,6 +36,8 @@ Refusal is Shown {
   fn text(self) -> LogLine {
     match self {
       :already_attached => "this serial has a playbook that hasn't reported yet"
+      :nothing_to_resume => "this serial has no order that stopped partway"
+      :different_steps => "the playbook's steps aren't those of the order that it would resume"
       :repeated_step(name) => "the playbook has two steps named {name}"
       :already_ran(name) => "the step {name} has already run since this unit registered"
       :watch_ended => "the terminal is no longer being watched"
@@ -92,6 +100,8 @@ spec fn started(latest: Progress?) -> Int { latest?.started else 0 }
 
 spec fn done(latest: Progress?) -> Int { latest?.done else 0 }
 
+pub spec fn has_begun(latest: Progress?) -> Bool { started(latest) > (latest?.skipped else 0) }
+
 spec fn has_ended(latest: Progress?) -> Bool { latest is none or latest?.outcome is not none }
 
 // Whether `after` is `before`, stopped for this reason. If it had ended, it's the same as it was.
@@ -100,6 +110,7 @@ pub spec fn is_stopped(before: Progress?, after: Progress?, why: Outcome) -> Boo
     after is some(stopped)
       and stopped.outcome == why
       and stopped.names == going.names
+      and stopped.skipped == going.skipped
       and stopped.started == going.started
       and stopped.done == going.done
   } else {
@@ -123,45 +134,86 @@ pub fn Unit.can_start_step(self) -> Bool {
   @presence == :operational and @latest is some(playbook) and playbook.is_ready()
 }
 
-pub spec fn Unit.accepts(self, names: [Text]) -> Bool {
-  not @is_attached and are_distinct(names) and every name in names { not @ran.has(name) }
+// Whether a new playbook takes the step at this position as done, going by the latest report.
+pub spec fn Unit.skips(self, start: Start, at: Size) -> Bool {
+  start is :resumed(took_effect)
+    and @latest is some(before)
+    and (before.status(at) == :done
+      or (took_effect and before.status(at) is :interrupted | :failed))
+}
+
+pub fn Unit.steps_to_skip(self, start: Start) -> Size {
+  :resumed(took_effect) = start else return 0
+  before = @latest else return 0
+  if took_effect { before.started } else { before.done }
+}
+
+pub spec fn Unit.has_order_to_resume(self) -> Bool {
+  @latest is some(before) and before.outcome != :completed and before.outcome != :withdrawn
+}
+
+pub spec fn Unit.accepts(self, names: [Text], start: Start) -> Bool {
+  not @is_attached
+    and (start == :afresh or (@has_order_to_resume() and @latest?.names == names))
+    and are_distinct(names)
+    and every at in @steps_to_skip(start)..names.size { not @ran.has(names[at]) }
 }
 
 // Fails if this unit can't take a playbook with these steps.
-pub fn Unit.check(self, names: [Text]) fails Refusal {
-  claim succeeds == @accepts(names)
+pub fn Unit.check(self, names: [Text], start: Start) fails Refusal {
+  spec may_resume = start != :afresh and not @is_attached
+
+  claim succeeds == @accepts(names, start)
 
   // A refusal's reason is true.
   claim (fails :already_attached) == @is_attached
+  claim (fails :nothing_to_resume) == (may_resume and not @has_order_to_resume())
+  claim (fails :different_steps)
+    == (may_resume and @has_order_to_resume() and @latest?.names != names)
   claim if fails :repeated_step(name) { names.count(each => each == name) > 1 }
   claim if fails :already_ran(name) { names.has(name) and @ran.has(name) }
   claim never (fails :watch_ended | :too_many)
 
   if @is_attached { fail :already_attached }
+  if start != :afresh {
+    before = @latest else fail :nothing_to_resume
+    if not before.is_listed() { fail :nothing_to_resume }
+    if before.names != names { fail :different_steps }
+  }
+
+  skipped = @steps_to_skip(start)
   var seen = Set<Text>()
   for at, name in names {
     invariant every earlier: Text { seen.has(earlier) == names[..at].has(earlier) }
 
     if seen.has(name) { fail :repeated_step(name) }
-    if @ran.has(name) { fail :already_ran(name) }
+    if at >= skipped and @ran.has(name) { fail :already_ran(name) }
     seen.add(name)
   }
 }
 
-pub fn Unit.attach(edit self, take names: List<Text>) fails Refusal {
-  claim succeeds == (old self).accepts(old names)
+pub fn Unit.attach(edit self, take names: List<Text>, start: Start = :afresh) fails Refusal {
+  claim succeeds == (old self).accepts(old names, start)
   claim if succeeds {
     @is_attached
       and @latest is some(playbook)
       and playbook.names == old names
-      and playbook.started == 0
-      and (playbook.outcome is none) == (playbook.names.size > 0)
+      and playbook.started == (old self).steps_to_skip(start)
+      and not has_begun(playbook)
+      and (playbook.outcome is none) == (playbook.started < playbook.names.size)
+  }
+
+  // Exactly the steps that were done, or that the operator said took effect, are skipped.
+  claim if succeeds and @latest is some(playbook) {
+    every at in 0..playbook.names.size {
+      playbook.status(at) == if (old self).skips(start, at) { :done } else { :pending }
+    }
   }
 
   claim if fails { identical(self, old self) }
 
-  @check(names)
-  @latest = Progress.new(names)
+  @check(names, start)
+  @latest = Progress.new(names, @steps_to_skip(start))
   @is_attached = true
 }
 
@@ -206,11 +258,11 @@ pub fn Unit.hear(edit self, state: UnitState) {
 // has begun can't go on. It may also not have been, so the steps that have run are remembered.
 pub fn Unit.lose_sight(edit self) {
   claim @presence == if old @presence == :absent { :absent } else { :unconfirmed }
-  claim if started(old @latest) > 0 { has_ended(@latest) } else { @latest == old @latest }
-  claim if started(old @latest) > 0 { is_stopped(old @latest, @latest, :terminal_lost) }
+  claim if has_begun(old @latest) { has_ended(@latest) } else { @latest == old @latest }
+  claim if has_begun(old @latest) { is_stopped(old @latest, @latest, :terminal_lost) }
 
   if @presence != :absent { @presence = :unconfirmed }
-  if @latest is some(playbook) and playbook.started > 0 { @stop(:terminal_lost) }
+  if @latest is some(playbook) and playbook.has_begun() { @stop(:terminal_lost) }
 }
 
 // An unconfirmed unit deregisters, and any other stays as it is.

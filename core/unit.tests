@@ -62,5 +62,8 @@ test "a refusal says why" {
   expect "{Refusal.repeated_step("vlan")}" == "the playbook has two steps named vlan"
   expect "{Refusal.already_ran("vlan")}"
     == "the step vlan has already run since this unit registered"
+  expect "{Refusal.nothing_to_resume}" == "this serial has no order that stopped partway"
+  expect "{Refusal.different_steps}"
+    == "the playbook's steps aren't those of the order that it would resume"
   expect "{Refusal.too_many}" == "the watch has as many open playbooks as its limit allows"
 }

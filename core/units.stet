@@ -6,8 +6,8 @@ import tasks
 import ./progress { Interruption, Progress, Report }
 import ./serial { Serial }
 import ./unit {
-  Presence, Refusal, Unit, UnitState, has_finished_step, has_regained_sight, has_started_step,
-  is_stopped, presence_of,
+  Presence, Refusal, Start, Unit, UnitState, has_begun, has_finished_step, has_regained_sight,
+  has_started_step, is_stopped, presence_of,
 }
 
 pub data Event { serial: Serial, state: UnitState }
@@ -199,7 +199,7 @@ fn Tracker.lose_sight(edit self) {
 
   claim every serial: Serial {
     before = (old self).latest(serial)
-    if (before?.started else 0) > 0 {
+    if has_begun(before) {
       is_stopped(before, @latest(serial), :terminal_lost)
     } else {
       @latest(serial) == before
@@ -234,23 +234,27 @@ spec fn Tracker.has_room(self) -> Bool {
 }
 
 // Fails just as `attach` would.
-fn Tracker.check(self, serial: Serial, names: [Text]) fails Refusal {
+fn Tracker.check(self, serial: Serial, names: [Text], start: Start) fails Refusal {
   spec unit = @unit(serial)
+  spec may_resume = @is_open and start != :afresh and not unit.is_attached
 
-  claim succeeds == (@is_open and unit.accepts(names) and @has_room())
+  claim succeeds == (@is_open and unit.accepts(names, start) and @has_room())
 
   // A refusal's reason is true, and the limit comes after every other.
   claim (fails :watch_ended) == not @is_open
   claim (fails :already_attached) == (@is_open and unit.is_attached)
+  claim (fails :nothing_to_resume) == (may_resume and not unit.has_order_to_resume())
+  claim (fails :different_steps)
+    == (may_resume and unit.has_order_to_resume() and unit.latest?.names != names)
   claim if fails :repeated_step(name) { names.count(each => each == name) > 1 }
   claim if fails :already_ran(name) { names.has(name) and unit.ran.has(name) }
-  claim (fails :too_many) == (@is_open and unit.accepts(names) and not @has_room())
+  claim (fails :too_many) == (@is_open and unit.accepts(names, start) and not @has_room())
 
   if not @is_open { fail :watch_ended }
   if @entries.get(serial) is some(entry) {
-    entry.unit.check(names)
+    entry.unit.check(names, start)
   } else {
-    Unit.new().check(names)
+    Unit.new().check(names, start)
   }
 
   if @open_count == @max_open { fail :too_many }
@@ -263,15 +267,18 @@ fn Tracker.new_ticket(edit self) -> Ticket {
   Ticket { number: @ticket_count }
 }
 
-fn Tracker.attach(edit self, serial: Serial, take names: List<Text>, ticket: Ticket) fails Refusal {
+fn Tracker.attach(edit self, serial: Serial, take names: List<Text>, start: Start, ticket: Ticket)
+    fails Refusal {
   claim succeeds
-    == (@is_open and (old self).unit(serial).accepts(old names) and (old self).has_room())
+    == (@is_open and (old self).unit(serial).accepts(old names, start) and (old self).has_room())
   claim (fails :watch_ended) == not @is_open
   claim (fails :too_many)
-    == (@is_open and (old self).unit(serial).accepts(old names) and not (old self).has_room())
+    == (@is_open
+      and (old self).unit(serial).accepts(old names, start)
+      and not (old self).has_room())
   claim if succeeds {
     @unit(serial).is_attached
-      and @latest(serial) == Progress.new(old names)
+      and @latest(serial) == Progress.new(old names, (old self).unit(serial).steps_to_skip(start))
       and @ticket(serial) == ticket
   } else {
     identical(self, old self)
@@ -282,9 +289,9 @@ fn Tracker.attach(edit self, serial: Serial, take names: List<Text>, ticket: Tic
     other == serial or @ticket(other) == (old self).ticket(other)
   }
 
-  @check(serial, names)
+  @check(serial, names, start)
   edit entry = @entries.get_or_insert_by(serial, new_entry)
-  entry.unit.attach(names)
+  entry.unit.attach(names, start)
   entry.ticket = ticket
   @open_count += 1
 }

@@ -26,6 +26,13 @@ pub fn note(report: Report) { Journal.add("{report}") }
 
 pub fn listed(desk: Desk) -> List<Text> { desk.list().map(report => "{report}") }
 
+// Returns the names of the slow steps whose code has begun.
+pub fn started() -> List<Text> {
+  Journal.lines().filter_map(line => line.strip_prefix("start ").map(name => copy name))
+}
+
+pub fn whole_order() -> Playbook { slow_steps(["vlan", "profile", "billing"]) }
+
 // Returns a playbook whose steps take 10 s each, unless they're canceled. They never fail.
 pub fn slow_steps(names: [Str]) -> Playbook {
   var playbook = Playbook.new()

@@ -16,6 +16,7 @@ type Batch = List<(Customer, UnitState)> where it.size <= 3
 // A step runs until an action has it succeed or fail, or until it's canceled.
 type Action =
   | attach(Customer, Names)
+  | resume(Customer, other_steps: Names?, took_effect: Bool)
   | withdraw(Customer)
   | succeed(Customer)
   | break_down(Customer)
@@ -35,6 +36,7 @@ type Model {
   state: UnitState = :deregistered,
   ran: List<Text> = [],
   report: Report? = none,
+  has_begun: Bool = false,
   lines: List<Text> = [],
 }
 
@@ -75,6 +77,7 @@ fn Model.settle(edit self) {
   name = @steps()[at].name
   @set(at, :running)
   @ran.push(name)
+  @has_begun = true
   @lines.push("{@serial} start {name}")
 }
 
@@ -85,9 +88,27 @@ fn Model.attach(edit self, names: [Text], is_full: Bool) -> Refusal? {
     if @ran.has(name) { return :already_ran(name) }
   }
 
+  @accept(names.map(name => StepReport { name, status: :pending }), is_full)
+}
+
+fn Model.resume(edit self, names: [Text], took_effect: Bool, is_full: Bool) -> Refusal? {
+  if @is_going() { return :already_attached }
+  if @listed() is none { return :nothing_to_resume }
+  if @steps().map(step => step.name) != names { return :different_steps }
+  var steps = @steps()
+  for edit step in steps {
+    is_done = step.status == :done or (took_effect and step.status is :interrupted | :failed)
+    step.status = if is_done { :done } else { :pending }
+    if not is_done and @ran.has(step.name) { return :already_ran(step.name) }
+  }
+
+  @accept(steps, is_full)
+}
+
+fn Model.accept(edit self, steps: [StepReport], is_full: Bool) -> Refusal? {
   if is_full { return :too_many }
-  steps = names.map(name => StepReport { name, status: :pending })
   @report = Report { serial: @serial, steps, outcome: none }
+  @has_begun = false
   none
 }
 
@@ -102,7 +123,7 @@ fn Model.hear(edit self, state: UnitState) {
 
 // Of the states that the unit went through in a gap, only the last shows afterward.
 fn Model.miss(edit self, states: [UnitState]) {
-  if @steps().any(step => step.status != :pending) { @end(:terminal_lost) }
+  if @has_begun { @end(:terminal_lost) }
   if states.last() is some(state) { @hear(state) }
 }
 
@@ -130,10 +151,19 @@ fn run_step(serial: Serial, name: Str) {
   Journal.add("{serial} abandon {name}")
 }
 
-fn attach(desk: Desk, serial: Serial, names: [Text]) -> Refusal? {
+fn playbook_of(names: [Text]) -> Playbook {
   var playbook = Playbook.new()
   for name in names { playbook.add(name, unit => run_step(unit, name)) }
-  desk.attach(serial, playbook, note) catch refusal { return refusal }
+  playbook
+}
+
+fn attach(desk: Desk, serial: Serial, names: [Text]) -> Refusal? {
+  desk.attach(serial, playbook_of(names), note) catch refusal { return refusal }
+  none
+}
+
+fn resume(desk: Desk, serial: Serial, names: [Text], took_effect: Bool) -> Refusal? {
+  desk.resume(serial, playbook_of(names), note, took_effect) catch refusal { return refusal }
   none
 }
 
@@ -142,12 +172,23 @@ fn events_of(batch: Batch) -> List<Event> {
 }
 
 fn act(desk: Desk, max_open: Limit?, edit models: [Model], action: Action) {
+  is_full = models.count(model => model.is_going()) == max_open
   match action {
     :attach(customer, steps) => {
       names = steps.map(name => "{name}")
-      is_full = models.count(model => model.is_going()) == max_open
       expect attach(desk, serial_of(customer), names)
         == models[Int(customer)].attach(names, is_full)
+    }
+    :resume(customer, other_steps, took_effect) => {
+      edit model = models[Int(customer)]
+      names = if other_steps is some(steps) {
+        steps.map(name => "{name}")
+      } else {
+        model.steps().map(step => step.name)
+      }
+
+      expect resume(desk, model.serial, names, took_effect)
+        == model.resume(names, took_effect, is_full)
     }
     :withdraw(customer) => {
       expect desk.withdraw(serial_of(customer)) == models[Int(customer)].is_going()
@@ -220,4 +261,17 @@ test "a watch agrees with the model from the middle of two playbooks" (actions: 
     :succeed(:ann),
   ]
   compare(busy + actions)
+}
+
+test "a watch agrees with the model from two orders that stopped partway" (actions: Actions) {
+  stopped: List<Action> = [
+    :attach(:ann, [:vlan, :profile, :billing]),
+    :attach(:bo, [:vlan, :billing]),
+    :plug_in(:ann),
+    :plug_in(:bo),
+    :succeed(:ann),
+    :break_down(:bo),
+    :send([(:ann, :deregistered)]),
+  ]
+  compare(stopped + actions)
 }
