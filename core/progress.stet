@@ -2,6 +2,7 @@
 
 must only panic explicitly
 
+import bytes { Bytes }
 import ./serial { Serial }
 
 // A step that's `interrupted` or has `failed` may still have had some or all of its effect. One
@@ -16,6 +17,7 @@ pub type Outcome =
   | terminal_lost  // Events may have been missed after the first step had started.
   | withdrawn
   | watch_ended  // The watch was canceled, or the code that takes orders failed.
+  | restarted    // It was unfinished when an earlier watch last saved it.
 
 // An outcome that comes from outside the playbook.
 pub type Interruption = Outcome where it is not :completed | :failed(_)
@@ -62,6 +64,8 @@ pub type Progress {
   claim every method {
     if old @outcome is not none { self == old self }
   }
+
+pub Progress is Bytes
 
 pub fn Progress.new(take names: List<Text>, skipped: Size = 0) -> Progress {
   require skipped <= names.size

@@ -4,6 +4,7 @@
 must only panic explicitly
 
 import ./progress { Interruption, Outcome, Progress }
+import ./snapshot { Snapshot }
 
 // A unit is `registered` while the terminal knows it but it isn't in service, either because it's
 // still being ranged or because it has dropped out of operational state.
@@ -119,6 +120,20 @@ pub spec fn is_stopped(before: Progress?, after: Progress?, why: Outcome) -> Boo
 }
 
 pub fn Unit.new() -> Unit { Unit {} }
+
+// Returns what the storage should hold of this unit. A step that may start is in it as started
+// already, since its code has to wait for that to be saved.
+pub fn Unit.snapshot(self) -> Snapshot {
+  var ahead = self
+  _ = ahead.start_step()
+  Snapshot.new(ahead.ran, ahead.latest)
+}
+
+// Returns the unit as a new watch knows it, which is as after a loss of the terminal.
+pub fn Unit.restore(snapshot: Snapshot) -> Unit {
+  if snapshot.ran.is_empty() { return Unit { latest: snapshot.latest } }
+  Unit { presence: :unconfirmed, ran: snapshot.ran, latest: snapshot.latest }
+}
 
 // Whether no step is left to run.
 pub fn Unit.has_ended(self) -> Bool {

@@ -67,3 +67,27 @@ test "a refusal says why" {
     == "the playbook's steps aren't those of the order that it would resume"
   expect "{Refusal.too_many}" == "the watch has as many open playbooks as its limit allows"
 }
+
+test "a step is saved as started from when it may start, and no longer if it then may not" {
+  var unit = unit_with(["vlan"])
+  waiting = unit.snapshot()
+  unit.hear(:operational)
+  ready = unit.snapshot()
+  expect ready.ran.has("vlan") and ready.latest?.started == 1
+  unit.hear(:registered)
+  expect unit.snapshot() == waiting
+
+  unit.hear(:operational)
+  expect unit.start_step() == 0
+  expect unit.snapshot() == ready
+}
+
+test "a restored unit's steps can run again only once it's found to have left" {
+  var before = unit_with(["vlan"])
+  before.hear(:operational)
+  var unit = Unit.restore(before.snapshot())
+  expect unit.snapshot() == before.snapshot()
+  expect unit.attach(["vlan"]) fails :already_ran("vlan")
+  unit.regain_sight()
+  expect unit.attach(["vlan"]) succeeds
+}

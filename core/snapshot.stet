@@ -1,0 +1,46 @@
+// What's saved of one unit, and the record that holds it in the operator's storage.
+
+must only panic explicitly
+
+import bytes { Bytes }
+import crc
+import ./progress { Progress }
+import ./serial { Serial }
+
+const checksum_size = 4
+
+// A unit as a new watch should find it, so its playbook has always ended.
+pub type Snapshot { pub readonly ran: Set<Text>, pub readonly latest: Progress? }
+  claim if @latest is some(playbook) { playbook.outcome is not none } else { @ran.is_empty() }
+
+Snapshot is Bytes
+
+pub fn Snapshot.new(take ran: Set<Text>, take latest: Progress?) -> Snapshot {
+  require latest is not none or ran.is_empty()
+
+  if edit latest is some(playbook) { playbook.stop(:restarted) }
+  Snapshot { ran, latest }
+}
+
+// `key` is a serial's text, and `contents` only means something to this package.
+pub data Record { key: Text, contents: List<u8> }
+
+pub fn Snapshot.record(self, serial: Serial) -> Record {
+  key = "{serial}"
+  var contents = bytes.encode(self)
+  contents.put_be32(checksum(key, contents))
+  Record { key, contents }
+}
+
+// Returns none if the record is damaged.
+pub fn Record.read(self) -> (Serial, Snapshot)? {
+  serial = Serial.parse(@key) catch _ { return none }
+  if "{serial}" != @key or @contents.size < checksum_size { return none }
+  body = @contents[..@contents.size - checksum_size]
+  if @contents.be32(body.size) != checksum(@key, body) { return none }
+  (serial, try bytes.try_decode<Snapshot>(body))
+}
+
+// A changed byte in a step's name would let that step run again, and so would another unit's
+// contents under this key.
+fn checksum(key: Str, body: [u8]) -> u32 { crc.crc32(crc.crc32(0, key), body) }

@@ -1,0 +1,58 @@
+import ./progress { Outcome }
+
+fn serial() -> Serial { Serial.parse("HWTC0000000A") }
+
+fn halfway() -> Snapshot {
+  var playbook = Progress.new(["vlan", "profile", "billing"], skipped: 1)
+  expect playbook.start_step() == 1
+  Snapshot.new(Set.of(["profile"].map(name => copy name)), playbook)
+}
+
+test "a record reads back as it was written" (snapshot: Snapshot) {
+  expect snapshot.record(serial()).read() == (serial(), snapshot)
+}
+
+test "an unfinished playbook is saved as restarted" {
+  expect "{(try halfway().latest).report(serial())}"
+    == "HWTC0000000A restarted: vlan done, profile interrupted, billing canceled"
+}
+
+test "a record that has been cut, or has had a bit changed, is damaged" {
+  whole = halfway().record(serial())
+  for at in 0..whole.contents.size {
+    expect Record { ..whole, contents: copy whole.contents[..at] }.read() is none
+    for bit in 0..8 {
+      var changed = copy whole
+      changed.contents[at] ^= u8(1 << bit)
+      expect changed.read() is none
+    }
+  }
+}
+
+test "so is one that's under another key" {
+  key = each("HWTC0000000B", "hwtc0000000a", "", "notes.txt")
+  expect Record { ..halfway().record(serial()), key }.read() is none
+}
+
+// These have a snapshot's layout, and none of its rules.
+data AnyPlaybook { names: List<Text>, skipped: Int = 0, started: Int, done: Int, outcome: Outcome? }
+data AnySnapshot is Bytes { ran: List<Text>, latest: AnyPlaybook? }
+
+fn is_readable(snapshot: AnySnapshot) -> Bool {
+  var contents = bytes.encode(snapshot)
+  contents.put_be32(checksum("HWTC0000000A", contents))
+  Record { key: "HWTC0000000A", contents }.read() is not none
+}
+
+test "so is one with a good checksum, if no unit could have been in that state" {
+  good = AnyPlaybook { names: ["vlan", "billing"], started: 1, done: 0, outcome: :restarted }
+  expect is_readable(AnySnapshot { ran: ["vlan"], latest: good })
+  expect not is_readable(AnySnapshot { ran: ["vlan"], latest: none })
+  bad = each(
+    AnyPlaybook { ..good, started: 2 },
+    AnyPlaybook { ..good, started: 3, done: 3 },
+    AnyPlaybook { ..good, outcome: :completed },
+    AnyPlaybook { ..good, outcome: none },
+  )
+  expect not is_readable(AnySnapshot { ran: ["vlan"], latest: bad })
+}
