@@ -1,8 +1,11 @@
-// A fake line terminal for your own tests. Say `with onu` after a test's title to get it.
+// A fake line terminal and fake storage for your own tests. Say `with onu` after a test's title to
+// get them.
 
+import sim
 import tasks
 
 with Line = Fiber.new(), Terminal = FakeTerminal {}
+with Shelf = Drawer.new(), Storage = replaceable(FakeStorage {})
 
 // Registers the unit and makes it operational. Call this, `unplug`, `send` and `drop_connection`
 // inside `watch`. Each returns once the watch has heard.
@@ -114,5 +117,55 @@ pub FakeTerminal is Terminal {
     }
 
     answer
+  }
+}
+
+// What the fake storage holds, and how it behaves. It lasts from one watch to the next.
+pub shared port Shelf = Drawer { records, put, clear, set_delay, delay, set_health, health }
+
+// A save answers `failed` in both of the last two states, but in the last it's written anyway.
+pub type Health = working | unreadable | failing | seeming_to_fail
+
+pub type Drawer {
+  contents_by_key: Map<Text, List<u8>> = Map(),
+  save_time: Duration = 0s,
+  state: Health = :working,
+}
+
+pub fn Drawer.new() -> Drawer { Drawer {} }
+
+fn Drawer.records(self) -> List<Record> {
+  @contents_by_key.map((key, contents) => Record { key, contents })
+}
+
+fn Drawer.put(edit self, records: [Record]) {
+  for record in records { @contents_by_key[record.key] = record.contents }
+}
+
+fn Drawer.clear(edit self) { @contents_by_key = Map() }
+
+// Has each save take this long. It's written, or fails, at the end of that time.
+fn Drawer.set_delay(edit self, save_time: Duration) { @save_time = save_time }
+
+fn Drawer.delay(self) -> Duration { @save_time }
+
+fn Drawer.set_health(edit self, state: Health) { @state = state }
+
+fn Drawer.health(self) -> Health { @state }
+
+pub type FakeStorage {}
+
+pub FakeStorage is Storage {
+  fn load(self) -> Storage.load {
+    if Shelf.health() == :unreadable { :failed } else { :loaded(Shelf.records()) }
+  }
+
+  // Inside `simulate`, any save may also fail, before or after it's written.
+  fn save(self, records: [Record]) -> Storage.save {
+    if Shelf.delay() > 0s and tasks.sleep(Shelf.delay()) is not :woke { return :canceled }
+    if Shelf.health() == :failing or sim.should_fail("onu.save") { return :failed }
+    Shelf.put(records)
+    if Shelf.health() == :seeming_to_fail or sim.should_fail("onu.saved") { return :failed }
+    :saved
   }
 }

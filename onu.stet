@@ -7,6 +7,7 @@ import tasks
 import ./core/playbook as playbooks
 import ./core/progress
 import ./core/serial as serials
+import ./core/snapshot { Snapshot }
 import ./core/unit
 import ./core/units { Tracker, Units }
 
@@ -21,9 +22,12 @@ pub type Report = progress.Report
 pub type StepReport = progress.StepReport
 pub type StepStatus = progress.StepStatus
 pub type Outcome = progress.Outcome
+pub type Record = snapshot.Record
 
 // Keeps the watch from spinning on a terminal that's down.
 const reconnect_delay = 1s
+
+const save_retry_delay = 1s
 
 // The line terminal's registration events. Only the task that calls `watch` uses this port, so its
 // provider may own a connection.
@@ -37,6 +41,30 @@ pub port Terminal {
   // you like. Once you've given them all, even if there are none, answer `complete`, and each unit
   // that you've left out since the loss deregisters. Without that, none is taken to have left.
   next_events(from_scratch: Bool) within forever -> events(List<Event>) | complete | lost
+}
+
+// Keeps a record for each serial, for one watch at a time. That watch makes one call at a time,
+// from a task of its own, so a provider keeps any state in a shared port.
+pub port Storage {
+  // Returns every record, in any order. Answer `failed` if any can't be read, and never leave one
+  // out.
+  load() within forever -> loaded(List<Record>) | failed
+
+  // Replaces or adds the record with each key. Answer `saved` only once all of them would survive a
+  // power cut. After any other answer, or a kill, each has to be either the old record or the new
+  // one, and a write that you've given up on must never land after a later one.
+  save(records: [Record]) keeps within forever -> saved | failed
+}
+
+pub type StorageError = unreadable | damaged(key: Text)
+
+StorageError is Shown {
+  fn text(self) -> LogLine {
+    match self {
+      :unreadable => "the saved orders can't be read"
+      :damaged(key) => "the saved record {key} is damaged"
+    }
+  }
 }
 
 // Where playbooks are attached while a watch lasts. Tasks, steps and `on_end` may all use it.
@@ -90,21 +118,48 @@ pub fn Desk.list(self) -> List<Report> uses tasks { @list_reports() }
 // `:watch_ended` first. Their `on_end` can then still wait for up to 5 s.
 pub fn watch<E: Copy>(max_open: Limit? = none, take_orders: scope concurrent fn(Desk) fails E)
     fails E uses Terminal, tasks {
-  with Units = Tracker.new(max_open) {
-    _ = tasks.all(listen_until_closed, () => {
-      runs.scope(
-        () => tasks.cancel_when(
-          () => take_orders(new_desk()),
-          units.wait_until_closed,
-        ) catch problem {
-          Units.close()
-          fail problem
-        }
-      )
+  with Units = Tracker.new(max_open) { watch_units(take_orders) }
+}
 
-      Units.close()
-    })
+// Like `watch`, but it begins with what `Storage` holds, and saves each change there. It fails
+// before it takes any order if that's unreadable or damaged.
+//
+// It returns, or passes on a failure of `take_orders`, only once everything is saved. If it's
+// canceled, it tries for 5 s at most.
+pub fn watch_with_storage<E: Copy>(
+  max_open: Limit? = none,
+  take_orders: scope concurrent fn(Desk) fails E,
+) fails E | StorageError uses Terminal, Storage, tasks {
+  saved = load() else return
+  with Units = Tracker.restore(max_open, saved) {
+    // A failure would cancel the saving, so it's held back until that's done.
+    var failure: E? = none
+    _ = tasks.all(
+      () => watch_units(take_orders) catch problem { failure = problem },
+      () => {
+        as_cleanup(save_until_closed)
+        Units.close()
+      },
+    )
+
+    if failure is some(problem) { fail problem }
   }
+}
+
+fn watch_units<E: Copy>(take_orders: scope concurrent fn(Desk) fails E) fails E {
+  _ = tasks.all(listen_until_closed, () => {
+    runs.scope(
+      () => tasks.cancel_when(
+        () => take_orders(new_desk()),
+        units.wait_until_closed,
+      ) catch problem {
+        Units.close()
+        fail problem
+      }
+    )
+
+    Units.close()
+  })
 }
 
 fn new_desk() -> Desk {
@@ -172,4 +227,40 @@ fn listen() {
       }
     }
   }
+}
+
+// Returns none if the watch is canceled first.
+fn load() -> Map<Serial, Snapshot>? fails StorageError {
+  :loaded(records) = Storage.load() else {
+    if tasks.is_canceled() { return none }
+    fail :unreadable
+  }
+
+  var saved = Map<Serial, Snapshot>()
+  for record in records {
+    (serial, unit_snapshot) = Snapshot.from_record(record) else fail :damaged(record.key)
+    if saved.has(serial) { fail :damaged(record.key) }
+    saved[serial] = unit_snapshot
+  }
+
+  saved
+}
+
+// Makes one save at a time, of all that has changed by then. Returns once the watch has closed and
+// everything is saved, or when it may wait no longer.
+fn save_until_closed() {
+  while tasks.may_wait() {
+    _ = Units.work_key().wait_until(() => Units.has_changes() or Units.is_closed())
+    if not Units.has_changes() { return }
+    if not save_changes() { _ = tasks.sleep(save_retry_delay) }
+  }
+}
+
+// Returns false if the save seems to have failed.
+fn save_changes() -> Bool {
+  changes = Units.begin_save()
+  if changes.is_empty() { return true }
+  is_saved = Storage.save(changes.map(((serial, changed)) => changed.record(serial))) is :saved
+  Units.end_save(changes.map(((serial, _)) => serial), is_saved)
+  is_saved
 }

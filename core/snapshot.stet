@@ -33,11 +33,12 @@ pub fn Snapshot.record(self, serial: Serial) -> Record {
 }
 
 // Returns none if the record is damaged.
-pub fn Record.read(self) -> (Serial, Snapshot)? {
-  serial = Serial.parse(@key) catch _ { return none }
-  if "{serial}" != @key or @contents.size < checksum_size { return none }
-  body = @contents[..@contents.size - checksum_size]
-  if @contents.be32(body.size) != checksum(@key, body) { return none }
+pub fn Snapshot.from_record(record: Record) -> (Serial, Snapshot)? {
+  Record { key, contents } = record
+  serial = Serial.parse(key) catch _ { return none }
+  if "{serial}" != key or contents.size < checksum_size { return none }
+  body = contents[..contents.size - checksum_size]
+  if contents.be32(body.size) != checksum(key, body) { return none }
   (serial, try bytes.try_decode<Snapshot>(body))
 }
 

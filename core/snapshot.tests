@@ -9,7 +9,7 @@ fn halfway() -> Snapshot {
 }
 
 test "a record reads back as it was written" (snapshot: Snapshot) {
-  expect snapshot.record(serial()).read() == (serial(), snapshot)
+  expect Snapshot.from_record(snapshot.record(serial())) == (serial(), snapshot)
 }
 
 test "an unfinished playbook is saved as restarted" {
@@ -20,18 +20,18 @@ test "an unfinished playbook is saved as restarted" {
 test "a record that has been cut, or has had a bit changed, is damaged" {
   whole = halfway().record(serial())
   for at in 0..whole.contents.size {
-    expect Record { ..whole, contents: copy whole.contents[..at] }.read() is none
+    expect Snapshot.from_record(Record { ..whole, contents: copy whole.contents[..at] }) is none
     for bit in 0..8 {
       var changed = copy whole
       changed.contents[at] ^= u8(1 << bit)
-      expect changed.read() is none
+      expect Snapshot.from_record(changed) is none
     }
   }
 }
 
 test "so is one that's under another key" {
   key = each("HWTC0000000B", "hwtc0000000a", "", "notes.txt")
-  expect Record { ..halfway().record(serial()), key }.read() is none
+  expect Snapshot.from_record(Record { ..halfway().record(serial()), key }) is none
 }
 
 // These have a snapshot's layout, and none of its rules.
@@ -41,7 +41,7 @@ data AnySnapshot is Bytes { ran: List<Text>, latest: AnyPlaybook? }
 fn is_readable(snapshot: AnySnapshot) -> Bool {
   var contents = bytes.encode(snapshot)
   contents.put_be32(checksum("HWTC0000000A", contents))
-  Record { key: "HWTC0000000A", contents }.read() is not none
+  Snapshot.from_record(Record { key: "HWTC0000000A", contents }) is not none
 }
 
 test "so is one with a good checksum, if no unit could have been in that state" {

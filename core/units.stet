@@ -3,8 +3,10 @@
 must only panic explicitly
 
 import tasks
+import ./ledger { Ledger }
 import ./progress { Interruption, Progress, Report }
 import ./serial { Serial }
+import ./snapshot { Snapshot }
 import ./unit {
   Presence, Refusal, Start, Unit, UnitState, has_begun, has_finished_step, has_regained_sight,
   has_started_step, is_stopped, presence_of,
@@ -34,6 +36,7 @@ pub type Tracker {
   closed: tasks.Notify,
   referred: Set<Serial> = Set(),
   referral: tasks.Notify,
+  ledger: Ledger,
 }
   // The open playbooks never outnumber the limit.
   claim @open_count == @entries.count((_, entry) => entry.unit.is_attached)
@@ -153,6 +156,10 @@ pub shared port Units = Tracker {
   close,
   is_closed,
   closed_key,
+  has_changes,
+  work_key,
+  begin_save,
+  end_save,
 }
 
 pub fn wait_until_closed() { _ = Units.closed_key().wait_until(() => Units.is_closed()) }
@@ -160,7 +167,19 @@ pub fn wait_until_closed() { _ = Units.closed_key().wait_until(() => Units.is_cl
 pub fn Tracker.new(max_open: Limit? = none) -> Tracker {
   claim result.is_open and result.entries.is_empty() and result.max_open == max_open
 
-  Tracker { max_open, closed: tasks.Notify.new(), referral: tasks.Notify.new() }
+  ledger = Ledger.new(has_storage: false)
+  Tracker { max_open, closed: tasks.Notify.new(), referral: tasks.Notify.new(), ledger }
+}
+
+// Returns the state of a watch whose storage holds these units.
+pub fn Tracker.restore(max_open: Limit?, saved: Map<Serial, Snapshot>) -> Tracker {
+  var entries = Map<Serial, Entry>(), ledger = Ledger.new(has_storage: true)
+  for serial, snapshot in saved {
+    entries[serial] = Entry { unit: Unit.restore(snapshot), changed: tasks.Notify.new() }
+    ledger.restore(serial, snapshot)
+  }
+
+  Tracker { entries, max_open, closed: tasks.Notify.new(), referral: tasks.Notify.new(), ledger }
 }
 
 // Takes in a whole batch at once, so that no step starts on an event that a later one has undone.
@@ -188,6 +207,7 @@ fn Tracker.hear(edit self, events: [Event]) {
     entry.unit.hear(event.state)
     wake(entry.changed)
     if entry.is_blank() { _ = @entries.swap_remove(event.serial) }
+    @ledger.touch(event.serial)
   }
 }
 
@@ -212,6 +232,8 @@ fn Tracker.lose_sight(edit self) {
     entry.unit.lose_sight()
     wake(entry.changed)
   }
+
+  @ledger.touch_all()
 }
 
 // Deregisters each unit that the terminal has left out of its states since the latest loss.
@@ -227,6 +249,7 @@ fn Tracker.regain_sight(edit self) {
   }
 
   @entries.retain((_, entry) => not entry.is_blank())
+  @ledger.touch_all()
 }
 
 spec fn Tracker.has_room(self) -> Bool {
@@ -294,6 +317,7 @@ fn Tracker.attach(edit self, serial: Serial, take names: List<Text>, start: Star
   entry.unit.attach(names, start)
   entry.ticket = ticket
   @open_count += 1
+  @ledger.take_order(serial)
 }
 
 fn Tracker.has_accepted(self, serial: Serial, ticket: Ticket) -> Bool {
@@ -344,6 +368,7 @@ fn Tracker.finish_step(edit self, serial: Serial, take failure: Text?) {
   claim others_are_unchanged(old self, self, serial)
 
   @entry(serial).unit.finish_step(failure)
+  @ledger.touch(serial)
 }
 
 fn Tracker.stop(edit self, serial: Serial, take why: Interruption) {
@@ -354,6 +379,7 @@ fn Tracker.stop(edit self, serial: Serial, take why: Interruption) {
   edit entry = @entry(serial)
   entry.unit.stop(why)
   wake(entry.changed)
+  @ledger.touch(serial)
 }
 
 // Returns false if the unit had no playbook that was still going.
@@ -460,11 +486,32 @@ fn Tracker.close(edit self) {
     entry.unit.stop(:watch_ended)
     wake(entry.changed)
   }
+
+  @ledger.touch_all()
 }
 
 fn Tracker.is_closed(self) -> Bool { not @is_open }
 
 fn Tracker.closed_key(self) -> tasks.Notify { @closed }
+
+// Returns what the storage should hold of this unit.
+fn Tracker.snapshot(self, serial: Serial) -> Snapshot {
+  if @entries.get(serial) is some(entry) { entry.unit.snapshot() } else { Unit.new().snapshot() }
+}
+
+fn Tracker.has_changes(self) -> Bool { not @ledger.touched.is_empty() }
+
+fn Tracker.work_key(self) -> tasks.Notify { @ledger.work }
+
+// Returns all that has to be saved now, which may be nothing.
+fn Tracker.begin_save(edit self) -> List<(Serial, Snapshot)> {
+  wanted = @ledger.touched.keys().map(serial => (serial, @snapshot(serial)))
+  @ledger.begin_save(wanted)
+}
+
+fn Tracker.end_save(edit self, serials: [Serial], is_saved: Bool) {
+  for serial in serials { @ledger.end_save(serial, is_saved) }
+}
 
 fn Tracker.entry(self, serial: Serial) -> edit Entry {
   @entries.get(serial) else panic("a unit that has had a playbook is never forgotten")

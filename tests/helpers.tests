@@ -1,7 +1,9 @@
 // What the tests of the public interface share.
 
 import onu { Desk, Playbook, Report, Serial }
+import sim
 import tasks
+import /core/snapshot { Snapshot }
 
 // What the steps did and what was reported, in order.
 pub shared port Journal = Lines { add, lines }
@@ -44,4 +46,22 @@ pub fn slow_steps(names: [Str]) -> Playbook {
   }
 
   playbook
+}
+
+// Runs a watch with storage, and ends it when `take_orders` returns. As at a kill, no more of the
+// watch's code runs.
+pub fn watch_until_killed(take_orders: scope concurrent fn(Desk) fails onu.Refusal) {
+  sim.allow_panics(1)
+  expect tasks.isolated(() => onu.watch_with_storage(desk => {
+    take_orders(desk)
+    panic("killed")
+  })) fails tasks.StopReport { .. }
+}
+
+// Returns the report that a new watch would have, if the process were killed now.
+pub fn saved_report(serial: Serial) -> Text {
+  record = onu.Shelf.records().first_where(one => one.key == "{serial}") else return "none"
+  (_, snapshot) = Snapshot.from_record(record) else panic("the package wrote it")
+  playbook = snapshot.latest else return "none"
+  "{playbook.report(serial)}"
 }

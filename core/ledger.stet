@@ -1,0 +1,66 @@
+// What a watch knows of its storage: what that holds of each unit, and what may need saving.
+
+must only panic explicitly
+
+import tasks
+import ./serial { Serial }
+import ./snapshot { Snapshot }
+
+// A save that seems to fail may have been written, so after one the watch is `unsure`.
+pub type Backup = holds(Snapshot) | writing(Snapshot) | unsure
+
+pub fn Backup.after_save(self, is_saved: Bool) -> Backup {
+  :writing(snapshot) = self else return self
+  if is_saved { :holds(snapshot) } else { :unsure }
+}
+
+// - `backups` has each serial that has had an order, or none at all if the watch has no storage.
+// - `touched` has those that may have changed since their last save began.
+// - `work` wakes the task that saves.
+pub type Ledger {
+  pub readonly has_storage: Bool,
+  pub readonly backups: Map<Serial, Backup> = Map(),
+  pub readonly touched: Set<Serial> = Set(),
+  pub readonly work: tasks.Notify,
+}
+
+pub fn Ledger.new(has_storage: Bool) -> Ledger { Ledger { has_storage, work: tasks.Notify.new() } }
+
+pub fn Ledger.restore(edit self, serial: Serial, take snapshot: Snapshot) {
+  @backups[serial] = :holds(snapshot)
+}
+
+pub fn Ledger.take_order(edit self, serial: Serial) {
+  if @has_storage and not @backups.has(serial) { @backups[serial] = :unsure }
+  @touch(serial)
+}
+
+// Has the next save look at this serial.
+pub fn Ledger.touch(edit self, serial: Serial) {
+  if not @backups.has(serial) { return }
+  @touched.add(serial)
+  @work.wake_all()
+}
+
+// The task that saves is woken even if there are none, so that it sees the watch close.
+pub fn Ledger.touch_all(edit self) {
+  for serial, _ in @backups { @touched.add(serial) }
+  @work.wake_all()
+}
+
+// Returns the snapshots that the storage may not hold, out of those wanted for the touched serials.
+pub fn Ledger.begin_save(
+  edit self,
+  take wanted: List<(Serial, Snapshot)>,
+) -> List<(Serial, Snapshot)> {
+  wanted.retain(((serial, snapshot)) => @backups.get(serial) != Backup.holds(snapshot))
+  for (serial, snapshot) in wanted { @backups[serial] = :writing(snapshot) }
+  @touched = Set()
+  wanted
+}
+
+pub fn Ledger.end_save(edit self, serial: Serial, is_saved: Bool) {
+  edit backup = @backups.get(serial) else panic("only a serial that has had an order is saved")
+  backup = backup.after_save(is_saved)
+  if not is_saved { @touch(serial) }
+}
