@@ -30,6 +30,11 @@ pub fn Ledger.restore(edit self, serial: Serial, take snapshot: Snapshot) {
   @backups[serial] = :holds(snapshot)
 }
 
+// Whether the storage is known to hold this, with no save under way that could replace it.
+pub fn Ledger.holds(self, serial: Serial, snapshot: Snapshot) -> Bool {
+  @backups.get(serial) is some(:holds(held)) and held == snapshot
+}
+
 pub fn Ledger.take_order(edit self, serial: Serial) {
   if @has_storage and not @backups.has(serial) { @backups[serial] = :unsure }
   @touch(serial)
@@ -53,7 +58,7 @@ pub fn Ledger.begin_save(
   edit self,
   take wanted: List<(Serial, Snapshot)>,
 ) -> List<(Serial, Snapshot)> {
-  wanted.retain(((serial, snapshot)) => @backups.get(serial) != Backup.holds(snapshot))
+  wanted.retain(((serial, snapshot)) => not @holds(serial, snapshot))
   for (serial, snapshot) in wanted { @backups[serial] = :writing(snapshot) }
   @touched = Set()
   wanted

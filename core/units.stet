@@ -345,9 +345,9 @@ fn Tracker.detach(edit self, serial: Serial) -> Report {
 }
 
 fn Tracker.can_start_step(self, serial: Serial) -> Bool {
-  claim result == @unit(serial).can_start_step()
+  claim result == (@unit(serial).can_start_step() and @is_saved(serial))
 
-  @entry(serial).unit.can_start_step()
+  @entry(serial).unit.can_start_step() and @is_saved(serial)
 }
 
 fn Tracker.has_ended(self, serial: Serial) -> Bool {
@@ -356,10 +356,17 @@ fn Tracker.has_ended(self, serial: Serial) -> Bool {
   @entry(serial).unit.has_ended()
 }
 
+// A unit's snapshot shows a step as started from when it may start, so this waits for that save.
 fn Tracker.start_step(edit self, serial: Serial) -> Size? {
-  claim has_started_step((old self).unit(serial), @unit(serial), result)
+  claim if (old self).is_saved(serial) {
+    has_started_step((old self).unit(serial), @unit(serial), result)
+  } else {
+    result is none and identical(self, old self)
+  }
+
   claim others_are_unchanged(old self, self, serial)
 
+  if not @is_saved(serial) { return none }
   @entry(serial).unit.start_step()
 }
 
@@ -499,6 +506,11 @@ fn Tracker.snapshot(self, serial: Serial) -> Snapshot {
   if @entries.get(serial) is some(entry) { entry.unit.snapshot() } else { Unit.new().snapshot() }
 }
 
+// Whether a new watch would find this unit as it should. Without storage, there's nothing to save.
+fn Tracker.is_saved(self, serial: Serial) -> Bool {
+  not @ledger.has_storage or @ledger.holds(serial, @snapshot(serial))
+}
+
 fn Tracker.has_changes(self) -> Bool { not @ledger.touched.is_empty() }
 
 fn Tracker.work_key(self) -> tasks.Notify { @ledger.work }
@@ -510,7 +522,10 @@ fn Tracker.begin_save(edit self) -> List<(Serial, Snapshot)> {
 }
 
 fn Tracker.end_save(edit self, serials: [Serial], is_saved: Bool) {
-  for serial in serials { @ledger.end_save(serial, is_saved) }
+  for serial in serials {
+    @ledger.end_save(serial, is_saved)
+    if is_saved and @entries.get(serial) is some(entry) { wake(entry.changed) }
+  }
 }
 
 fn Tracker.entry(self, serial: Serial) -> edit Entry {

@@ -50,7 +50,7 @@ pub fn slow_steps(names: [Str]) -> Playbook {
 
 // Runs a watch with storage, and ends it when `take_orders` returns. As at a kill, no more of the
 // watch's code runs.
-pub fn watch_until_killed(take_orders: scope concurrent fn(Desk) fails onu.Refusal) {
+pub fn watch_until_killed<E: Copy>(take_orders: scope concurrent fn(Desk) fails E) {
   sim.allow_panics(1)
   expect tasks.isolated(() => onu.watch_with_storage(desk => {
     take_orders(desk)
