@@ -76,8 +76,9 @@ pub type Desk {
   list_reports: later fn() -> List<Report>,
 }
 
-// Attaches a playbook and returns at once. Its steps run when the unit is operational, which it may
-// be already. `on_end` is called once, when the playbook has ended and no step of it is running.
+// Attaches a playbook and returns at once, or with storage once it's saved. Its steps run when the
+// unit is operational, which it may be already. `on_end` is called once, when the playbook has
+// ended and no step of it is running.
 pub fn Desk.attach(self, serial: Serial, take playbook: Playbook, take on_end: later fn(Report))
     fails Refusal uses tasks {
   @attach_playbook(serial, playbook, on_end, :afresh)

@@ -14,7 +14,8 @@ pub fn Backup.after_save(self, is_saved: Bool) -> Backup {
   if is_saved { :holds(snapshot) } else { :unsure }
 }
 
-// - `backups` has each serial that has had an order, or none at all if the watch has no storage.
+// - `backups` has each serial that has been offered an order, or none at all if the watch has no
+//   storage.
 // - `touched` has those that may have changed since their last save began.
 // - `work` wakes the task that saves.
 pub type Ledger {
@@ -35,8 +36,9 @@ pub fn Ledger.holds(self, serial: Serial, snapshot: Snapshot) -> Bool {
   @backups.get(serial) is some(:holds(held)) and held == snapshot
 }
 
+// A new order gets a save of its own, even if its snapshot is the same as the last order's.
 pub fn Ledger.take_order(edit self, serial: Serial) {
-  if @has_storage and not @backups.has(serial) { @backups[serial] = :unsure }
+  if @backups.get(serial) is not some(:writing(_)) { @backups[serial] = :unsure }
   @touch(serial)
 }
 
@@ -65,7 +67,7 @@ pub fn Ledger.begin_save(
 }
 
 pub fn Ledger.end_save(edit self, serial: Serial, is_saved: Bool) {
-  edit backup = @backups.get(serial) else panic("only a serial that has had an order is saved")
+  edit backup = @backups.get(serial) else panic("only a serial that has a backup is saved")
   backup = backup.after_save(is_saved)
   if not is_saved { @touch(serial) }
 }

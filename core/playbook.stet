@@ -63,16 +63,31 @@ pub fn attach(
   // A run takes memory until its next turn, so a burst of refused orders mustn't start any.
   names = playbook.names()
   Units.check(serial, names, start)
+  ticket = Units.new_ticket()
+  if Units.has_storage() { save_order(serial, names, start, ticket) }
 
   // A limit may stop the caller at any line, and a serial that had no run would never be freed. So
   // the run starts first, and does nothing unless the record has accepted it by its next turn.
-  ticket = Units.new_ticket()
   _ = runs.start(
     () => play_if_accepted(serial, playbook, ticket),
     at_end: ending => if Units.has_accepted(serial, ticket) { send_report(serial, ending, on_end) },
   )
 
   Units.attach(serial, names, start, ticket)
+}
+
+// Gives an offer's serial and place back, even if its caller is stopped while it waits.
+unique type Hold { serial: Serial, ticket: Ticket } cleanup Units.retract(serial, ticket)
+
+// Returns once the order's save has ended, or the caller is canceled. If it was saved, nothing may
+// wait between this and `Units.attach`, or the next save would take it out again.
+fn save_order(serial: Serial, names: [Text], start: Start, ticket: Ticket) {
+  _hold = Hold { serial, ticket }
+  Units.offer(serial, names, start, ticket)
+  _ = Units.save_ended_key().wait_until(() => not Units.is_awaiting_save(serial, ticket))
+
+  // If the cancel is the watch's, the reason to give is `watch_ended`, so let it close first.
+  if is_canceled() { as_cleanup(let_watch_catch_up) }
 }
 
 // A playbook that had ended already may still be in its last step, so this waits for that too.

@@ -32,6 +32,7 @@ pub type Refusal =
   | already_ran(name: Text)
   | watch_ended
   | too_many
+  | not_saved
 
 Refusal is Shown {
   fn text(self) -> LogLine {
@@ -43,6 +44,7 @@ Refusal is Shown {
       :already_ran(name) => "the step {name} has already run since this unit registered"
       :watch_ended => "the terminal is no longer being watched"
       :too_many => "the watch has as many open playbooks as its limit allows"
+      :not_saved => "the order couldn't be saved"
     }
   }
 }
@@ -129,6 +131,13 @@ pub fn Unit.snapshot(self) -> Snapshot {
   Snapshot.new(ahead.ran, ahead.latest)
 }
 
+// Returns what the storage has to hold before this order is accepted.
+pub fn Unit.snapshot_with(self, names: [Text], start: Start) -> Snapshot {
+  require @steps_to_skip(start) <= names.size
+
+  Snapshot.new(@ran, Progress.new(names, @steps_to_skip(start)))
+}
+
 // Returns the unit as a new watch knows it, which is as after a loss of the terminal.
 pub fn Unit.restore(snapshot: Snapshot) -> Unit {
   if snapshot.ran.is_empty() { return Unit { latest: snapshot.latest } }
@@ -187,7 +196,7 @@ pub fn Unit.check(self, names: [Text], start: Start) fails Refusal {
     == (may_resume and @has_order_to_resume() and @latest?.names != names)
   claim if fails :repeated_step(name) { names.count(each => each == name) > 1 }
   claim if fails :already_ran(name) { names.has(name) and @ran.has(name) }
-  claim never (fails :watch_ended | :too_many)
+  claim never (fails :watch_ended | :too_many | :not_saved)
 
   if @is_attached { fail :already_attached }
   if start != :afresh {

@@ -65,6 +65,7 @@ test "a refusal says why" {
   expect "{Refusal.nothing_to_resume}" == "this serial has no order that stopped partway"
   expect "{Refusal.different_steps}"
     == "the playbook's steps aren't those of the order that it would resume"
+  expect "{Refusal.not_saved}" == "the order couldn't be saved"
   expect "{Refusal.too_many}" == "the watch has as many open playbooks as its limit allows"
 }
 

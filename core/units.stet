@@ -3,7 +3,7 @@
 must only panic explicitly
 
 import tasks
-import ./ledger { Ledger }
+import ./ledger { Backup, Ledger }
 import ./progress { Interruption, Progress, Report }
 import ./serial { Serial }
 import ./snapshot { Snapshot }
@@ -25,8 +25,11 @@ type Entry { unit: Unit, changed: tasks.Notify, ticket: Ticket? = none }
 
 fn Entry.is_blank(self) -> Bool { @unit.presence == :absent and @unit.latest is none }
 
+// An order that's being saved. It holds its serial and a place, but hasn't been accepted.
+type Offer { playbook: Progress, ticket: Ticket }
+
 // `referred` has the serials whose runs were canceled, until the watch has withdrawn them or
-// closed.
+// closed. `save_ended` wakes the callers who wait for a save.
 pub type Tracker {
   entries: Map<Serial, Entry> = Map(),
   ticket_count: Int = 0,
@@ -37,10 +40,12 @@ pub type Tracker {
   referred: Set<Serial> = Set(),
   referral: tasks.Notify,
   ledger: Ledger,
+  offers: Map<Serial, Offer> = Map(),
+  save_ended: tasks.Notify,
 }
   // The open playbooks never outnumber the limit.
   claim @open_count == @entries.count((_, entry) => entry.unit.is_attached)
-  claim if @max_open is some(limit) { @open_count <= limit }
+  claim if @max_open is some(limit) { @open_count + @offers.size <= limit }
   claim every method except [entry] { @max_open == old @max_open }
 
   // Once the watch has ended, so has every playbook, for good.
@@ -135,6 +140,10 @@ pub shared port Units = Tracker {
   regain_sight,
   check,
   new_ticket,
+  has_storage,
+  offer,
+  is_awaiting_save,
+  retract,
   attach,
   has_accepted,
   detach,
@@ -158,6 +167,7 @@ pub shared port Units = Tracker {
   closed_key,
   has_changes,
   work_key,
+  save_ended_key,
   begin_save,
   end_save,
 }
@@ -167,8 +177,13 @@ pub fn wait_until_closed() { _ = Units.closed_key().wait_until(() => Units.is_cl
 pub fn Tracker.new(max_open: Limit? = none) -> Tracker {
   claim result.is_open and result.entries.is_empty() and result.max_open == max_open
 
-  ledger = Ledger.new(has_storage: false)
-  Tracker { max_open, closed: tasks.Notify.new(), referral: tasks.Notify.new(), ledger }
+  Tracker {
+    max_open,
+    closed: tasks.Notify.new(),
+    referral: tasks.Notify.new(),
+    ledger: Ledger.new(has_storage: false),
+    save_ended: tasks.Notify.new(),
+  }
 }
 
 // Returns the state of a watch whose storage holds these units.
@@ -179,7 +194,7 @@ pub fn Tracker.restore(max_open: Limit?, saved: Map<Serial, Snapshot>) -> Tracke
     ledger.restore(serial, snapshot)
   }
 
-  Tracker { entries, max_open, closed: tasks.Notify.new(), referral: tasks.Notify.new(), ledger }
+  Tracker { ..Tracker.new(max_open), entries, ledger }
 }
 
 // Takes in a whole batch at once, so that no step starts on an event that a later one has undone.
@@ -253,34 +268,41 @@ fn Tracker.regain_sight(edit self) {
 }
 
 spec fn Tracker.has_room(self) -> Bool {
-  if @max_open is some(limit) { @open_count < limit } else { true }
+  if @max_open is some(limit) { @open_count + @offers.size < limit } else { true }
 }
 
-// Fails just as `attach` would.
+spec fn Tracker.allows(self, serial: Serial, names: [Text], start: Start) -> Bool {
+  @is_open and not @offers.has(serial) and @unit(serial).accepts(names, start)
+}
+
+// Fails just as `attach` would, for any reason but `not_saved`.
 fn Tracker.check(self, serial: Serial, names: [Text], start: Start) fails Refusal {
   spec unit = @unit(serial)
-  spec may_resume = @is_open and start != :afresh and not unit.is_attached
+  spec is_taken = unit.is_attached or @offers.has(serial)
+  spec may_resume = @is_open and start != :afresh and not is_taken
 
-  claim succeeds == (@is_open and unit.accepts(names, start) and @has_room())
+  claim succeeds == (@allows(serial, names, start) and @has_room())
 
   // A refusal's reason is true, and the limit comes after every other.
   claim (fails :watch_ended) == not @is_open
-  claim (fails :already_attached) == (@is_open and unit.is_attached)
+  claim (fails :already_attached) == (@is_open and is_taken)
   claim (fails :nothing_to_resume) == (may_resume and not unit.has_order_to_resume())
   claim (fails :different_steps)
     == (may_resume and unit.has_order_to_resume() and unit.latest?.names != names)
   claim if fails :repeated_step(name) { names.count(each => each == name) > 1 }
   claim if fails :already_ran(name) { names.has(name) and unit.ran.has(name) }
-  claim (fails :too_many) == (@is_open and unit.accepts(names, start) and not @has_room())
+  claim (fails :too_many) == (@allows(serial, names, start) and not @has_room())
+  claim never (fails :not_saved)
 
   if not @is_open { fail :watch_ended }
+  if @offers.has(serial) { fail :already_attached }
   if @entries.get(serial) is some(entry) {
     entry.unit.check(names, start)
   } else {
     Unit.new().check(names, start)
   }
 
-  if @open_count == @max_open { fail :too_many }
+  if @open_count + @offers.size == @max_open { fail :too_many }
 }
 
 fn Tracker.new_ticket(edit self) -> Ticket {
@@ -290,15 +312,42 @@ fn Tracker.new_ticket(edit self) -> Ticket {
   Ticket { number: @ticket_count }
 }
 
+fn Tracker.has_storage(self) -> Bool { @ledger.has_storage }
+
+// Has this order saved, and keeps its serial and a place for it until it's retracted.
+fn Tracker.offer(edit self, serial: Serial, take names: List<Text>, start: Start, ticket: Ticket)
+    fails Refusal {
+  @check(serial, names, start)
+  playbook = Progress.new(names, @copy_of(serial).steps_to_skip(start))
+  @offers[serial] = Offer { playbook, ticket }
+  @ledger.take_order(serial)
+}
+
+fn Tracker.is_awaiting_save(self, serial: Serial, ticket: Ticket) -> Bool {
+  @offers.get(serial)?.ticket == ticket and not @is_saved(serial)
+}
+
+// Unless the order is then attached, the next save takes it out of the storage again.
+fn Tracker.retract(edit self, serial: Serial, ticket: Ticket) {
+  if @offers.get(serial)?.ticket != ticket { return }
+  _ = @offers.swap_remove(serial)
+  @ledger.touch(serial)
+}
+
+fn Tracker.is_order_saved(self, serial: Serial, names: [Text], start: Start) -> Bool {
+  not @ledger.has_storage or @ledger.holds(serial, @copy_of(serial).snapshot_with(names, start))
+}
+
 fn Tracker.attach(edit self, serial: Serial, take names: List<Text>, start: Start, ticket: Ticket)
     fails Refusal {
+  spec is_allowed = (old self).allows(serial, old names, start)
+  spec has_room = (old self).has_room()
+
   claim succeeds
-    == (@is_open and (old self).unit(serial).accepts(old names, start) and (old self).has_room())
+    == (is_allowed and has_room and (old self).is_order_saved(serial, old names, start))
   claim (fails :watch_ended) == not @is_open
-  claim (fails :too_many)
-    == (@is_open
-      and (old self).unit(serial).accepts(old names, start)
-      and not (old self).has_room())
+  claim (fails :too_many) == (is_allowed and not has_room)
+  claim (fails :not_saved) == (fails and is_allowed and has_room)
   claim if succeeds {
     @unit(serial).is_attached
       and @latest(serial) == Progress.new(old names, (old self).unit(serial).steps_to_skip(start))
@@ -313,11 +362,12 @@ fn Tracker.attach(edit self, serial: Serial, take names: List<Text>, start: Star
   }
 
   @check(serial, names, start)
+  if not @is_order_saved(serial, names, start) { fail :not_saved }
   edit entry = @entries.get_or_insert_by(serial, new_entry)
   entry.unit.attach(names, start)
   entry.ticket = ticket
   @open_count += 1
-  @ledger.take_order(serial)
+  @ledger.touch(serial)
 }
 
 fn Tracker.has_accepted(self, serial: Serial, ticket: Ticket) -> Bool {
@@ -489,6 +539,8 @@ fn Tracker.close(edit self) {
   if not @is_open { return }
   @is_open = false
   wake(@closed)
+  @offers = Map()
+  wake(@save_ended)
   for _, edit entry in @entries {
     entry.unit.stop(:watch_ended)
     wake(entry.changed)
@@ -503,8 +555,12 @@ fn Tracker.closed_key(self) -> tasks.Notify { @closed }
 
 // Returns what the storage should hold of this unit.
 fn Tracker.snapshot(self, serial: Serial) -> Snapshot {
-  if @entries.get(serial) is some(entry) { entry.unit.snapshot() } else { Unit.new().snapshot() }
+  unit = @copy_of(serial)
+  offer = @offers.get(serial) else return unit.snapshot()
+  Snapshot.new(unit.ran, offer.playbook)
 }
+
+fn Tracker.copy_of(self, serial: Serial) -> Unit { @entries.get(serial)?.unit else Unit.new() }
 
 // Whether a new watch would find this unit as it should. Without storage, there's nothing to save.
 fn Tracker.is_saved(self, serial: Serial) -> Bool {
@@ -515,14 +571,22 @@ fn Tracker.has_changes(self) -> Bool { not @ledger.touched.is_empty() }
 
 fn Tracker.work_key(self) -> tasks.Notify { @ledger.work }
 
+fn Tracker.save_ended_key(self) -> tasks.Notify { @save_ended }
+
 // Returns all that has to be saved now, which may be nothing.
 fn Tracker.begin_save(edit self) -> List<(Serial, Snapshot)> {
   wanted = @ledger.touched.keys().map(serial => (serial, @snapshot(serial)))
   @ledger.begin_save(wanted)
 }
 
+// A save that failed turns down the orders that were in it, but not those that came meanwhile.
 fn Tracker.end_save(edit self, serials: [Serial], is_saved: Bool) {
+  wake(@save_ended)
   for serial in serials {
+    if not is_saved and @ledger.backups.get(serial) == Backup.writing(@snapshot(serial)) {
+      _ = @offers.swap_remove(serial)
+    }
+
     @ledger.end_save(serial, is_saved)
     if is_saved and @entries.get(serial) is some(entry) { wake(entry.changed) }
   }
