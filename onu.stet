@@ -99,7 +99,8 @@ pub fn Desk.resume(
 
 // Stops this serial's playbook, as when an order is canceled, and waits for its running step to
 // return, so that another playbook can be attached. Returns false if there was none to stop, but
-// still waits for the step of one that has just ended. A cancel of the caller cuts the wait short.
+// still waits for the step of one that has just ended. With storage, it then waits until the
+// withdrawal is saved. A cancel of the caller cuts either wait short.
 pub fn Desk.withdraw(self, serial: Serial) -> Bool uses tasks { @withdraw_playbook(serial) }
 
 // Reports on the last playbook that was attached to this serial, whether or not it has ended.

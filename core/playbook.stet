@@ -97,6 +97,10 @@ pub fn withdraw(serial: Serial) -> Bool {
     _ = Units.changed_key(serial).wait_until(() => not Units.is_stopping(serial))
   }
 
+  if Units.is_saving_withdrawal(serial) {
+    _ = Units.save_ended_key().wait_until(() => not Units.is_saving_withdrawal(serial))
+  }
+
   was_going
 }
 

@@ -154,6 +154,7 @@ pub shared port Units = Tracker {
   stop,
   withdraw,
   is_stopping,
+  is_saving_withdrawal,
   is_in_step,
   refer,
   is_referred,
@@ -457,6 +458,10 @@ fn Tracker.is_stopping(self, serial: Serial) -> Bool {
   claim result == (@unit(serial).is_attached and @unit(serial).has_ended())
 
   @entries.get(serial) is some(entry) and entry.unit.is_attached and entry.unit.has_ended()
+}
+
+fn Tracker.is_saving_withdrawal(self, serial: Serial) -> Bool {
+  @entries.get(serial)?.unit.latest?.outcome == :withdrawn and not @is_saved(serial)
 }
 
 fn Tracker.is_in_step(self, serial: Serial) -> Bool {

@@ -1,6 +1,6 @@
 import onu { Playbook }
 import tasks
-import ./helpers { Journal, Lines, ann, note, slow_steps, wait }
+import ./helpers { Journal, Lines, ann, note, saved_report, slow_steps, wait }
 
 with onu, Journal = Lines.new()
 
@@ -144,4 +144,38 @@ test "an interrupted step that withdraws its own playbook waits for itself only 
     "waited {if is_in_cleanup { 5 } else { 0 }} s",
     "HWTC0000000A deregistered: vlan interrupted",
   ]
+}
+
+test "with storage, withdrawing stops the playbook at once, and returns once that's saved" {
+  onu.watch_with_storage(desk => {
+    desk.attach(ann(), slow_steps(["vlan", "billing"]), note)
+    onu.plug_in(ann())
+    wait(5s)
+    onu.Shelf.set_health(:failing)
+    withdrawn = "HWTC0000000A withdrawn: vlan interrupted, billing canceled"
+    _ = tasks.all(
+      () => {
+        // The second call follows one that ran out of time, and has to wait too.
+        is_second_call = each(true, false)
+        if is_second_call { expect tasks.limit_waits(1s, () => desk.withdraw(ann())) }
+        expect desk.withdraw(ann()) == not is_second_call
+        expect saved_report(ann()) == withdrawn
+      },
+      () => {
+        wait(100ms)
+        expect Journal.lines() == ["start vlan", "abandon vlan", withdrawn]
+        wait(1h)
+        onu.Shelf.set_health(:working)
+      },
+    )
+  })
+}
+
+test "withdrawing waits for no save if there's no withdrawal to save" {
+  onu.watch_with_storage(desk => {
+    onu.Shelf.set_health(:failing)
+    expect desk.attach(ann(), slow_steps(["vlan"]), note) fails :not_saved
+    expect tasks.within(1s, () => desk.withdraw(ann())) is :whole(false)
+    onu.Shelf.set_health(:working)
+  })
 }
