@@ -127,6 +127,16 @@ fn Model.miss(edit self, states: [UnitState]) {
   if states.last() is some(state) { @hear(state) }
 }
 
+// The old watch is really ended by a failure, so its playbook reports. The new one mustn't know.
+fn Model.restart(edit self, missed: [UnitState]) {
+  if @is_going() {
+    @end(:watch_ended)
+    if edit @report is some(report) { report.outcome = :restarted }
+  }
+
+  @miss(missed)
+}
+
 // Tells a unit's running step how to end.
 shared port Valves = Orders { order, take_order }
 
@@ -169,6 +179,10 @@ fn resume(desk: Desk, serial: Serial, names: [Text], took_effect: Bool) -> Refus
 
 fn events_of(batch: Batch) -> List<Event> {
   batch.map(((customer, state)) => Event { serial: serial_of(customer), state })
+}
+
+fn states_of(serial: Serial, events: [Event]) -> List<UnitState> {
+  events.filter(event => event.serial == serial).map(event => event.state)
 }
 
 fn act(desk: Desk, max_open: Limit?, edit models: [Model], action: Action) {
@@ -214,9 +228,7 @@ fn act(desk: Desk, max_open: Limit?, edit models: [Model], action: Action) {
       events = events_of(missed)
       onu.Line.queue(events)
       onu.drop_connection()
-      for edit model in models {
-        model.miss(events.filter(event => event.serial == model.serial).map(event => event.state))
-      }
+      for edit model in models { model.miss(states_of(model.serial, events)) }
     }
   }
 }
@@ -227,24 +239,71 @@ fn lines_of(serial: Serial) -> List<Text> {
 
 data NoMoreOrders {}
 
+fn new_models() -> List<Model> { [Model { serial: ann() }, Model { serial: bo() }] }
+
+fn expect_agreement(desk: Desk, edit models: [Model]) {
+  wait(2s)
+  for edit model in models {
+    model.settle()
+    expect desk.report(model.serial) == model.report
+    expect lines_of(model.serial) == model.lines
+  }
+
+  // Bo's serial comes before Ann's.
+  expect desk.list() == models.reversed().filter_map(model => model.listed())
+}
+
 fn compare(actions: [Action], max_open: Limit? = none) {
   expect onu.watch(max_open, desk => {
-    var models = [Model { serial: ann() }, Model { serial: bo() }]
+    var models = new_models()
     for action in actions {
       act(desk, max_open, edit models, action)
-      wait(2s)
-      for edit model in models {
-        model.settle()
-        expect desk.report(model.serial) == model.report
-        expect lines_of(model.serial) == model.lines
-      }
-
-      // Bo's serial comes before Ann's.
-      expect desk.list() == models.reversed().filter_map(model => model.listed())
+      expect_agreement(desk, edit models)
     }
 
     fail NoMoreOrders {}
   }) fails NoMoreOrders {}
+}
+
+// One watch's actions, and the events that go unheard after it's killed.
+data Life { actions: List<Action>, missed: Batch } where actions.size <= 8
+type Lives = List<Life> where it.size <= 4
+
+data Killed { models: List<Model>, records: List<onu.Record> }
+
+// Returns the models and the storage as they stood after the last action.
+fn live(first_models: [Model], actions: [Action], max_open: Limit?) -> Killed {
+  onu.watch_with_storage(max_open, desk => {
+    var models = copy first_models
+    expect_agreement(desk, edit models)
+    for action in actions {
+      act(desk, max_open, edit models, action)
+      expect_agreement(desk, edit models)
+    }
+
+    fail Killed { models, records: onu.Shelf.records() }
+  }) catch Killed(killed) {
+    return killed
+  }
+
+  panic("taking orders always fails")
+}
+
+fn compare_across_restarts(lives: [Life], max_open: Limit?) {
+  var models = new_models()
+  for life in lives {
+    killed = live(models, life.actions, max_open)
+    models = killed.models
+    onu.Shelf.clear()
+    onu.Shelf.put(killed.records)
+
+    events = events_of(life.missed)
+    onu.Line.queue(events)
+    onu.Line.hang_up()
+    for edit model in models { model.restart(states_of(model.serial, events)) }
+  }
+
+  _ = live(models, [], max_open)
 }
 
 test "a watch agrees with the model" (actions: Actions) { compare(actions) }
@@ -274,4 +333,14 @@ test "a watch agrees with the model from two orders that stopped partway" (actio
     :send([(:ann, :deregistered)]),
   ]
   compare(stopped + actions)
+}
+
+test "watches with storage agree with the model across restarts" (lives: Lives, is_limited: Bool) {
+  actions: List<Action> = [
+    :attach(:ann, [:vlan, :profile, :billing]),
+    :plug_in(:ann),
+    :succeed(:ann),
+    :attach(:bo, [:vlan]),
+  ]
+  compare_across_restarts([Life { actions, missed: [] }] + lives, if is_limited { 1 } else { none })
 }
