@@ -31,7 +31,7 @@ pub fn drop_connection() {
 fn wait_until_heard() { _ = Line.changed().wait_until(() => Line.is_heard()) }
 
 // `Line.queue(events)` doesn't wait, so it can also set the scene before a watch begins.
-pub shared port Line = Fiber { queue, drop, changed, is_heard, start_over, ask, hang_up }
+pub shared port Line = Fiber { queue, drop, changed, is_heard, start_over, ask, hang_up, end_call }
 
 // - `opening` is what's left of the answers that follow a call from scratch.
 // - `is_listening` says that the watch has taken in its last answer, and is waiting for another.
@@ -63,6 +63,8 @@ fn Fiber.drop(edit self) {
   @is_dropped = true
   @changed_key.wake_all()
 }
+
+fn Fiber.end_call(edit self) { @is_listening = false }
 
 fn Fiber.hang_up(edit self) {
   @is_listening = false
@@ -106,10 +108,14 @@ fn Fiber.ask(edit self) -> Terminal.next_events? {
   none
 }
 
+// A watch that's killed while it waits for an answer is no longer listening.
+unique type Call {} cleanup Line.end_call()
+
 pub type FakeTerminal {}
 
 pub FakeTerminal is Terminal {
   fn next_events(self, from_scratch: Bool) -> Terminal.next_events {
+    _call = Call {}
     if from_scratch { Line.start_over() }
     :ok(answer) = Line.changed().wait_for_item(() => Line.ask()) else {
       Line.hang_up()

@@ -2,7 +2,7 @@
 
 import onu { Event, UnitState }
 import tasks
-import ./helpers { Journal, Lines, ann, bo, note, slow_steps, wait }
+import ./helpers { Journal, Lines, ann, bo, note, slow_steps, wait, watch_until_killed }
 
 with onu, Journal = Lines.new()
 
@@ -113,4 +113,13 @@ test "sending returns only once the watch has heard, even if the answer is on it
       expect desk.report(ann())?.outcome == :deregistered
     })
   }
+}
+
+test "after a kill, sending returns only once the new watch has heard the states" {
+  watch_until_killed(_ => onu.plug_in(ann()))
+  onu.watch(_ => {
+    onu.send([])
+    answers = onu.Terminal.next_events.calls.filter_map(call => call.result)
+    expect answers.count(answer => answer is :complete) == 2
+  })
 }
