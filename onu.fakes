@@ -159,14 +159,15 @@ fn Drawer.set_health(edit self, state: Health) { @state = state }
 
 fn Drawer.health(self) -> Health { @state }
 
+// Inside `simulate`, any call may also fail, and a save may do so before or after it's written.
 pub type FakeStorage {}
 
 pub FakeStorage is Storage {
   fn load(self) -> Storage.load {
-    if Shelf.health() == :unreadable { :failed } else { :loaded(Shelf.records()) }
+    if Shelf.health() == :unreadable or sim.should_fail("onu.load") { return :failed }
+    :loaded(Shelf.records())
   }
 
-  // Inside `simulate`, any save may also fail, before or after it's written.
   fn save(self, records: [Record]) -> Storage.save {
     if Shelf.delay() > 0s and tasks.sleep(Shelf.delay()) is not :woke { return :canceled }
     if Shelf.health() == :failing or sim.should_fail("onu.save") { return :failed }

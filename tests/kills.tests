@@ -1,0 +1,224 @@
+// Kills watches, and slows and fails their saves, at any point. The rules are checked from outside:
+// by which orders were accepted, and which steps' code began.
+
+import onu { Desk, Event, Health, Playbook, Serial }
+import sim
+import tasks
+import ./helpers { ann, bo, wait, watch_until_killed }
+
+with onu, Witness = Sightings {}
+
+type Customer = ann | bo
+type Tenths = Int where 0 <= it <= 30
+type SaveHealth = Health where it != :unreadable
+
+type Action =
+  | attach(Customer)
+  | resume(Customer, took_effect: Bool)
+  | withdraw(Customer)
+  | plug_in(Customer)
+  | unplug(Customer)
+  | drop_out(Customer)
+  | drop_connection
+  | pause(Tenths)
+  | set_delay(Tenths)
+  | set_health(SaveHealth)
+
+type Life = List<Action> where it.size <= 8
+type Lives = List<Life> where it.size <= 4
+
+// - `ran` has the steps that have begun since the unit was last plugged in afresh.
+// - `accepted` is the number of its latest accepted order, `names` has that order's steps, and
+//   `begun` has those of them that it began.
+// - `doubts` counts the orders since then that may have been saved without being accepted.
+data Seen {
+  is_plugged_in: Bool = false,
+  ran: List<Text> = [],
+  accepted: Int? = none,
+  names: List<Text> = [],
+  begun: List<Text> = [],
+  doubts: Int = 0,
+}
+
+shared port Witness = Sightings { of, plug, offer, refuse, accept, begin, next_turn }
+
+type Sightings { units: Map<Serial, Seen> = Map(), orders: Int = 0, turns: Size = 0 }
+
+fn Sightings.of(self, serial: Serial) -> Seen { @units.get(serial) else Seen {} }
+
+fn Sightings.seen(edit self, serial: Serial) -> edit Seen { @units.get_or_insert(serial, Seen {}) }
+
+fn Sightings.plug(edit self, serial: Serial, is_plugged_in: Bool) {
+  edit seen = @seen(serial)
+  if is_plugged_in and not seen.is_plugged_in { seen.ran = [] }
+  seen.is_plugged_in = is_plugged_in
+}
+
+fn Sightings.offer(edit self, serial: Serial) -> Int {
+  @seen(serial).doubts += 1
+  @orders += 1
+  @orders
+}
+
+fn Sightings.refuse(edit self, serial: Serial) { @seen(serial).doubts -= 1 }
+
+fn Sightings.accept(edit self, serial: Serial, order: Int, names: [Text]) {
+  edit seen = @seen(serial)
+  seen.accepted = order
+  seen.names = names
+  seen.begun = []
+  seen.doubts = 0
+}
+
+fn Sightings.begin(edit self, serial: Serial, order: Int, name: Str) {
+  edit seen = @seen(serial)
+  expect seen.accepted == order
+  expect not seen.ran.has(name)
+  seen.ran.push(name)
+  seen.begun.push(name)
+}
+
+fn Sightings.next_turn(edit self) -> Size {
+  @turns += 1
+  @turns - 1
+}
+
+fn order(desk: Desk, serial: Serial, took_effect: Bool?) {
+  (number, before) = (Witness.offer(serial), desk.report(serial))
+
+  // A new order's last step tells it from every other.
+  names: List<Text> = if took_effect is not none and before is some(report) {
+    report.steps.map(step => step.name)
+  } else {
+    ["vlan", "billing", "close order {number}"]
+  }
+
+  var playbook = Playbook.new()
+  for name in names {
+    playbook.add(name, unit => {
+      Witness.begin(unit, number, name)
+      wait(1s)
+    })
+  }
+
+  {
+    match took_effect {
+      none => desk.attach(serial, playbook, _ => {})
+      some(it_did) => desk.resume(serial, playbook, _ => {}, it_did)
+    }
+  } catch refusal {
+    if refusal == :not_saved {
+      expect desk.report(serial) == before
+    } else {
+      Witness.refuse(serial)
+    }
+
+    return
+  }
+
+  Witness.accept(serial, number, names)
+}
+
+fn serial_of(customer: Customer) -> Serial {
+  if customer == :ann { ann() } else { bo() }
+}
+
+fn act(desk: Desk, action: Action) {
+  match action {
+    :attach(customer) => order(desk, serial_of(customer), none)
+    :resume(customer, took_effect) => order(desk, serial_of(customer), took_effect)
+    :withdraw(customer) => _ = tasks.limit_waits(3s, () => desk.withdraw(serial_of(customer)))
+    :plug_in(customer) => {
+      Witness.plug(serial_of(customer), true)
+      onu.plug_in(serial_of(customer))
+    }
+    :drop_out(customer) => {
+      Witness.plug(serial_of(customer), true)
+      onu.send([Event { serial: serial_of(customer), state: :registered }])
+    }
+    :unplug(customer) => {
+      Witness.plug(serial_of(customer), false)
+      onu.unplug(serial_of(customer))
+    }
+    :drop_connection => onu.drop_connection()
+    :pause(tenths) => wait(100ms * tenths)
+    :set_delay(tenths) => onu.Shelf.set_delay(100ms * tenths)
+    :set_health(health) => onu.Shelf.set_health(health)
+  }
+}
+
+// Checks what a new watch has found.
+fn expect_nothing_lost(desk: Desk) {
+  for serial in [ann(), bo()] {
+    seen = Witness.of(serial)
+    if seen.accepted is none { continue }
+    report = desk.report(serial) else panic("an accepted order was lost")
+    expect report.outcome is not none
+    if seen.doubts > 0 { continue }
+    expect report.steps.map(step => step.name) == seen.names
+    for step in report.steps {
+      expect not (step.status == :canceled and seen.begun.has(step.name))
+    }
+  }
+}
+
+// Tries to make every step run again, in the registration that each unit is in.
+const last_life: List<Action> = [
+  :set_health(:working),
+  :set_delay(0),
+  :plug_in(:ann),
+  :plug_in(:bo),
+  :resume(:ann, false),
+  :attach(:bo),
+  :attach(:ann),
+  :resume(:ann, true),
+  :resume(:bo, true),
+  :pause(30),
+]
+
+test "no step runs twice and no order is lost, whatever is done between kills" (
+  first: Life,
+  lives: Lives,
+) {
+  busy: List<Action> = [:attach(:ann), :plug_in(:ann)]
+  var scripts: List<List<Action>> = [busy + first]
+  for life in lives { scripts.push(life) }
+  for script in scripts + [last_life] {
+    watch_until_killed(desk => {
+      expect_nothing_lost(desk)
+      for action in script { act(desk, action) }
+    })
+  }
+}
+
+// Goes on with the action after the last that was begun. Returns false if the load failed.
+fn carry_on(script: [Action]) -> Bool {
+  onu.watch_with_storage(desk => {
+    expect_nothing_lost(desk)
+    while script.get(Witness.next_turn()) is some(action) { act(desk, action) }
+    for serial in [ann(), bo()] { _ = desk.withdraw(serial) }
+  }) catch problem {
+    expect problem is onu.StorageError(:unreadable)
+    return false
+  }
+
+  true
+}
+
+test "nor wherever the process crashes, and whichever save fails" {
+  first: List<Action> = [
+    :set_delay(each(0, 3)),
+    :attach(:ann),
+    :plug_in(:ann),
+    :pause(18),
+    :unplug(:ann),
+    :pause(1),
+    :resume(:ann, false),
+    :plug_in(:ann),
+    :attach(:bo),
+    :pause(30),
+  ]
+  script = first + last_life
+
+  simulate(only: [:crash, :error], () => sim.with_crashes(() => while not carry_on(script) {}))
+}
