@@ -4,7 +4,7 @@
 import onu { Desk, Event, Playbook, Report, Serial, UnitState }
 import sim
 import tasks
-import ./helpers { ann, bo, wait }
+import ./helpers { ann, bo, saved_report, wait }
 
 with onu, Witness = Sightings {}
 
@@ -54,9 +54,9 @@ fn Sightings.end(edit self, order: Int, is_whole: Bool) {
 fn Sightings.runs_of(self, order: Int) -> List<Run> { @runs.filter(run => run.order == order) }
 
 // These two are only for their recorded calls, which include one that a simulated panic cut off.
-fn Sightings.accept(self, order: Int) { _ = order }
+fn Sightings.accept(self, order: Int, registration: Int) { _ = (order, registration) }
 
-fn Sightings.close(self, order: Int) { _ = order }
+fn Sightings.close(self, order: Int, report: Report) { _ = (order, report) }
 
 fn expect_one_report_each() {
   reported = Witness.close.calls.map(call => call.args.order)
@@ -89,7 +89,9 @@ fn history(serial: Serial) -> List<UnitState?> {
 
 fn departures(serial: Serial) -> Int { history(serial).count(state => state == :deregistered) }
 
-fn run_step(order: Int, serial: Serial, name: Str, manner: Manner, registration: Int) {
+fn run_step(order: Int, serial: Serial, name: Str, manner: Manner) {
+  accepted = Witness.accept.calls.first_where(call => call.args.order == order)
+  registration = accepted?.args.registration else panic("an order ran that wasn't accepted")
   expect history(serial).last() is some(some(:operational))
   expect departures(serial) == registration
   Witness.start(Run { order, serial, name, registration })
@@ -102,7 +104,7 @@ fn run_step(order: Int, serial: Serial, name: Str, manner: Manner, registration:
 }
 
 fn check_report(order: Int, names: [Text], report: Report) {
-  Witness.close(order)
+  Witness.close(order, report)
   runs = Witness.runs_of(order)
   expect report.steps.map(step => step.name) == names
   expect runs.map(run => run.name) == names.first_items(runs.size)
@@ -120,15 +122,14 @@ fn check_report(order: Int, names: [Text], report: Report) {
 
 fn attach(desk: Desk, serial: Serial, steps: [(Name, Manner)]) {
   order = Witness.new_order()
-  registration = departures(serial)
   names = steps.map(((name, _)) => "{name}")
   var playbook = Playbook.new()
   for (name, manner) in steps {
-    playbook.add("{name}", unit => run_step(order, unit, "{name}", manner, registration))
+    playbook.add("{name}", unit => run_step(order, unit, "{name}", manner))
   }
 
   desk.attach(serial, playbook, report => check_report(order, names, report)) catch _ { return }
-  Witness.accept(order)
+  Witness.accept(order, departures(serial))
 }
 
 fn serial_of(customer: Customer) -> Serial {
@@ -146,19 +147,19 @@ fn act(desk: Desk, action: Action) {
 }
 
 // Each script runs in a task of its own. At the end both units come up, so all playbooks can end.
-fn play(scripts: [List<Action>]) {
-  onu.watch(desk => {
-    _ = tasks.map(
-      scripts,
-      script => for action in script {
-        act(desk, action)
-        wait(0s)
-      },
-    )
-    onu.plug_in(ann())
-    onu.plug_in(bo())
-  })
+fn take_orders(desk: Desk, scripts: [List<Action>]) {
+  _ = tasks.map(
+    scripts,
+    script => for action in script {
+      act(desk, action)
+      wait(0s)
+    },
+  )
+  onu.plug_in(ann())
+  onu.plug_in(bo())
 }
+
+fn play(scripts: [List<Action>]) { onu.watch(desk => take_orders(desk, scripts)) }
 
 const whole_order: List<(Name, Manner)> = [
   (:vlan, :slow),
@@ -173,6 +174,26 @@ test "the rules hold whatever operators and the terminal do at once" (
   busy: List<Action> = [:attach(:ann, whole_order), :report(:ann, :operational)]
   simulate(only: [], () => play([busy + first, second]))
   expect_one_report_each()
+}
+
+test "they hold with storage too, however its saves fail, and it ends with each last report" (
+  first: Actions,
+  second: Actions,
+  is_slow: Bool,
+) {
+  if is_slow { onu.Shelf.set_delay(1s) }
+  busy: List<Action> = [:attach(:ann, whole_order), :report(:ann, :operational)]
+  simulate(only: [:error], () => {
+    onu.watch_with_storage(desk => take_orders(desk, [busy + first, second])) catch problem {
+      expect problem is onu.StorageError(:unreadable)
+    }
+  })
+
+  expect_one_report_each()
+  for serial in [ann(), bo()] {
+    last = Witness.close.calls.last_where(call => call.args.report.serial == serial)
+    expect saved_report(serial) == if last is some(call) { "{call.args.report}" } else { "none" }
+  }
 }
 
 test "the rules hold when the terminal's answers are late, and the watch is cut off at any time" {

@@ -4,7 +4,7 @@
 import onu { Desk }
 import sim
 import tasks
-import ./helpers { Journal, Lines, ann, note, slow_steps, wait }
+import ./helpers { Journal, Lines, ann, note, saved_report, slow_steps, wait }
 
 with onu, Journal = Lines.new()
 
@@ -51,6 +51,27 @@ test "wherever a request is stopped, what it attached ends, reports once and fre
   }))
 }
 
+test "with storage too, wherever a request is stopped, its order is kept in full or not at all" (
+  calls: Calls,
+  cpu_time: Microseconds,
+) {
+  sim.allow_panics(1)
+  tasks.limit_waits(1h, () => onu.watch_with_storage(max_open: 1, desk => {
+    limits = tasks.Limits { cpu: :total(1us * cpu_time) }
+    expect tasks.isolated(limits, () => call_until_stopped(desk, calls)) fails tasks.StopReport {
+      reason: :cpu,
+      ..,
+    }
+
+    onu.plug_in(ann())
+    wait(1m)
+    latest = desk.report(ann())
+    expect saved_report(ann()) == if latest is some(report) { "{report}" } else { "none" }
+    expect Journal.lines().last() == latest.map(report => "{report}")
+    expect desk.attach(ann(), slow_steps(["billing"]), note) succeeds
+  }))
+}
+
 // The first order's run has been started by then, and finds that its serial has a playbook.
 test "an order that's cut off before it's accepted never runs or reports, though another follows" {
   is_plugged_in = each(true, false)
@@ -66,6 +87,18 @@ test "an order that's cut off before it's accepted never runs or reports, though
     )
 
     onu.plug_in(ann())
+  }))
+
+  expect Journal.lines() == ["start gold", "end gold", "HWTC0000000A completed: gold done"]
+}
+
+test "nor does one that's cut off once it has been saved" {
+  simulate(replay: "task_panic(Units.attach, 1)", () => onu.watch_with_storage(desk => {
+    onu.plug_in(ann())
+    expect tasks.isolated(
+      () => desk.attach(ann(), slow_steps(["silver"]), note)
+    ) fails tasks.StopReport { .. }
+    desk.attach(ann(), slow_steps(["gold"]), note)
   }))
 
   expect Journal.lines() == ["start gold", "end gold", "HWTC0000000A completed: gold done"]
