@@ -9,11 +9,6 @@ import ./snapshot { Snapshot }
 // A save that seems to fail may have been written, so after one the watch is `unsure`.
 pub type Backup = holds(Snapshot) | writing(Snapshot) | unsure
 
-pub fn Backup.after_save(self, is_saved: Bool) -> Backup {
-  :writing(snapshot) = self else return self
-  if is_saved { :holds(snapshot) } else { :unsure }
-}
-
 // - `backups` has each serial that has been offered an order, or none at all if the watch has no
 //   storage.
 // - `touched` has those that may have changed since their last save began.
@@ -68,6 +63,6 @@ pub fn Ledger.begin_save(
 
 pub fn Ledger.end_save(edit self, serial: Serial, is_saved: Bool) {
   edit backup = @backups.get(serial) else panic("only a serial that has a backup is saved")
-  backup = backup.after_save(is_saved)
-  if not is_saved { @touch(serial) }
+  :writing(snapshot) = replace(edit backup, :unsure) else panic("its save has begun")
+  if is_saved { backup = :holds(snapshot) } else { @touch(serial) }
 }
