@@ -233,13 +233,19 @@ fn listen() {
 
 // Returns none if the watch is canceled first.
 fn load() -> Map<Serial, Snapshot>? fails StorageError {
+  claim if succeeds and result is some(saved) {
+    last Storage.load returned :loaded(records) and saved.size == records.size
+  }
+
   :loaded(records) = Storage.load() else {
     if tasks.is_canceled() { return none }
     fail :unreadable
   }
 
   var saved = Map<Serial, Snapshot>()
-  for record in records {
+  for at, record in records {
+    invariant saved.size == at
+
     (serial, unit_snapshot) = Snapshot.from_record(record) else fail :damaged(record.key)
     if saved.has(serial) { fail :damaged(record.key) }
     saved[serial] = unit_snapshot
@@ -260,6 +266,10 @@ fn save_until_closed() {
 
 // Returns false if the save seems to have failed.
 fn save_changes() -> Bool {
+  // No other answer is taken for a save that worked.
+  claim before Units.end_save(_, is_saved) { is_saved == (last Storage.save returned :saved) }
+  claim after Storage.save returned _ { Units.end_save called }
+
   changes = Units.begin_save()
   if changes.is_empty() { return true }
   is_saved = Storage.save(changes.map(((serial, changed)) => changed.record(serial))) is :saved

@@ -1,7 +1,10 @@
 // The harms that the spec rules out, proved over any series of calls on one unit's record. They're
 // stated by what a customer would see, and not by what the record keeps.
 
-import ./core/progress { Interruption }
+import ./core/ledger { Ledger }
+import ./core/progress { Interruption, Progress }
+import ./core/serial { Serial }
+import ./core/snapshot { Snapshot }
 import ./core/unit { Start, Unit }
 
 // All that can happen to a unit.
@@ -103,4 +106,151 @@ pub fn runs_after_registering_again(take unit: Unit, name: Text) -> Bool {
   _ = apply(edit unit, :attach([name], :afresh))
   _ = apply(edit unit, :come_up)
   apply(edit unit, :start_step) == name
+}
+
+// All that can happen to a unit whose watch has storage. A save may be written at any time until it
+// ends, whether or not it then seems to have worked, and the process may be killed at any time.
+pub type SavedCall =
+  | on_unit(Call)
+  | take_order
+  | begin_save
+  | begin_save_of_order(List<Text>, Start)
+  | write
+  | end_save(is_saved: Bool)
+  | restart
+
+// `disk` is what the storage really holds.
+type World { serial: Serial, unit: Unit, ledger: Ledger, disk: Snapshot }
+
+fn World.new(serial: Serial, disk: Snapshot) -> World {
+  var ledger = Ledger.new(has_storage: true)
+  ledger.restore(serial, disk)
+  World { serial, unit: Unit.restore(disk), ledger, disk }
+}
+
+fn World.writing(self) -> Snapshot? {
+  if @ledger.backups.get(@serial) is some(:writing(snapshot)) { snapshot } else { none }
+}
+
+spec fn World.is_ledger_right(self) -> Bool {
+  if @ledger.backups.get(@serial) is some(:holds(held)) { held == @disk } else { true }
+}
+
+// Whether this watch knows that the step has started, and so will the next, whenever that begins.
+spec fn World.remembers(self, name: Text) -> Bool {
+  @unit.ran.has(name)
+    and @disk.ran.has(name)
+    and if @writing() is some(snapshot) { snapshot.ran.has(name) } else { true }
+}
+
+// Returns the name of the step that the call started, if it did. An order and a step wait for the
+// storage just as `Tracker.attach` and `Tracker.start_step` claim to.
+fn World.apply(edit self, call: SavedCall) -> Text? {
+  claim if (old self).is_ledger_right() { @is_ledger_right() }
+  claim if (old self).is_ledger_right() and result is some(name) {
+    not (old @unit).ran.has(name) and @remembers(name) and @unit.presence == :operational
+  }
+
+  match call {
+    :on_unit(:start_step) if not @ledger.holds(@serial, @unit.snapshot()) => {}
+    :on_unit(:attach(names, start)) => {
+      @unit.check(names, start) catch _ { return none }
+      if @ledger.holds(@serial, @unit.snapshot_with(names, start)) {
+        @unit.attach(names, start) catch _ {}
+      }
+    }
+    :on_unit(other) => return apply(edit @unit, other)
+    :take_order => @ledger.take_order(@serial)
+    :begin_save => if @writing() is none { _ = @ledger.begin_save(@serial, @unit.snapshot()) }
+    :begin_save_of_order(names, start) => if @writing() is none {
+      @unit.check(names, start) catch _ { return none }
+      _ = @ledger.begin_save(@serial, @unit.snapshot_with(names, start))
+    }
+    :write => if @writing() is some(snapshot) { @disk = snapshot }
+    :end_save(is_saved) => if @writing() is some(snapshot) {
+      if is_saved { @disk = snapshot }
+      @ledger.end_save(@serial, is_saved)
+    }
+    :restart => self = World.new(@serial, copy @disk)
+  }
+
+  none
+}
+
+// Nobody is billed twice after a restart either, wherever the process is killed and whichever saves
+// fail. A restart hides events just as a loss does.
+pub fn starts_across_restarts(
+  serial: Serial,
+  disk: Snapshot,
+  calls: [SavedCall],
+  name: Text,
+) -> Int {
+  claim result <= 1
+
+  var world = World.new(serial, disk), starts = 0, is_mentioned = false
+  for call in calls {
+    invariant world.is_ledger_right()
+    invariant starts == 0 or starts == 1
+    invariant if starts == 1 {
+      world.remembers(name) and not (is_mentioned and world.unit.presence == :unconfirmed)
+    }
+
+    if call is :on_unit(:leave) or (call is :on_unit(:regain_sight) and not is_mentioned) {
+      starts = 0
+    }
+
+    if call is :on_unit(:lose_sight) | :restart { is_mentioned = false }
+    if call is :on_unit(:come_up | :drop_out) { is_mentioned = true }
+    if world.apply(call) == name { starts += 1 }
+  }
+
+  starts
+}
+
+// Whether a snapshot has this order, with each step that has started shown as started.
+spec fn shows(snapshot: Snapshot, order: Progress?) -> Bool {
+  order is some(real)
+    and snapshot.latest is some(saved)
+    and saved.names == real.names
+    and saved.skipped == real.skipped
+    and saved.started >= real.started
+}
+
+// No accepted order is lost: until another is offered, a kill at any point leaves it in the
+// storage, and no step whose code has begun shows there as canceled.
+pub fn survives_a_kill(
+  serial: Serial,
+  disk: Snapshot,
+  earlier: [SavedCall],
+  names: List<Text>,
+  start: Start,
+  later: [SavedCall],
+) -> Bool {
+  require every call in later {
+    call is not :restart | :begin_save_of_order(_, _) | :on_unit(:attach(_, _))
+  }
+
+  claim result
+
+  var world = World.new(serial, disk)
+  for call in earlier {
+    invariant world.is_ledger_right()
+
+    _ = world.apply(call)
+  }
+
+  if world.unit.is_attached { return true }
+  _ = world.apply(:on_unit(:attach(names, start)))
+  if not world.unit.is_attached { return true }
+  for call in later {
+    invariant world.is_ledger_right() and shows(world.disk, world.unit.latest)
+    invariant if world.writing() is some(snapshot) { shows(snapshot, world.unit.latest) }
+    invariant world.unit.latest?.names == names
+
+    _ = world.apply(call)
+  }
+
+  real = world.unit.latest else return false
+  found = Unit.restore(world.disk).latest else return false
+  found.names == names and found.started >= real.started
 }

@@ -19,6 +19,7 @@ pub type Ledger {
   pub readonly touched: Set<Serial> = Set(),
   pub readonly work: tasks.Notify,
 }
+  claim every method { @has_storage == old @has_storage }
 
 pub fn Ledger.new(has_storage: Bool) -> Ledger { Ledger { has_storage, work: tasks.Notify.new() } }
 
@@ -46,22 +47,32 @@ pub fn Ledger.touch(edit self, serial: Serial) {
 
 // The task that saves is woken even if there are none, so that it sees the watch close.
 pub fn Ledger.touch_all(edit self) {
+  claim every serial: Serial {
+    if @backups.has(serial) { @touched.has(serial) }
+  }
+
   for serial, _ in @backups { @touched.add(serial) }
   @work.wake_all()
 }
 
-// Returns the snapshots that the storage may not hold, out of those wanted for the touched serials.
-pub fn Ledger.begin_save(
-  edit self,
-  take wanted: List<(Serial, Snapshot)>,
-) -> List<(Serial, Snapshot)> {
-  wanted.retain(((serial, snapshot)) => not @holds(serial, snapshot))
-  for (serial, snapshot) in wanted { @backups[serial] = :writing(snapshot) }
-  @touched = Set()
-  wanted
+pub fn Ledger.take_touched(edit self) -> List<Serial> { replace(edit @touched, Set()).keys() }
+
+// Returns false if there's no need to save this.
+pub fn Ledger.begin_save(edit self, serial: Serial, snapshot: Snapshot) -> Bool {
+  if @holds(serial, snapshot) { return false }
+  @backups[serial] = :writing(snapshot)
+  true
 }
 
 pub fn Ledger.end_save(edit self, serial: Serial, is_saved: Bool) {
+  // Only a save that worked is relied on, and any other is made again.
+  claim (old @backups).get(serial) is some(:writing(written))
+    and if is_saved {
+      @holds(serial, written)
+    } else {
+      @backups.get(serial) is some(:unsure) and @touched.has(serial)
+    }
+
   edit backup = @backups.get(serial) else panic("only a serial that has a backup is saved")
   :writing(snapshot) = replace(edit backup, :unsure) else panic("its save has begun")
   if is_saved { backup = :holds(snapshot) } else { @touch(serial) }

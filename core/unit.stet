@@ -126,6 +126,23 @@ pub fn Unit.new() -> Unit { Unit {} }
 // Returns what the storage should hold of this unit. A step that may start is in it as started
 // already, since its code has to wait for that to be saved.
 pub fn Unit.snapshot(self) -> Snapshot {
+  claim every name in @ran { result.ran.has(name) }
+  claim if not @can_start_step() {
+    identical(result.ran, @ran) and is_stopped(@latest, result.latest, :restarted)
+  }
+
+  claim if @can_start_step() {
+    @latest is some(now)
+      and result.latest is some(saved)
+      and saved.names == now.names
+      and saved.outcome == :restarted
+      and saved.done == now.done
+      and saved.started == now.started + 1
+      and every name: Text {
+        result.ran.has(name) == (@ran.has(name) or name == now.names[now.done])
+      }
+  }
+
   var ahead = self
   _ = ahead.start_step()
   Snapshot.new(ahead.ran, ahead.latest)
@@ -140,6 +157,9 @@ pub fn Unit.snapshot_with(self, names: [Text], start: Start) -> Snapshot {
 
 // Returns the unit as a new watch knows it, which is as after a loss of the terminal.
 pub fn Unit.restore(snapshot: Snapshot) -> Unit {
+  claim result.latest == snapshot.latest and result.ran == snapshot.ran and not result.is_attached
+  claim result.presence == if snapshot.ran.is_empty() { :absent } else { :unconfirmed }
+
   if snapshot.ran.is_empty() { return Unit { latest: snapshot.latest } }
   Unit { presence: :unconfirmed, ran: snapshot.ran, latest: snapshot.latest }
 }

@@ -48,6 +48,9 @@ pub type Tracker {
   claim if @max_open is some(limit) { @open_count + @offers.size <= limit }
   claim every method except [entry] { @max_open == old @max_open }
 
+  // An order that's being saved never hides a playbook that's open.
+  claim every serial, entry in @entries { not (entry.unit.is_attached and @offers.has(serial)) }
+
   // Once the watch has ended, so has every playbook, for good.
   claim @is_open or every _, entry in @entries { entry.unit.has_ended() }
   claim every method except [close, entry] { @is_open == old @is_open }
@@ -71,6 +74,23 @@ pub type Tracker {
   claim every method except [attach, detach, entry] {
     every serial: Serial {
       @unit(serial).is_attached == (old self).unit(serial).is_attached
+    }
+  }
+
+  // Whatever changes a unit that has a backup has the next save look at it. Its snapshot shows a
+  // step as started beforehand, and doesn't say whether it's attached.
+  claim every method except [start_step, detach, entry] {
+    every serial: Serial {
+      identical(@unit(serial), (old self).unit(serial))
+        or not @ledger.backups.has(serial)
+        or @ledger.touched.has(serial)
+    }
+  }
+
+  // Only a save that has ended makes the watch believe that the storage holds something.
+  claim every method except [end_save, entry] {
+    @ledger.has_storage == (old @ledger).has_storage and every serial, backup in @ledger.backups {
+      backup is not :holds(_) or (old @ledger).backups.get(serial) == backup
     }
   }
 
@@ -189,6 +209,10 @@ pub fn Tracker.new(max_open: Limit? = none) -> Tracker {
 
 // Returns the state of a watch whose storage holds these units.
 pub fn Tracker.restore(max_open: Limit?, saved: Map<Serial, Snapshot>) -> Tracker {
+  claim result.is_open and result.max_open == max_open and result.ledger.has_storage
+  claim result.open_count == 0
+  claim every serial, snapshot in saved { identical(result.unit(serial), Unit.restore(snapshot)) }
+
   var entries = Map<Serial, Entry>(), ledger = Ledger.new(has_storage: true)
   for serial, snapshot in saved {
     entries[serial] = Entry { unit: Unit.restore(snapshot), changed: tasks.Notify.new() }
@@ -318,6 +342,8 @@ fn Tracker.has_storage(self) -> Bool { @ledger.has_storage }
 // Has this order saved, and keeps its serial and a place for it until it's retracted.
 fn Tracker.offer(edit self, serial: Serial, take names: List<Text>, start: Start, ticket: Ticket)
     fails Refusal {
+  claim identical(@entries, old @entries)
+
   @check(serial, names, start)
   playbook = Progress.new(names, @copy_of(serial).steps_to_skip(start))
   @offers[serial] = Offer { playbook, ticket }
@@ -330,12 +356,16 @@ fn Tracker.is_awaiting_save(self, serial: Serial, ticket: Ticket) -> Bool {
 
 // Unless the order is then attached, the next save takes it out of the storage again.
 fn Tracker.retract(edit self, serial: Serial, ticket: Ticket) {
+  claim identical(@entries, old @entries)
+
   if @offers.get(serial)?.ticket != ticket { return }
   _ = @offers.swap_remove(serial)
   @ledger.touch(serial)
 }
 
 fn Tracker.is_order_saved(self, serial: Serial, names: [Text], start: Start) -> Bool {
+  proved require @unit(serial).accepts(names, start)
+
   not @ledger.has_storage or @ledger.holds(serial, @copy_of(serial).snapshot_with(names, start))
 }
 
@@ -355,6 +385,13 @@ fn Tracker.attach(edit self, serial: Serial, take names: List<Text>, start: Star
       and @ticket(serial) == ticket
   } else {
     identical(self, old self)
+  }
+
+  // With storage, an order is accepted only if that holds it, along with the steps that have run.
+  claim if succeeds and @ledger.has_storage {
+    @ledger.backups.get(serial) is some(:holds(held))
+      and held.ran == @unit(serial).ran
+      and is_stopped(@latest(serial), held.latest, :restarted)
   }
 
   claim others_are_unchanged(old self, self, serial)
@@ -413,6 +450,10 @@ fn Tracker.start_step(edit self, serial: Serial) -> Size? {
     has_started_step((old self).unit(serial), @unit(serial), result)
   } else {
     result is none and identical(self, old self)
+  }
+
+  claim if result is not none and @ledger.has_storage {
+    @ledger.holds(serial, (old self).unit(serial).snapshot())
   }
 
   claim others_are_unchanged(old self, self, serial)
@@ -519,6 +560,20 @@ fn Tracker.report(self, serial: Serial) -> Report? {
 
 // Returns the latest report of each serial that's listed, in order of serial.
 fn Tracker.list(self) -> List<Report> {
+  claim every report in result {
+    @report(report.serial) == report
+      and report.outcome != :completed
+      and report.outcome != :withdrawn
+  }
+
+  claim every serial, entry in @entries {
+    if entry.unit.has_order_to_resume() {
+      any report in result { report.serial == serial }
+    }
+  }
+
+  claim every at in 1..result.size { result[at - 1].serial <= result[at].serial }
+
   var reports = List<Report>()
   for serial, entry in @entries {
     if entry.unit.latest is some(playbook) and playbook.is_listed() {
@@ -560,6 +615,12 @@ fn Tracker.closed_key(self) -> tasks.Notify { @closed }
 
 // Returns what the storage should hold of this unit.
 fn Tracker.snapshot(self, serial: Serial) -> Snapshot {
+  claim if @offers.has(serial) {
+    not @unit(serial).is_attached and identical(result.ran, @unit(serial).ran)
+  } else {
+    identical(result, @unit(serial).snapshot())
+  }
+
   unit = @copy_of(serial)
   offer = @offers.get(serial) else return unit.snapshot()
   Snapshot.new(unit.ran, offer.playbook)
@@ -580,12 +641,24 @@ fn Tracker.save_ended_key(self) -> tasks.Notify { @save_ended }
 
 // Returns all that has to be saved now, which may be nothing.
 fn Tracker.begin_save(edit self) -> List<(Serial, Snapshot)> {
-  wanted = @ledger.touched.keys().map(serial => (serial, @snapshot(serial)))
-  @ledger.begin_save(wanted)
+  claim identical(@entries, old @entries)
+  claim every change in result {
+    change.1 == @snapshot(change.0) and @ledger.backups.get(change.0) is some(:writing(_))
+  }
+
+  var changes = List<(Serial, Snapshot)>()
+  for serial in @ledger.take_touched() {
+    wanted = @snapshot(serial)
+    if @ledger.begin_save(serial, wanted) { changes.push((serial, wanted)) }
+  }
+
+  changes
 }
 
 // A save that failed turns down the orders that were in it, but not those that came meanwhile.
 fn Tracker.end_save(edit self, serials: [Serial], is_saved: Bool) {
+  claim identical(@entries, old @entries)
+
   wake(@save_ended)
   for serial in serials {
     if not is_saved and @ledger.backups.get(serial) == Backup.writing(@snapshot(serial)) {
