@@ -243,9 +243,7 @@ fn load() -> Map<Serial, Snapshot>? fails StorageError {
   }
 
   var saved = Map<Serial, Snapshot>()
-  for at, record in records {
-    invariant saved.size == at
-
+  for record in records {
     (serial, unit_snapshot) = Snapshot.from_record(record) else fail :damaged(record.key)
     if saved.has(serial) { fail :damaged(record.key) }
     saved[serial] = unit_snapshot
