@@ -82,9 +82,10 @@ unique type Hold { serial: Serial, ticket: Ticket } cleanup Units.retract(serial
 // Returns once the order's save has ended, or the caller is canceled. If it was saved, nothing may
 // wait between this and `Units.attach`, or the next save would take it out again.
 fn save_order(serial: Serial, names: [Text], start: Start, ticket: Ticket) {
-  _hold = Hold { serial, ticket }
+  hold = Hold { serial, ticket }
   Units.offer(serial, names, start, ticket)
   _ = Units.save_ended_key().wait_until(() => not Units.is_awaiting_save(serial, ticket))
+  _ = take hold
 
   // If the cancel is the watch's, the reason to give is `watch_ended`, so let it close first.
   if is_canceled() { as_cleanup(let_watch_catch_up) }

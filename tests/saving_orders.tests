@@ -1,4 +1,5 @@
 import onu { Desk, Refusal, Serial }
+import runs
 import sim
 import tasks
 import ./helpers {
@@ -142,6 +143,19 @@ test "an order whose caller is stopped during its save never runs, and another m
 
   expect Journal.lines()
     == ["start {next_step}", "end {next_step}", "HWTC0000000A completed: {next_step} done"]
+}
+
+test "the next order needn't even wait for the stopped caller to return" {
+  onu.Shelf.set_delay(2s)
+  onu.watch_with_storage(desk => {
+    onu.plug_in(ann())
+    first = runs.start(() => { expect attach(desk, ann(), "silver") is not none })
+    wait(1s)
+    first.stop()
+    expect attach(desk, ann(), "gold") is none
+  })
+
+  expect Journal.lines() == ["start gold", "end gold", "HWTC0000000A completed: gold done"]
 }
 
 test "an order that's being saved when the watch is canceled is refused, and isn't kept" {
