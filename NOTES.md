@@ -41,6 +41,6 @@
 - While an order is being saved, it holds its serial and a place under the limit, so another may be refused as `already_attached` or `too_many`. It has no report yet, and neither a deregistration nor `withdraw` stops it.
 - An order whose caller is canceled or out of time before it's saved is refused as `not_saved`. One whose caller is stopped then is dropped. Either frees its serial at once.
 - While saving fails, an order waits for the next try, and is refused if that fails.
-- A step is `pending` while its start is being saved. If it may no longer start, that's saved too, so a later restart shows it as canceled.
+- A step is `pending` while its start is being saved. If it then may not start, that's saved too, so a later restart shows it as canceled.
 - `withdraw` waits for the save whenever the serial's latest order is `withdrawn`, even if an earlier call did that. Otherwise it doesn't.
 - A watch that's canceled while it reads its storage returns without taking orders.
