@@ -212,6 +212,9 @@ pub fn Tracker.restore(max_open: Limit?, saved: Map<Serial, Snapshot>) -> Tracke
   claim result.is_open and result.max_open == max_open and result.ledger.has_storage
   claim result.open_count == 0
   claim every serial, snapshot in saved { identical(result.unit(serial), Unit.restore(snapshot)) }
+  claim every serial, backup in result.ledger.backups {
+    backup is :holds(held) and saved.get(serial) == held
+  }
 
   var entries = Map<Serial, Entry>(), ledger = Ledger.new(has_storage: true)
   for serial, snapshot in saved {
@@ -658,9 +661,17 @@ fn Tracker.begin_save(edit self) -> List<(Serial, Snapshot)> {
 // A save that failed turns down the orders that were in it, but not those that came meanwhile.
 fn Tracker.end_save(edit self, serials: [Serial], is_saved: Bool) {
   claim identical(@entries, old @entries)
+  claim is_saved or every serial in serials { @ledger.touched.has(serial) }
+
+  // A save that failed is never relied on.
+  claim is_saved or every serial, backup in @ledger.backups {
+    backup is not :holds(_) or (old @ledger).backups.get(serial) == backup
+  }
 
   wake(@save_ended)
-  for serial in serials {
+  for at, serial in serials {
+    invariant is_saved or every earlier in serials[..at] { @ledger.touched.has(earlier) }
+
     if not is_saved and @ledger.backups.get(serial) == Backup.writing(@snapshot(serial)) {
       _ = @offers.swap_remove(serial)
     }
