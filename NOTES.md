@@ -1,23 +1,23 @@
 # Notes
 
 ## Open questions
-1. Should an order that's taken just after a restart be canceled if its unit left while no watch ran? The ticket says "as after a loss", so today it is, as `deregistered`, if steps had started in the registration that ended. It can be resumed again.
-2. Should `withdraw` take an order that has ended, such as a `restarted` one, off the list? Today it doesn't, since a report that has ended never changes. Attaching a playbook with no steps does.
-3. If `take_orders` fails while saving fails too, should the watch give up after 5 s? The ticket gives that limit only to a cancel, so today it goes on trying.
+1. Should a second `forget` wait while the first one's save is still to come? The ticket says that it returns false, and that `forget` waits "as `withdraw` does". Today it waits and then returns false, so that a caller who ran out of time can try again and know that it's saved.
 
 ## Rules that must always hold
 1. A serial is accepted only as four letters and then eight hexadecimal digits, and letter case never makes it another unit.
 2. No step starts while its unit is out of operational state.
 3. Steps run one at a time and in order, and none starts unless all those before it are done.
 4. After a deregistration no further step of that playbook starts, and the step that was running is recorded as interrupted, never as done.
-5. No step runs twice in one registration. With storage, that holds wherever the process is killed and whichever saves fail. Without it, a new watch doesn't know which steps ran before it. A unit's steps may run again only after it has deregistered, or was missing from states that the provider called complete. A loss alone never allows it.
+5. No step runs twice in one registration. With storage, that holds wherever the process is killed and whichever saves fail. Without it, a new watch doesn't know which steps ran before it. A unit's steps may run again only after it has deregistered, or was missing from states that the provider called complete. Neither a loss alone nor forgetting an order allows it.
 6. No playbook is lost: each one that ends reports once, and says where it stopped. That stops at a restart, when nothing reports, and where memory runs out as a report is delivered.
 7. A unit that the watch never knew as registered, from the terminal or from its storage, never has its order canceled as `deregistered`.
 8. The open playbooks never outnumber the limit, and however a playbook ends, it gives its place back.
 9. With storage, an order is accepted only once it's saved, and a step's code starts only once its start is saved.
-10. With storage, no restart loses an accepted order, or shows a step as canceled when that playbook had begun its code. A watch whose storage is unreadable or damaged fails, and never starts empty.
+10. With storage, no restart loses an accepted order that hasn't been forgotten, or shows a step as canceled when that playbook had begun its code. A watch whose storage is unreadable or damaged fails, and never starts empty.
 11. Resuming skips exactly the steps that were done, or that the operator said took effect.
 12. An order that wasn't accepted never runs or reports, even if its caller was stopped midway and another order for that serial follows at once. No refusal changes a report.
+13. Once forgetting an order has been saved, no restart brings that order back.
+14. Forgetting never stops an open playbook, loses its report, or changes another serial's order.
 
 ## Other rules
 - A playbook that has stopped stays stopped, even if its unit registers again. The operator may attach it again, or resume it.
@@ -37,10 +37,15 @@
 - A step that stops its own run, by `runs.current()`, ends just its own playbook, as `withdrawn`, with that step interrupted. `runs.stop_all()` does that to every open playbook. Either way, the watch goes on.
 - A cancel of the watch stops every playbook at once, even if the provider or the code that takes orders is still cleaning up.
 - Steps have no time limit and aren't retried.
-- Each serial's latest report is kept for as long as the watch lasts, and with storage for good.
+- Unless it's forgotten, each serial's latest report is kept for as long as the watch lasts, and with storage for good.
+- `withdraw` leaves an order that has ended on the list. `forget` drops the latest order, whatever its outcome, unless it's still open, another for that serial is being saved, or the watch has ended.
+- Forgetting keeps what the watch knows of the unit: its state, and the steps that have started in this registration.
+- `forget` waits until the storage holds no order for that serial, or a new one has been accepted, even if an earlier call did the forgetting.
 - While an order is being saved, it holds its serial and a place under the limit, so another may be refused as `already_attached` or `too_many`. It has no report yet, and neither a deregistration nor `withdraw` stops it.
 - An order whose caller is canceled or out of time before it's saved is refused as `not_saved`. One whose caller is stopped then is dropped. Either frees its serial at once.
 - While saving fails, an order waits for the next try, and is refused if that fails.
 - A step is `pending` while its start is being saved. If it then may not start, that's saved too, so a later restart shows it as canceled.
-- `withdraw` waits for the save whenever the serial's latest order is `withdrawn`, even if an earlier call did that. Otherwise it doesn't.
+- `withdraw` waits for the save whenever the serial's latest order is `withdrawn`, even if an earlier call did that. If that order is forgotten before its withdrawal is saved, it waits as `forget` does. Otherwise it doesn't.
+- An order that's taken just after a restart ends as `deregistered` if its unit had steps started and left while no watch ran.
+- If the code that takes orders fails while saves fail, the watch keeps trying. Only a cancel limits that.
 - A watch that's canceled while it reads its storage returns without taking orders.
