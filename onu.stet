@@ -72,6 +72,7 @@ pub type Desk {
   // These are written inside `watch`, so they reach its state wherever they're called.
   attach_playbook: later fn(Serial, take Playbook, take later fn(Report), unit.Start) fails Refusal,
   withdraw_playbook: later fn(Serial) -> Bool,
+  forget_order: later fn(Serial) -> Bool,
   find_report: later fn(Serial) -> Report?,
   list_reports: later fn() -> List<Report>,
 }
@@ -103,7 +104,14 @@ pub fn Desk.resume(
 // withdrawal is saved. A cancel of the caller cuts either wait short.
 pub fn Desk.withdraw(self, serial: Serial) -> Bool uses tasks { @withdraw_playbook(serial) }
 
-// Reports on the last playbook that was attached to this serial, whether or not it has ended.
+// Drops this serial's latest order, whatever its outcome, so that it has no report and can't be
+// resumed. Returns false if it has none, if its playbook is still open, if another order for it is
+// being saved, or if the watch has ended. Steps that have run still can't run again in the same
+// registration.
+pub fn Desk.forget(self, serial: Serial) -> Bool uses tasks { @forget_order(serial) }
+
+// Reports on the last playbook that was attached to this serial, whether or not it has ended,
+// unless it has been forgotten.
 pub fn Desk.report(self, serial: Serial) -> Report? uses tasks { @find_report(serial) }
 
 // Returns the latest report of each serial whose playbook is unfinished, or ended as anything but
@@ -168,6 +176,7 @@ fn new_desk() -> Desk {
   Desk {
     attach_playbook: playbooks.attach,
     withdraw_playbook: playbooks.withdraw,
+    forget_order: serial => Units.forget(serial),
     find_report: serial => Units.report(serial),
     list_reports: () => Units.list(),
   }

@@ -9,15 +9,14 @@ import ./serial { Serial }
 
 const checksum_size = 4
 
-// A unit as a new watch should find it, so its playbook has always ended.
+// A unit as a new watch should find it, so its playbook has always ended. One whose order was
+// forgotten has none, but still has the steps that have run.
 pub type Snapshot { pub readonly ran: Set<Text>, pub readonly latest: Progress? }
-  claim if @latest is some(playbook) { playbook.outcome is not none } else { @ran.is_empty() }
+  claim if @latest is some(playbook) { playbook.outcome is not none }
 
 Snapshot is Bytes
 
 pub fn Snapshot.new(take ran: Set<Text>, take latest: Progress?) -> Snapshot {
-  require latest is not none or ran.is_empty()
-
   if edit latest is some(playbook) { playbook.stop(:restarted) }
   Snapshot { ran, latest }
 }

@@ -1,3 +1,4 @@
+import codec
 import ./progress { Outcome }
 
 fn serial() -> Serial { Serial.parse("HWTC0000000A") }
@@ -47,7 +48,7 @@ fn is_readable(snapshot: AnySnapshot) -> Bool {
 test "so is one with a good checksum, if no unit could have been in that state" {
   good = AnyPlaybook { names: ["vlan", "billing"], started: 1, done: 0, outcome: :restarted }
   expect is_readable(AnySnapshot { ran: ["vlan"], latest: good })
-  expect not is_readable(AnySnapshot { ran: ["vlan"], latest: none })
+  expect is_readable(AnySnapshot { ran: ["vlan"], latest: none })  // Its order was forgotten.
   bad = each(
     AnyPlaybook { ..good, started: 2 },
     AnyPlaybook { ..good, started: 3, done: 3 },
@@ -55,4 +56,19 @@ test "so is one with a good checksum, if no unit could have been in that state" 
     AnyPlaybook { ..good, outcome: none },
   )
   expect not is_readable(AnySnapshot { ran: ["vlan"], latest: bad })
+}
+
+fn read_hex(hex: Str) -> Snapshot? {
+  (_, snapshot) =
+    try Snapshot.from_record(Record { key: "HWTC0000000A", contents: try codec.from_hex(hex) })
+  snapshot
+}
+
+test "a record that was saved before orders could be forgotten still reads" {
+  hex = "82360309578508816a9782a699cbc7dbc0add86344766c616e4770726f66696c654762696c6c696e67"
+    + "0100026244766c616e4770726f66696c653fea8208"
+  snapshot = try read_hex(hex)
+  expect snapshot.ran.keys() == ["vlan", "profile"]
+  expect "{(try snapshot.latest).report(serial())}"
+    == "HWTC0000000A restarted: vlan done, profile interrupted, billing canceled"
 }

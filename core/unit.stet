@@ -50,7 +50,7 @@ Refusal is Shown {
 }
 
 // - `ran` has the names of the steps that have started in this registration, in any playbook.
-// - `latest` is the last playbook that was attached.
+// - `latest` is the last playbook that was attached, unless that has been forgotten.
 // - `is_attached` stays true after that has ended, until its last step has returned. So an
 //   interrupted step never overlaps the next playbook's.
 pub type Unit {
@@ -65,7 +65,7 @@ pub type Unit {
       and every at in playbook.started..playbook.names.size { not @ran.has(playbook.names[at]) }
   }
 
-  claim if @latest is none { not @is_attached and identical(@ran, Set()) }
+  claim if @latest is none { not @is_attached }
 
   // A unit that isn't registered has nothing to repeat.
   claim if @presence == :absent { identical(@ran, Set()) }
@@ -81,15 +81,18 @@ pub type Unit {
   claim every method except [hear, lose_sight, regain_sight] { @presence == old @presence }
   claim every method except [hear, regain_sight, start_step] { identical(@ran, old @ran) }
 
-  // Only `detach` makes way for another playbook, and only `attach` changes which steps there are.
+  // Only `detach` makes way for another playbook, and only `attach` and `forget` change which
+  // steps there are.
   claim every method except [attach, detach] { @is_attached == old @is_attached }
-  claim every method except [attach] { @latest?.names == (old @latest)?.names }
+  claim every method except [attach, forget] { @latest?.names == (old @latest)?.names }
 
   // Only `start_step` starts a step, only `finish_step` marks one as done, and a playbook that has
-  // ended stays as it is.
-  claim every method except [attach, start_step] { started(@latest) == started(old @latest) }
-  claim every method except [attach, finish_step] { done(@latest) == done(old @latest) }
-  claim every method except [attach] {
+  // ended stays as it is until it's replaced or forgotten.
+  claim every method except [attach, forget, start_step] {
+    started(@latest) == started(old @latest)
+  }
+  claim every method except [attach, forget, finish_step] { done(@latest) == done(old @latest) }
+  claim every method except [attach, forget] {
     if has_ended(old @latest) { @latest == old @latest }
   }
 
@@ -267,6 +270,17 @@ pub fn Unit.detach(edit self) {
   claim @latest == old @latest
 
   if @has_ended() { @is_attached = false }
+}
+
+// Drops the latest order, unless there's none or it's still open. The steps that have run are
+// remembered, or a new order could repeat them in this registration.
+pub fn Unit.forget(edit self) -> Bool {
+  claim result == (old @latest is not none and not old @is_attached)
+  claim if result { has_ended(old @latest) and @latest is none } else { identical(self, old self) }
+
+  if @latest is none or @is_attached { return false }
+  @latest = none
+  true
 }
 
 // Takes in the state that the terminal has reported. A deregistration counts only if the unit was

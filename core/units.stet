@@ -23,7 +23,11 @@ pub type Ticket { number: Int }
 // `changed` wakes the tasks that wait for this unit alone, and `ticket` is its latest playbook's.
 type Entry { unit: Unit, changed: tasks.Notify, ticket: Ticket? = none }
 
-fn Entry.is_blank(self) -> Bool { @unit.presence == :absent and @unit.latest is none }
+// One with a ticket is kept even if its order was forgotten, since a task may still wait on its
+// key.
+fn Entry.is_blank(self) -> Bool {
+  @unit.presence == :absent and @unit.latest is none and @ticket is none
+}
 
 // An order that's being saved. It holds its serial and a place, but hasn't been accepted.
 type Offer { playbook: Progress, ticket: Ticket }
@@ -55,11 +59,16 @@ pub type Tracker {
   claim @is_open or every _, entry in @entries { entry.unit.has_ended() }
   claim every method except [close, entry] { @is_open == old @is_open }
 
-  // A unit that has had a playbook is never forgotten, and keeps the key that its tasks wait on.
+  // Only `forget` drops an order, and even then its unit keeps the key that its tasks wait on.
+  claim every method except [forget, entry] {
+    every serial, before in old @entries {
+      before.unit.latest is none or @unit(serial).latest is not none
+    }
+  }
   claim every method except [entry] {
     @closed == old @closed and every serial, before in old @entries {
-      before.unit.latest is none
-        or (@unit(serial).latest is not none and @entries.get(serial)?.changed == before.changed)
+      (before.unit.latest is none and before.ticket is none)
+        or @entries.get(serial)?.changed == before.changed
     }
   }
 
@@ -175,6 +184,7 @@ pub shared port Units = Tracker {
   withdraw,
   is_stopping,
   is_saving_withdrawal,
+  forget,
   is_in_step,
   refer,
   is_referred,
@@ -508,6 +518,30 @@ fn Tracker.is_saving_withdrawal(self, serial: Serial) -> Bool {
   @entries.get(serial)?.unit.latest?.outcome == :withdrawn and not @is_saved(serial)
 }
 
+// Returns false if there was no order that could be dropped.
+fn Tracker.forget(edit self, serial: Serial) -> Bool {
+  spec before = (old self).unit(serial)
+
+  claim result
+    == (@is_open
+      and before.latest is not none
+      and not before.is_attached
+      and not @offers.has(serial))
+  claim if result {
+    before.has_ended() and @latest(serial) is none
+  } else {
+    identical(self, old self)
+  }
+
+  claim others_are_unchanged(old self, self, serial) and identical(@offers, old @offers)
+
+  if not @is_open or @offers.has(serial) { return false }
+  edit entry = @entries.get(serial) else return false
+  if not entry.unit.forget() { return false }
+  @ledger.touch(serial)
+  true
+}
+
 fn Tracker.is_in_step(self, serial: Serial) -> Bool {
   @entry(serial).unit.latest is some(playbook) and playbook.status(playbook.done) == :running
 }
@@ -682,7 +716,7 @@ fn Tracker.end_save(edit self, serials: [Serial], is_saved: Bool) {
 }
 
 fn Tracker.entry(self, serial: Serial) -> edit Entry {
-  @entries.get(serial) else panic("a unit that has had a playbook is never forgotten")
+  @entries.get(serial) else panic("a unit that has had a playbook keeps its entry")
 }
 
 fn new_entry() -> Entry { Entry { unit: Unit.new(), changed: tasks.Notify.new() } }

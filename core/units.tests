@@ -15,3 +15,15 @@ test "nor does one that left while the terminal was lost" {
   tracker.regain_sight()
   expect tracker.entries.is_empty()
 }
+
+test "a unit whose order was forgotten keeps the key that a withdrawal may still wait on" {
+  serial = Serial.parse("HWTC00000001")
+  var tracker = Tracker.new()
+  tracker.attach(serial, [], :afresh, tracker.new_ticket())
+  key = tracker.changed_key(serial)
+  _ = tracker.detach(serial)
+  expect tracker.forget(serial)
+  tracker.hear([Event { serial, state: :deregistered }])
+  tracker.regain_sight()
+  expect tracker.changed_key(serial) == key
+}
