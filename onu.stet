@@ -108,6 +108,9 @@ pub fn Desk.withdraw(self, serial: Serial) -> Bool uses tasks { @withdraw_playbo
 // resumed. Returns false if it has none, if its playbook is still open, if another order for it is
 // being saved, or if the watch has ended. Steps that have run still can't run again in the same
 // registration.
+//
+// With storage, the order is dropped at once, and this then waits until that's saved, even if an
+// earlier call dropped it. A cancel of the caller cuts only the wait short.
 pub fn Desk.forget(self, serial: Serial) -> Bool uses tasks { @forget_order(serial) }
 
 // Reports on the last playbook that was attached to this serial, whether or not it has ended,
@@ -176,7 +179,7 @@ fn new_desk() -> Desk {
   Desk {
     attach_playbook: playbooks.attach,
     withdraw_playbook: playbooks.withdraw,
-    forget_order: serial => Units.forget(serial),
+    forget_order: playbooks.forget,
     find_report: serial => Units.report(serial),
     list_reports: () => Units.list(),
   }

@@ -12,11 +12,13 @@ pub type Backup = holds(Snapshot) | writing(Snapshot) | unsure
 // - `backups` has each serial that has been offered an order, or none at all if the watch has no
 //   storage.
 // - `touched` has those that may have changed since their last save began.
+// - `forgetting` has those whose order was forgotten, but may still be in the storage.
 // - `work` wakes the task that saves.
 pub type Ledger {
   pub readonly has_storage: Bool,
   pub readonly backups: Map<Serial, Backup> = Map(),
   pub readonly touched: Set<Serial> = Set(),
+  pub readonly forgetting: Set<Serial> = Set(),
   pub readonly work: tasks.Notify,
 }
   claim every method { @has_storage == old @has_storage }
@@ -35,6 +37,17 @@ pub fn Ledger.holds(self, serial: Serial, snapshot: Snapshot) -> Bool {
 // A new order gets a save of its own, even if its snapshot is the same as the last order's.
 pub fn Ledger.take_order(edit self, serial: Serial) {
   if @backups.get(serial) is not some(:writing(_)) { @backups[serial] = :unsure }
+  @touch(serial)
+}
+
+// An order is accepted only once the storage holds it, in place of any that was forgotten.
+pub fn Ledger.accept_order(edit self, serial: Serial) {
+  _ = @forgetting.swap_remove(serial)
+  @touch(serial)
+}
+
+pub fn Ledger.forget_order(edit self, serial: Serial) {
+  if @has_storage { @forgetting.add(serial) }
   @touch(serial)
 }
 
@@ -75,5 +88,7 @@ pub fn Ledger.end_save(edit self, serial: Serial, is_saved: Bool) {
 
   edit backup = @backups.get(serial) else panic("only a serial that has a backup is saved")
   :writing(snapshot) = replace(edit backup, :unsure) else panic("its save has begun")
-  if is_saved { backup = :holds(snapshot) } else { @touch(serial) }
+  if not is_saved { return @touch(serial) }
+  backup = :holds(snapshot)
+  if snapshot.latest is none { _ = @forgetting.swap_remove(serial) }
 }

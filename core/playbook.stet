@@ -105,6 +105,16 @@ pub fn withdraw(serial: Serial) -> Bool {
   was_going
 }
 
+// This also waits for an earlier call's save, so that a caller who ran out of time can try again.
+pub fn forget(serial: Serial) -> Bool {
+  was_dropped = Units.forget(serial)
+  if Units.is_forgetting(serial) {
+    _ = Units.save_ended_key().wait_until(() => not Units.is_forgetting(serial))
+  }
+
+  was_dropped
+}
+
 fn play_if_accepted(serial: Serial, playbook: Playbook, ticket: Ticket) {
   // An order that wasn't accepted never runs, even if another for its serial was.
   claim before play { Units.has_accepted(serial, ticket) returned true } except [play]

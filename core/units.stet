@@ -185,6 +185,7 @@ pub shared port Units = Tracker {
   is_stopping,
   is_saving_withdrawal,
   forget,
+  is_forgetting,
   is_in_step,
   refer,
   is_referred,
@@ -418,7 +419,8 @@ fn Tracker.attach(edit self, serial: Serial, take names: List<Text>, start: Star
   entry.unit.attach(names, start)
   entry.ticket = ticket
   @open_count += 1
-  @ledger.touch(serial)
+  if @is_forgetting(serial) { wake(@save_ended) }
+  @ledger.accept_order(serial)
 }
 
 fn Tracker.has_accepted(self, serial: Serial, ticket: Ticket) -> Bool {
@@ -538,9 +540,12 @@ fn Tracker.forget(edit self, serial: Serial) -> Bool {
   if not @is_open or @offers.has(serial) { return false }
   edit entry = @entries.get(serial) else return false
   if not entry.unit.forget() { return false }
-  @ledger.touch(serial)
+  @ledger.forget_order(serial)
   true
 }
+
+// Whether a restart could still bring back an order that was forgotten.
+fn Tracker.is_forgetting(self, serial: Serial) -> Bool { @ledger.forgetting.has(serial) }
 
 fn Tracker.is_in_step(self, serial: Serial) -> Bool {
   @entry(serial).unit.latest is some(playbook) and playbook.status(playbook.done) == :running

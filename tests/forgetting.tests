@@ -42,7 +42,6 @@ test "a restarted order that's forgotten doesn't come back, and the others do" {
     expect not desk.withdraw(a)
     expect listed(desk) == restarted
     expect desk.forget(a)
-    wait(1s)
   })
 
   onu.watch_with_storage(desk => {
@@ -120,7 +119,6 @@ test "a forgotten order's steps can't run again in the same registration, even a
     wait(1m)
     expect desk.forget(ann())
     expect desk.attach(ann(), whole_order(), note) fails :already_ran("vlan")
-    wait(1s)
   })
 
   onu.watch_with_storage(desk => {
