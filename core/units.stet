@@ -20,8 +20,15 @@ pub type Limit = Int where it >= 1
 // Tells one call of `attach` from every other.
 pub type Ticket { number: Int }
 
-// `changed` wakes the tasks that wait for this unit alone, and `ticket` is its latest playbook's.
-type Entry { unit: Unit, changed: tasks.Notify, ticket: Ticket? = none }
+// - `changed` wakes the tasks that wait for this unit alone.
+// - `ticket` is its latest playbook's.
+// - `forgot_withdrawal` says that the last order to be forgotten had a withdrawal still to save.
+type Entry {
+  unit: Unit,
+  changed: tasks.Notify,
+  ticket: Ticket? = none,
+  forgot_withdrawal: Bool = false,
+}
 
 // One with a ticket is kept even if its order was forgotten, since a task may still wait on its
 // key.
@@ -516,8 +523,11 @@ fn Tracker.is_stopping(self, serial: Serial) -> Bool {
   @entries.get(serial) is some(entry) and entry.unit.is_attached and entry.unit.has_ended()
 }
 
+// If the order was forgotten first, its withdrawal is safe once the forgetting is saved.
 fn Tracker.is_saving_withdrawal(self, serial: Serial) -> Bool {
-  @entries.get(serial)?.unit.latest?.outcome == :withdrawn and not @is_saved(serial)
+  entry = @entries.get(serial) else return false
+  if @is_forgetting(serial) { return entry.forgot_withdrawal }
+  entry.unit.latest?.outcome == :withdrawn and not @is_saved(serial)
 }
 
 // Returns false if there was no order that could be dropped.
@@ -538,8 +548,10 @@ fn Tracker.forget(edit self, serial: Serial) -> Bool {
   claim others_are_unchanged(old self, self, serial) and identical(@offers, old @offers)
 
   if not @is_open or @offers.has(serial) { return false }
+  had_withdrawal = @is_saving_withdrawal(serial)
   edit entry = @entries.get(serial) else return false
   if not entry.unit.forget() { return false }
+  entry.forgot_withdrawal = had_withdrawal
   @ledger.forget_order(serial)
   true
 }

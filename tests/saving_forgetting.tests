@@ -145,3 +145,37 @@ test "a watch that's canceled while an order is being forgotten still saves that
 
   expect_none_after_restart()
 }
+
+test "withdraw still waits for a save if its order is forgotten first" {
+  watch_until_killed(desk => {
+    is_forgotten_by_on_end = each(true, false)
+    desk.attach(ann(), whole_order(), _ => if is_forgotten_by_on_end { _ = desk.forget(ann()) })
+    onu.Shelf.set_health(:failing)
+    _ = tasks.all(
+      () => {
+        // The second call follows one that ran out of time, and has to wait too.
+        is_second_call = each(true, false)
+        if is_second_call { expect tasks.limit_waits(2s, () => desk.withdraw(ann())) }
+        expect desk.withdraw(ann()) == not is_second_call
+        expect saved_report(ann()) == "none"
+      },
+      () => {
+        wait(1s)
+        expect tasks.limit_waits(1h, () => desk.forget(ann())) == not is_forgotten_by_on_end
+        onu.Shelf.set_health(:working)
+      },
+    )
+  })
+
+  expect_none_after_restart()
+}
+
+test "but not if the withdrawal was saved already" {
+  onu.watch_with_storage(desk => {
+    leave_a_withdrawn_order(desk)
+    onu.Shelf.set_health(:failing)
+    expect tasks.limit_waits(1s, () => desk.forget(ann()))
+    expect tasks.within(1s, () => desk.withdraw(ann())) is :whole(false)
+    onu.Shelf.set_health(:working)
+  })
+}
