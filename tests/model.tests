@@ -18,6 +18,7 @@ type Action =
   | attach(Customer, Names)
   | resume(Customer, other_steps: Names?, took_effect: Bool)
   | withdraw(Customer)
+  | forget(Customer)
   | succeed(Customer)
   | break_down(Customer)
   | plug_in(Customer)
@@ -110,6 +111,12 @@ fn Model.accept(edit self, steps: [StepReport], is_full: Bool) -> Refusal? {
   @report = Report { serial: @serial, steps, outcome: none }
   @has_begun = false
   none
+}
+
+fn Model.forget(edit self) -> Bool {
+  if @report is none or @is_going() { return false }
+  @report = none
+  true
 }
 
 fn Model.hear(edit self, state: UnitState) {
@@ -208,6 +215,7 @@ fn act(desk: Desk, max_open: Limit?, edit models: [Model], action: Action) {
       expect desk.withdraw(serial_of(customer)) == models[Int(customer)].is_going()
       models[Int(customer)].end(:withdrawn)
     }
+    :forget(customer) => expect desk.forget(serial_of(customer)) == models[Int(customer)].forget()
     :succeed(customer) | :break_down(customer) => {
       edit model = models[Int(customer)]
       at = model.running() else return

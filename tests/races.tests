@@ -1,5 +1,5 @@
-// Has several tasks attach, withdraw, plug and unplug at once, and checks the rules from outside:
-// by what the terminal has answered, and what the steps saw themselves do.
+// Has several tasks attach, withdraw, forget, plug and unplug at once, and checks the rules from
+// outside: by what the terminal has answered, and what the steps saw themselves do.
 
 import onu { Desk, Event, Playbook, Report, Serial, UnitState }
 import sim
@@ -15,6 +15,7 @@ type Manner = quick | slow | slow_to_stop | failing
 type Action =
   | attach(Customer, List<(Name, Manner)>)
   | withdraw(Customer)
+  | forget(Customer)
   | report(Customer, UnitState)
   | drop_connection
   | pause
@@ -27,9 +28,18 @@ data Trouble {}
 // says that it returned with no failure, cancel or deregistration.
 data Run { order: Int, serial: Serial, name: Text, registration: Int, is_whole: Bool? = none }
 
-shared port Witness = Sightings { new_order, start, end, runs_of, accept, close }
+shared port Witness = Sightings {
+  new_order,
+  start,
+  end,
+  runs_of,
+  accept,
+  close,
+  forget,
+  is_forgotten,
+}
 
-type Sightings { orders: Int = 0, runs: List<Run> = [] }
+type Sightings { orders: Int = 0, runs: List<Run> = [], forgotten: Set<Int> = Set() }
 
 fn Sightings.new_order(edit self) -> Int {
   @orders += 1
@@ -37,6 +47,7 @@ fn Sightings.new_order(edit self) -> Int {
 }
 
 fn Sightings.start(edit self, take run: Run) {
+  expect not @is_forgotten(run.order)
   for earlier in @runs.filter(each_run => each_run.serial == run.serial) {
     expect earlier.is_whole is not none
     expect (earlier.name, earlier.registration) != (run.name, run.registration)
@@ -53,14 +64,34 @@ fn Sightings.end(edit self, order: Int, is_whole: Bool) {
 
 fn Sightings.runs_of(self, order: Int) -> List<Run> { @runs.filter(run => run.order == order) }
 
+fn Sightings.forget(edit self, order: Int) {
+  expect not @is_forgotten(order)
+  expect @runs_of(order).all(run => run.is_whole is not none)
+  @forgotten.add(order)
+}
+
+fn Sightings.is_forgotten(self, order: Int) -> Bool { @forgotten.has(order) }
+
 // These two are only for their recorded calls, which include one that a simulated panic cut off.
-fn Sightings.accept(self, order: Int, registration: Int) { _ = (order, registration) }
+fn Sightings.accept(self, order: Int, serial: Serial, registration: Int) {
+  _ = (order, serial, registration)
+}
 
 fn Sightings.close(self, order: Int, report: Report) { _ = (order, report) }
 
 fn expect_one_report_each() {
   reported = Witness.close.calls.map(call => call.args.order)
   expect reported.sorted() == Witness.accept.calls.map(call => call.args.order).sorted()
+}
+
+fn expect_last_reports_saved() {
+  for serial in [ann(), bo()] {
+    last = Witness.close.calls.last_where(call => call.args.report.serial == serial)
+    expect saved_report(serial) == match last {
+      some(call) if not Witness.is_forgotten(call.args.order) => "{call.args.report}"
+      else => "none"
+    }
+  }
 }
 
 fn is_registered(states: [UnitState?]) -> Bool {
@@ -129,7 +160,14 @@ fn attach(desk: Desk, serial: Serial, steps: [(Name, Manner)]) {
   }
 
   desk.attach(serial, playbook, report => check_report(order, names, report)) catch _ { return }
-  Witness.accept(order, departures(serial))
+  Witness.accept(order, serial, departures(serial))
+}
+
+fn forget(desk: Desk, serial: Serial) {
+  latest = Witness.accept.calls.last_where(call => call.args.serial == serial)?.args.order
+  if desk.forget(serial) {
+    Witness.forget(latest else panic("there was no order to forget"))
+  }
 }
 
 fn serial_of(customer: Customer) -> Serial {
@@ -140,6 +178,7 @@ fn act(desk: Desk, action: Action) {
   match action {
     :attach(customer, steps) => attach(desk, serial_of(customer), steps)
     :withdraw(customer) => _ = desk.withdraw(serial_of(customer))
+    :forget(customer) => forget(desk, serial_of(customer))
     :report(customer, state) => onu.Line.queue([Event { serial: serial_of(customer), state }])
     :drop_connection => onu.Line.drop()
     :pause => wait(2s)
@@ -190,10 +229,23 @@ test "they hold with storage too, however its saves fail, and it ends with each 
   })
 
   expect_one_report_each()
-  for serial in [ann(), bo()] {
-    last = Witness.close.calls.last_where(call => call.args.report.serial == serial)
-    expect saved_report(serial) == if last is some(call) { "{call.args.report}" } else { "none" }
-  }
+  expect_last_reports_saved()
+}
+
+test "they hold when two operators withdraw and forget at once, while a third attaches" {
+  onu.Shelf.set_delay(each(0s, 1s))
+  forgetting: List<Action> = [:withdraw(:ann), :forget(:ann)]
+  simulate(only: [:error], () => {
+    onu.watch_with_storage(desk => {
+      attach(desk, ann(), whole_order)
+      take_orders(desk, [forgetting, forgetting, [:pause, :attach(:ann, whole_order)]])
+    }) catch problem {
+      expect problem is onu.StorageError(:unreadable)
+    }
+  })
+
+  expect_one_report_each()
+  expect_last_reports_saved()
 }
 
 test "the rules hold when the terminal's answers are late, and the watch is cut off at any time" {

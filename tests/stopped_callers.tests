@@ -8,7 +8,7 @@ import ./helpers { Journal, Lines, ann, note, saved_report, slow_steps, wait }
 
 with onu, Journal = Lines.new()
 
-type Call = attach | withdraw | report
+type Call = attach | withdraw | forget | report
 type Calls = List<Call> where 1 <= it.size <= 4
 type Microseconds = Int where 1 <= it <= 40
 
@@ -20,6 +20,7 @@ fn call_until_stopped(desk: Desk, calls: Calls) {
       match call {
         :attach => desk.attach(ann(), slow_steps(["step {round}"]), note) catch _ {}
         :withdraw => _ = desk.withdraw(ann())
+        :forget => _ = desk.forget(ann())
         :report => _ = desk.report(ann())
       }
     }
@@ -67,7 +68,8 @@ test "with storage too, wherever a request is stopped, its order is kept in full
     wait(1m)
     latest = desk.report(ann())
     expect saved_report(ann()) == if latest is some(report) { "{report}" } else { "none" }
-    expect Journal.lines().last() == latest.map(report => "{report}")
+    is_forgotten = latest is none and calls.has(:forget)
+    expect is_forgotten or Journal.lines().last() == latest.map(report => "{report}")
     expect desk.attach(ann(), slow_steps(["billing"]), note) succeeds
   }))
 }
