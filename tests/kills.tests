@@ -1,5 +1,5 @@
 // Kills watches, and slows and fails their saves, at any point. The rules are checked from outside:
-// by which orders were accepted, and which steps' code began.
+// by which orders were accepted, which were forgotten, and which steps' code began.
 
 import onu { Desk, Event, Health, Playbook, Serial }
 import sim
@@ -16,6 +16,7 @@ type Action =
   | attach(Customer)
   | resume(Customer, took_effect: Bool)
   | withdraw(Customer)
+  | forget(Customer)
   | plug_in(Customer)
   | unplug(Customer)
   | drop_out(Customer)
@@ -31,6 +32,8 @@ type Lives = List<Life> where it.size <= 4
 // - `accepted` is the number of its latest accepted order, `names` has that order's steps, and
 //   `begun` has those of them that it began.
 // - `doubts` counts the orders since then that may have been saved without being accepted.
+// - `forgettings` counts the calls since then that may have dropped it.
+// - `gone` has the steps of each order whose forgetting has been saved.
 data Seen {
   is_plugged_in: Bool = false,
   ran: List<Text> = [],
@@ -38,9 +41,22 @@ data Seen {
   names: List<Text> = [],
   begun: List<Text> = [],
   doubts: Int = 0,
+  forgettings: Int = 0,
+  gone: List<List<Text>> = [],
 }
 
-shared port Witness = Sightings { of, plug, offer, refuse, accept, begin, next_turn }
+shared port Witness = Sightings {
+  of,
+  plug,
+  offer,
+  refuse,
+  accept,
+  begin,
+  try_to_forget,
+  keep,
+  bury,
+  next_turn,
+}
 
 type Sightings { units: Map<Serial, Seen> = Map(), orders: Int = 0, turns: Size = 0 }
 
@@ -68,6 +84,7 @@ fn Sightings.accept(edit self, serial: Serial, order: Int, names: [Text]) {
   seen.names = names
   seen.begun = []
   seen.doubts = 0
+  seen.forgettings = 0
 }
 
 fn Sightings.begin(edit self, serial: Serial, order: Int, name: Str) {
@@ -77,6 +94,12 @@ fn Sightings.begin(edit self, serial: Serial, order: Int, name: Str) {
   seen.ran.push(name)
   seen.begun.push(name)
 }
+
+fn Sightings.try_to_forget(edit self, serial: Serial) { @seen(serial).forgettings += 1 }
+
+fn Sightings.keep(edit self, serial: Serial) { @seen(serial).forgettings -= 1 }
+
+fn Sightings.bury(edit self, serial: Serial, names: [Text]) { @seen(serial).gone.push(names) }
 
 fn Sightings.next_turn(edit self) -> Size {
   @turns += 1
@@ -119,6 +142,16 @@ fn order(desk: Desk, serial: Serial, took_effect: Bool?) {
   Witness.accept(serial, number, names)
 }
 
+fn forget(desk: Desk, serial: Serial) {
+  names = desk.report(serial)?.steps.map(step => step.name) else []
+  Witness.try_to_forget(serial)
+  match tasks.within(3s, () => desk.forget(serial)) {
+    :whole(true) => Witness.bury(serial, names)
+    :whole(false) | :cut_short(false) => Witness.keep(serial)
+    :cut_short(true) => {}
+  }
+}
+
 fn serial_of(customer: Customer) -> Serial {
   if customer == :ann { ann() } else { bo() }
 }
@@ -128,6 +161,7 @@ fn act(desk: Desk, action: Action) {
     :attach(customer) => order(desk, serial_of(customer), none)
     :resume(customer, took_effect) => order(desk, serial_of(customer), took_effect)
     :withdraw(customer) => _ = tasks.limit_waits(3s, () => desk.withdraw(serial_of(customer)))
+    :forget(customer) => forget(desk, serial_of(customer))
     :plug_in(customer) => {
       Witness.plug(serial_of(customer), true)
       onu.plug_in(serial_of(customer))
@@ -151,6 +185,12 @@ fn act(desk: Desk, action: Action) {
 fn expect_nothing_lost(desk: Desk) {
   for serial in [ann(), bo()] {
     seen = Witness.of(serial)
+    if desk.report(serial) is some(found) {
+      expect not seen.gone.has(found.steps.map(step => step.name))
+    } else if seen.forgettings > 0 {
+      continue
+    }
+
     if seen.accepted is none { continue }
     report = desk.report(serial) else panic("an accepted order was lost")
     expect report.outcome is not none
@@ -176,6 +216,15 @@ const last_life: List<Action> = [
   :pause(30),
 ]
 
+fn live_through(scripts: [List<Action>]) {
+  for script in scripts {
+    watch_until_killed(desk => {
+      expect_nothing_lost(desk)
+      for action in script { act(desk, action) }
+    })
+  }
+}
+
 test "no step runs twice and no order is lost, whatever is done between kills" (
   first: Life,
   lives: Lives,
@@ -183,12 +232,7 @@ test "no step runs twice and no order is lost, whatever is done between kills" (
   busy: List<Action> = [:attach(:ann), :plug_in(:ann)]
   var scripts: List<List<Action>> = [busy + first]
   for life in lives { scripts.push(life) }
-  for script in scripts + [last_life] {
-    watch_until_killed(desk => {
-      expect_nothing_lost(desk)
-      for action in script { act(desk, action) }
-    })
-  }
+  live_through(scripts + [last_life])
 }
 
 // Goes on with the action after the last that was begun. Returns false if the load failed.
@@ -219,6 +263,34 @@ test "nor wherever the process crashes, and whichever save fails" {
     :pause(30),
   ]
   script = first + last_life
+
+  simulate(only: [:crash, :error], () => sim.with_crashes(() => while not carry_on(script) {}))
+}
+
+test "no order comes back once its forgetting is saved, whatever is done between kills" (
+  first: Life,
+  lives: Lives,
+) {
+  over: List<Action> = [:attach(:ann), :attach(:bo), :plug_in(:ann), :pause(15), :withdraw(:ann)]
+  var scripts: List<List<Action>> = [over + first]
+  for life in lives { scripts.push(life + [:forget(:ann)]) }
+  live_through(scripts + [last_life])
+}
+
+test "nor wherever the process crashes, and its steps don't run again" {
+  script: List<Action> = [
+    :set_delay(each(0, 3)),
+    :attach(:ann),
+    :attach(:bo),
+    :plug_in(:ann),
+    :pause(18),
+    :withdraw(:ann),
+    :forget(:ann),
+    :attach(:ann),
+    :forget(:bo),
+    :unplug(:ann),
+    :attach(:ann),
+  ]
 
   simulate(only: [:crash, :error], () => sim.with_crashes(() => while not carry_on(script) {}))
 }
