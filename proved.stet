@@ -11,6 +11,7 @@ import ./core/unit { Start, Unit }
 pub type Call =
   | attach(List<Text>, Start)
   | detach
+  | forget
   | come_up
   | drop_out
   | leave
@@ -25,6 +26,7 @@ fn apply(edit unit: Unit, call: Call) -> Text? {
   match call {
     :attach(names, start) => unit.attach(names, start) catch _ {}
     :detach => unit.detach()
+    :forget => _ = unit.forget()
     :come_up => unit.hear(:operational)
     :drop_out => unit.hear(:registered)
     :leave => unit.hear(:deregistered)
@@ -41,8 +43,9 @@ fn apply(edit unit: Unit, call: Call) -> Text? {
   none
 }
 
-// Nobody is billed twice: however many playbooks are attached, and however often the terminal is
-// lost, no step starts a second time until its unit has left or is missing from complete states.
+// Nobody is billed twice: however many playbooks are attached or forgotten, and however often the
+// terminal is lost, no step starts a second time until its unit has left or is missing from
+// complete states.
 pub fn starts_of_one_step(take unit: Unit, calls: [Call], name: Text) -> Int {
   claim result <= 1
 
@@ -69,13 +72,16 @@ pub fn leaving_is_final(take unit: Unit, calls: [Call]) -> Bool {
 
   done_before = unit.latest?.done
   unit.hear(:deregistered)
+  var is_forgotten = false
   for call in calls {
-    invariant unit.has_ended() and unit.latest?.done == done_before
+    invariant unit.has_ended()
+    invariant unit.latest?.done == done_before or (is_forgotten and unit.latest is none)
 
+    if call is :forget { is_forgotten = true }
     if apply(edit unit, call) is not none { return false }
   }
 
-  unit.latest?.done == done_before
+  unit.latest?.done == done_before or (is_forgotten and unit.latest is none)
 }
 
 // No order is canceled by mistake: while a unit hasn't been heard to register, either ever or since
@@ -151,14 +157,22 @@ fn World.apply(edit self, call: SavedCall) -> Text? {
     not (old @unit).ran.has(name) and @remembers(name) and @unit.presence == :operational
   }
 
+  claim if (old self).is_ledger_right()
+      and (old self).keeps_order()
+      and not may_replace_order(call) {
+    @keeps_order()
+  }
+
   match call {
     :on_unit(:start_step) if not @ledger.holds(@serial, @unit.snapshot()) => {}
     :on_unit(:attach(names, start)) => {
       @unit.check(names, start) catch _ { return none }
       if @ledger.holds(@serial, @unit.snapshot_with(names, start)) {
         @unit.attach(names, start) catch _ {}
+        @ledger.accept_order(@serial)
       }
     }
+    :on_unit(:forget) => if @unit.forget() { @ledger.forget_order(@serial) }
     :on_unit(other) => return apply(edit @unit, other)
     :take_order => @ledger.take_order(@serial)
     :begin_save => if @writing() is none { _ = @ledger.begin_save(@serial, @unit.snapshot()) }
@@ -216,8 +230,17 @@ spec fn shows(snapshot: Snapshot, order: Progress?) -> Bool {
     and saved.started >= real.started
 }
 
-// No accepted order is lost: until another is offered, a kill at any point leaves it in the
-// storage, and no step whose code has begun shows there as canceled.
+spec fn World.keeps_order(self) -> Bool {
+  shows(@disk, @unit.latest)
+    and if @writing() is some(snapshot) { shows(snapshot, @unit.latest) } else { true }
+}
+
+fn may_replace_order(call: SavedCall) -> Bool {
+  call is :restart | :begin_save_of_order(_, _) | :on_unit(:attach(_, _) | :forget)
+}
+
+// No accepted order is lost: until it's forgotten or another is offered, a kill at any point leaves
+// it in the storage, and no step whose code has begun shows there as canceled.
 pub fn survives_a_kill(
   serial: Serial,
   disk: Snapshot,
@@ -226,10 +249,7 @@ pub fn survives_a_kill(
   start: Start,
   later: [SavedCall],
 ) -> Bool {
-  require every call in later {
-    call is not :restart | :begin_save_of_order(_, _) | :on_unit(:attach(_, _))
-  }
-
+  require every call in later { not may_replace_order(call) }
   claim result
 
   var world = World.new(serial, disk)
@@ -243,8 +263,7 @@ pub fn survives_a_kill(
   _ = world.apply(:on_unit(:attach(names, start)))
   if not world.unit.is_attached { return true }
   for call in later {
-    invariant world.is_ledger_right() and shows(world.disk, world.unit.latest)
-    invariant if world.writing() is some(snapshot) { shows(snapshot, world.unit.latest) }
+    invariant world.is_ledger_right() and world.keeps_order()
     invariant world.unit.latest?.names == names
 
     _ = world.apply(call)
@@ -253,4 +272,41 @@ pub fn survives_a_kill(
   real = world.unit.latest else return false
   found = Unit.restore(world.disk).latest else return false
   found.names == names and found.started >= real.started
+}
+
+// A forgotten order stays forgotten: from when `forget` may stop waiting, and until another order
+// is offered, no watch has an order for the unit, however often the process is killed.
+pub fn comes_back_once_forgotten(
+  serial: Serial,
+  disk: Snapshot,
+  earlier: [SavedCall],
+  later: [SavedCall],
+) -> Bool {
+  require every call in later {
+    call is not :begin_save_of_order(_, _) | :on_unit(:attach(_, _))
+  }
+
+  claim not result
+
+  var world = World.new(serial, disk)
+  for call in earlier {
+    invariant world.serial == serial and world.ledger.has_storage
+
+    _ = world.apply(call)
+  }
+
+  if world.unit.latest is none or world.unit.is_attached { return false }
+  _ = world.apply(:on_unit(:forget))
+  for call in later {
+    invariant world.serial == serial and world.unit.latest is none
+    invariant if not world.ledger.forgetting.has(serial) {
+      world.disk.latest is none and world.writing()?.latest is none
+    }
+
+    // A kill before the save may bring the order back.
+    if call is :restart and world.ledger.forgetting.has(serial) { return false }
+    _ = world.apply(call)
+  }
+
+  world.unit.latest is not none
 }

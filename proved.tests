@@ -15,3 +15,17 @@ test "in the laws' world, a step runs once its order and its start are saved" {
   expect starts_across_restarts(serial, empty, life, "billing") == 1
   expect starts_across_restarts(serial, empty, life + [:restart] + life, "billing") == 1
 }
+
+// The law about forgetting would also hold if `forget` waited forever.
+test "in the laws' world, forgetting is done with once a save has worked" {
+  serial = Serial.parse("HWTC0000000A")
+  var world = World.new(serial, Snapshot.new(Set(), Progress.new(["billing"])))
+  calls: List<SavedCall> = [:on_unit(:forget), :begin_save, :write, :end_save(false), :begin_save]
+  for call in calls {
+    _ = world.apply(call)
+    expect world.ledger.forgetting.has(serial)
+  }
+
+  _ = world.apply(:end_save(true))
+  expect world.ledger.forgetting.is_empty()
+}

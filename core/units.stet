@@ -110,6 +110,12 @@ pub type Tracker {
     }
   }
 
+  // A forgotten order counts as gone from the storage only after a save, or once another has taken
+  // its place there.
+  claim every method except [attach, end_save, entry] {
+    every serial in (old @ledger).forgetting { @ledger.forgetting.has(serial) }
+  }
+
   // A playbook's run can tell that it's the unit's until another is attached.
   claim every method except [attach, entry] {
     every serial, before in old @entries {
@@ -262,6 +268,15 @@ fn Tracker.hear(edit self, events: [Event]) {
     // Each unit has heard just the part of the batch that's done.
     invariant every serial: Serial {
       has_heard((old self).unit(serial), @unit(serial), serial, events[..at])
+    }
+
+    invariant identical(@ledger.forgetting, (old @ledger).forgetting)
+    invariant every serial, before in old @entries {
+      (before.unit.latest is none and before.ticket is none)
+        or (@entries.get(serial) is some(now)
+          and now.changed == before.changed
+          and now.ticket == before.ticket
+          and (now.unit.latest is none) == (before.unit.latest is none))
     }
 
     edit entry = @entries.get_or_insert_by(event.serial, new_entry)
@@ -417,7 +432,9 @@ fn Tracker.attach(edit self, serial: Serial, take names: List<Text>, start: Star
 
   claim others_are_unchanged(old self, self, serial)
   claim every other: Serial {
-    other == serial or @ticket(other) == (old self).ticket(other)
+    other == serial
+      or (@ticket(other) == (old self).ticket(other)
+        and @is_forgetting(other) == (old self).is_forgetting(other))
   }
 
   @check(serial, names, start)
@@ -545,6 +562,7 @@ fn Tracker.forget(edit self, serial: Serial) -> Bool {
     identical(self, old self)
   }
 
+  claim if result and @ledger.has_storage { @is_forgetting(serial) }
   claim others_are_unchanged(old self, self, serial) and identical(@offers, old @offers)
 
   if not @is_open or @offers.has(serial) { return false }
@@ -717,6 +735,12 @@ fn Tracker.end_save(edit self, serials: [Serial], is_saved: Bool) {
   // A save that failed is never relied on.
   claim is_saved or every serial, backup in @ledger.backups {
     backup is not :holds(_) or (old @ledger).backups.get(serial) == backup
+  }
+
+  // Forgetting is done with only once a record with no order has been saved.
+  claim every serial in (old @ledger).forgetting {
+    @is_forgetting(serial)
+      or (is_saved and @ledger.backups.get(serial) is some(:holds(held)) and held.latest is none)
   }
 
   wake(@save_ended)
