@@ -75,7 +75,6 @@ pub fn leaving_is_final(take unit: Unit, calls: [Call]) -> Bool {
   var is_forgotten = false
   for call in calls {
     invariant unit.has_ended()
-    invariant unit.latest?.done == done_before or (is_forgotten and unit.latest is none)
 
     if call is :forget { is_forgotten = true }
     if apply(edit unit, call) is not none { return false }

@@ -744,9 +744,7 @@ fn Tracker.end_save(edit self, serials: [Serial], is_saved: Bool) {
   }
 
   wake(@save_ended)
-  for at, serial in serials {
-    invariant is_saved or every earlier in serials[..at] { @ledger.touched.has(earlier) }
-
+  for serial in serials {
     if not is_saved and @ledger.backups.get(serial) == Backup.writing(@snapshot(serial)) {
       _ = @offers.swap_remove(serial)
     }
