@@ -1,5 +1,6 @@
 // Has 8,192 saved orders wait, on storage whose saves take 10 ms each. Then every unit comes up in
 // one batch. Three steps of 10 s leave 5 s for all the saves, so they have to be shared.
+// Then they're all forgotten at once, which has to share its saves too.
 
 import onu { Event, Playbook, Record, Serial }
 import tasks
@@ -73,6 +74,20 @@ fn expect_all_completed(desk: onu.Desk) {
   }
 }
 
+data Remembered { serial: Serial }
+
+fn forget_all(desk: onu.Desk) {
+  tasks.each_index(unit_count, number => {
+    if not desk.forget(serial_of(number)) { fail Remembered { serial: serial_of(number) } }
+  })
+}
+
+fn expect_all_forgotten(desk: onu.Desk) {
+  for serial in List.filled_by(unit_count, serial_of) {
+    if desk.report(serial) is not none { fail Remembered { serial } }
+  }
+}
+
 fn main() -> u8 {
   with Table = Rows {},
       Power = Switch {},
@@ -82,6 +97,8 @@ fn main() -> u8 {
     took = Clock.monotonic() - (Power.on_since() else panic("the orders weren't taken in time"))
     onu.watch_with_storage(expect_all_completed)
     Console.print("{unit_count} completed in {took}")
+    tasks.limit_waits(5s, () => onu.watch_with_storage(forget_all))
+    onu.watch_with_storage(expect_all_forgotten)
     if took <= time_allowed { 0 } else { 1 }
   }
 }
