@@ -119,7 +119,8 @@ pub type Tracker {
   // A playbook's run can tell that it's the unit's until another is attached.
   claim every method except [attach, entry] {
     every serial, before in old @entries {
-      before.unit.latest is none or @entries.get(serial)?.ticket == before.ticket
+      (before.unit.latest is none and before.ticket is none)
+        or @entries.get(serial)?.ticket == before.ticket
     }
   }
 
