@@ -44,6 +44,7 @@ A service calls `watch` once, and takes orders in a loop inside it. Catch each o
 | `desk.list()` | Gives the latest report of each serial whose playbook is unfinished, or ended as anything but `completed` or `withdrawn`, in order of serial. |
 | `desk.report(serial)` | Says how far the serial's latest playbook has come. |
 | `desk.withdraw(serial)` | Stops its playbook, and waits for its running step to return, so that another can be attached. It returns false if there was none to stop, but still waits for the step of one that has just ended. With storage, it then waits until the withdrawal is saved. |
+| `desk.forget(serial)` | Drops its latest order, whatever the outcome, so that it has no report, isn't listed and can't be resumed. It returns false, and changes nothing, if the serial has no order, its playbook is still open, another order for it is being saved, or the watch has ended. With storage, the order is dropped at once, and the call waits until that's saved. |
 
 A report has each step's status, `stopped_at()` for the first that isn't done, and one of these outcomes:
 
@@ -66,6 +67,14 @@ A report has each step's status, `stopped_at()` for the first that isn't done, a
 - Without storage, attach your open orders again after a restart. The package doesn't know which steps have run, so leave those out, or make them safe to repeat.
 - Steps run as tasks on the watch's core, so a provider that they change has to be a `shared type`.
 
+## Forgetting an order
+Use `forget` for an order that has stopped and will never be resumed: the serial was mistyped, the customer canceled, or the job was finished by hand. Otherwise it stays on the list for good, and code that resumes the list after a restart brings it back. `withdraw` is for a playbook that's still going, and leaves one that has ended on the list. If you don't know which you have, call `withdraw` and then `forget`.
+
+- No `on_end` is called for it, and a playbook's own `on_end` may forget it.
+- The steps that have started still can't run again until the unit deregisters. So the watch keeps the unit's record, and the storage keeps a small one with no order in it.
+- A cancel of the caller cuts only the wait short, and a kill before the save can then bring the order back. To be sure of the save, call `forget` again in the same watch: it waits, and returns false.
+- What was saved before this package had `forget` still loads. But those earlier versions fail as `damaged` on a forgotten order's record, until it has been saved that its unit left or took a new order.
+
 ## Saving orders
 Provide the port `onu.Storage`, and call `watch_with_storage` in place of `watch`. The storage keeps one record for each serial, as a key and some bytes, and is for one watch at a time. demo/on_disk.stet is a whole program that keeps them in a file. Run it with `stet run demo/on_disk.stet -- FOLDER`, kill it partway, and run it again.
 
@@ -80,7 +89,7 @@ The package sets no time limit on either, so give your own calls one. It makes o
 - A step's code starts only once its start is saved. Other changes are saved right after they happen, and those that are ready together share a save. Reports don't wait for that, so a kill can leave an order as `restarted` that `on_end` had heard the end of.
 - While saving fails, the watch tries again each second. It still hears events, and running steps go on, but no step starts and orders are refused.
 - The watch returns once everything is saved. If it's canceled, it tries for 5 s at most.
-- Playbooks' code isn't saved. After a restart, go through `desk.list()`, build each playbook again and `resume` it. Find out from your own systems whether an interrupted step took effect.
+- Playbooks' code isn't saved. After a restart, go through `desk.list()`, build each playbook again and `resume` it, or `forget` the order. Find out from your own systems whether an interrupted step took effect.
 - A new watch knows which steps have started in each unit's registration, as after a loss of the terminal. So a unit that left meanwhile counts as gone only once the terminal says so, or your provider answers `complete`. Until then its steps are refused as `already_ran`, and an order that it's given ends as `deregistered` at that point.
 
 **A save that seems to fail may have been written.** The watch then saves those records again, as they should be. If the process ends before that's written, the next watch finds what the failed save held:
@@ -106,8 +115,8 @@ So 8,192 suits a limit of 300 MB. Count two things with the rest of your program
 
 **The record that's kept for each unit,** which decides when a step starts (core/unit.stet, core/progress.stet, proved.stet). It goes by the events that this watch has heard, so for the record a registration lasts until a deregistration is heard, or the unit is missing from complete states:
 - It lets a step start exactly when the unit is operational, the playbook hasn't ended and no step is running, and only when all the earlier steps are done. With storage, the start also has to be saved.
-- It never lets two steps with the same name start in one registration, even in different playbooks, and however often the terminal is lost. After a deregistration it lets that step run again.
-- A deregistration of a unit that was registered, even before a loss, marks the running step as interrupted and those after it as canceled. Any other changes nothing. Once a playbook has ended, no step of it starts and its record never changes.
+- It never lets two steps with the same name start in one registration, even in different playbooks or after one is forgotten, and however often the terminal is lost. After a deregistration it lets that step run again.
+- A deregistration of a unit that was registered, even before a loss, marks the running step as interrupted and those after it as canceled. Any other changes nothing. Once a playbook has ended, no step of it starts, and its record never changes until it's replaced or forgotten.
 - While a unit isn't known to have registered, ever or since it last left, nothing that the terminal says makes a new order report `deregistered`.
 - A step is marked as done exactly if it was still running and didn't fail. If it failed, the playbook ends with that reason. Only such a step shows as `failed`, and one that was running at any other ending shows as `interrupted`.
 - A resumed playbook begins with exactly those steps done that were done before, or that you said took effect. A loss stops it only once one of its own steps has started.
@@ -122,15 +131,17 @@ So 8,192 suits a limit of 300 MB. Count two things with the rest of your program
 - A playbook is refused exactly for the reasons in the table above, or because the watch has ended. The reason that's given is true, it's `too_many` only if no other but `not_saved` applies, it's `not_saved` only if no other does, and a refusal changes no record.
 - The open playbooks and the orders that are being saved never outnumber `max_open`, and a place is taken just while a serial is.
 - The list has the latest report of just those serials that the table above says, in order of serial.
-- A unit that has had a playbook is never forgotten, and it's signaled at each of its events, each loss, when it's found missing, and when its playbook is stopped or makes way for another.
+- `forget` drops an order exactly when the table above says, so never one that's open. It changes nothing else of that unit, and no other serial's order, and if it returns false it changes nothing. No other call leaves a serial that had an order with none.
+- A unit that has been given a playbook in this watch keeps its record. While it has an order, it's signaled at each of its events, each loss, when it's found missing, and when its playbook is stopped or makes way for another.
 
 **Saving** (core/units.stet, core/ledger.stet, proved.stet, onu.stet):
 - An order is accepted, and a step is started, only while the watch knows that the storage holds that. It knows so only from a load, or from a save that answered `saved`, and a load is taken whole or not at all.
-- Each event, loss, stop, order or finished step that changes a saved unit marks it for the next save, and so does a save that fails.
+- Each event, loss, stop, order, forgetting or finished step that changes a saved unit marks it for the next save, and so does a save that fails.
 - For one unit, over any series of events, saves and restarts, no step starts twice in one registration, whichever saves fail and whether or not they're written.
-- For one unit, until another order is offered for it, a kill at any point leaves its accepted order in the storage, with each step that has started shown as started.
+- For one unit, until its accepted order is forgotten or another is offered for it, a kill at any point leaves that order in the storage, with each step that has started shown as started.
+- For one unit, once the watch takes a forgetting as saved, and until another order is offered for it, no restart finds an order there. That a forgotten order doesn't come back after another is offered is only tested.
 
-The last two are proved of the real record and ledger, with a few lines standing in for the tasks and for storage that keeps the port's promises. That the real tasks save the right records, and that those read back, is only tested.
+The last three are proved of the real record and ledger, with a few lines standing in for the tasks and for storage that keeps the port's promises. That the real tasks save the right records, and that those read back, is only tested.
 
 **The calls that the tasks make** (core/playbook.stet, onu.stet):
 - An order's task runs no step unless that very order was accepted.
@@ -145,13 +156,13 @@ These proofs say what a call does if it returns, and which calls come before whi
 - That an event which has arrived is heard before a step starts or is marked as done. test/real_socket.stet tries that over TCP.
 - That a step that stops its own run gets `withdrawn` while the others go on, and that a cancel of the watch gets `watch_ended`.
 - That each name goes with its own step's code, that a failure's text becomes the reason, that `Desk` passes its calls on, and that a watch gives the records its `max_open` and what it has loaded.
-- That a caller who's stopped inside `attach` or `withdraw`, as at a request's limit, has made the call in full or not at all, and that an order that wasn't accepted never reports. `resume` shares `attach`'s code.
-- That changes are saved promptly and together, that a failed save is tried each second, that `withdraw` and the watch wait for their saves, and that a cancel limits that to 5 s.
-- That a damaged record fails the watch.
+- That a caller who's stopped inside `attach`, `withdraw` or `forget`, as at a request's limit, has made the call in full or not at all, and that an order that wasn't accepted never reports. `resume` shares `attach`'s code.
+- That changes are saved promptly and together, that a failed save is tried each second, that `withdraw`, `forget` and the watch wait for their saves, and that a cancel limits that to 5 s.
+- That a damaged record fails the watch, and that one which an earlier version saved still reads.
 - That `withdraw` waits for the running step, so that two playbooks never overlap.
 - That each playbook reports once and gives its place back, including after a cancel or a step's panic. A report is lost if the process ends, if your provider or the code that you gave `watch` panics, or if memory runs out as it's delivered, which may also leave its serial and its place taken.
 - That the fake terminal keeps the port's promises.
-- Size: test/many_units.stet runs 32,768 playbooks at once, in about a second. test/short_of_memory.stet takes that many orders in 300 MB, with a limit of 8,192. test/many_saved_units.stet completes 8,192 orders of 30 s within 35 s, with saves of 10 ms.
+- Size: test/many_units.stet runs 32,768 playbooks at once, in about a second. test/short_of_memory.stet takes that many orders in 300 MB, with a limit of 8,192. test/many_saved_units.stet completes 8,192 orders of 30 s within 35 s, with saves of 10 ms, and then forgets them all.
 
 tests/model.tests compares every answer, report and step of a whole watch with a plain model, over generated actions and restarts. tests/races.tests simulates operators and the terminal acting at once, with late answers, failed saves and cancels. tests/kills.tests kills watches and fails their saves at any point, and test/killed_on_disk.py kills the real example.
 
