@@ -38,7 +38,7 @@ A service calls `watch` once, and takes orders in a loop inside it. Catch each o
 | `watch(desk => …)` | Watches the terminal until your code has returned and every playbook has reported. Canceling it stops them all. |
 | `watch(max_open: 8192, desk => …)` | The same, with a limit of 1 or more on the playbooks that are open. Without one, there's no limit. |
 | `watch_with_storage(desk => …)` | The same, but orders are saved, and outlast a restart. It takes `max_open` too. |
-| `desk.attach(serial, playbook, on_end)` | Returns at once, or with storage once the order is saved, and later calls `on_end` with the report. It fails if the serial has a playbook that's unfinished, if two steps have the same name, or if one with that name has already started in this registration. Otherwise it fails as `too_many` if `max_open` playbooks are open, or else as `not_saved` if its save fails. |
+| `desk.attach(serial, playbook, on_end)` | Returns at once, or with storage once the order is saved, and later calls `on_end` with the report. It fails if the serial has a playbook that's open or being saved, if two steps have the same name, or if one with that name has already started in this registration. Otherwise it fails as `too_many` if `max_open` playbooks are open or being saved, or else as `not_saved` if its save fails or the caller is canceled first. |
 | `desk.resume(serial, playbook, on_end)` | Like `attach`, but carries the serial's listed order on, without the steps that are done. It also fails as `nothing_to_resume` if the serial isn't listed, or as `different_steps` unless the names and their order match the report's. |
 | `desk.resume(…, took_effect: true)` | Also counts the step that was interrupted or failed as done. Otherwise that step runs again if its unit has deregistered since, and the call fails as `already_ran` if not. |
 | `desk.list()` | Gives the latest report of each serial whose playbook is unfinished, or ended as anything but `completed` or `withdrawn`, in order of serial. |
@@ -113,14 +113,14 @@ So 8,192 suits a limit of 300 MB. Count two things with the rest of your program
 ## What's proved
 **Serials.** A serial is accepted exactly when it's four letters and eight hexadecimal digits, and two name the same unit exactly when they differ only in case.
 
-**The record that's kept for each unit,** which decides when a step starts (core/unit.stet, core/progress.stet, proved.stet). It goes by the events that this watch has heard, so for the record a registration lasts until a deregistration is heard, or the unit is missing from complete states:
+**The record that's kept for each unit,** which decides when a step starts (core/unit.stet, core/progress.stet, proved.stet). It knows only what this watch has heard. So here a registration lasts until the watch hears of a deregistration, or your provider answers `complete` without having mentioned the unit:
 - It lets a step start exactly when the unit is operational, the playbook hasn't ended and no step is running, and only when all the earlier steps are done. With storage, the start also has to be saved.
 - It never lets two steps with the same name start in one registration, even in different playbooks or after one is forgotten, and however often the terminal is lost. After a deregistration it lets that step run again.
 - A deregistration of a unit that was registered, even before a loss, marks the running step as interrupted and those after it as canceled. Any other changes nothing. Once a playbook has ended, no step of it starts, and its record never changes until it's replaced or forgotten.
 - While a unit isn't known to have registered, ever or since it last left, nothing that the terminal says makes a new order report `deregistered`.
 - A step is marked as done exactly if it was still running and didn't fail. If it failed, the playbook ends with that reason. Only such a step shows as `failed`, and one that was running at any other ending shows as `interrupted`.
 - A resumed playbook begins with exactly those steps done that were done before, or that you said took effect. A loss stops it only once one of its own steps has started.
-- A stop ends a playbook with the reason given, unless it had ended already.
+- A playbook's outcome is the first thing that ended it.
 - A report has each step's status, and `stopped_at()` is the first that isn't done. It's none exactly when the playbook has completed.
 
 **All the units' records together** (core/units.stet):
@@ -128,20 +128,23 @@ So 8,192 suits a limit of 300 MB. Count two things with the rest of your program
 - A batch is taken whole and in order. A unit's last event gives its state, and a deregistration that counts, anywhere in the batch, stops its playbook.
 - When events are lost, no unit stays operational, and every playbook that has begun is stopped. When the watch closes, every playbook is stopped, and no more are accepted.
 - When the states are complete, each unit that was registered and hasn't been mentioned since the latest loss deregisters, and no other changes.
-- A playbook is refused exactly for the reasons in the table above, or because the watch has ended. The reason that's given is true, it's `too_many` only if no other but `not_saved` applies, it's `not_saved` only if no other does, and a refusal changes no record.
-- The open playbooks and the orders that are being saved never outnumber `max_open`, and a place is taken just while a serial is.
+- A playbook is refused exactly for the reasons under `attach` and `resume` above, or because the watch has ended. The reason that's given is true, `too_many` and then `not_saved` come after every other, and a refusal changes no unit's record. Here `not_saved` means just that the watch doesn't take the order as saved.
+- The open playbooks and the orders that are being saved never outnumber `max_open`, and nothing else counts toward it.
 - The list has the latest report of just those serials that the table above says, in order of serial.
 - `forget` drops an order exactly when the table above says, so never one that's open. It changes nothing else of that unit, and no other serial's order, and if it returns false it changes nothing. No other call leaves a serial that had an order with none.
-- A unit that has been given a playbook in this watch keeps its record. While it has an order, it's signaled at each of its events, each loss, when it's found missing, and when its playbook is stopped or makes way for another.
+- A unit that has been given a playbook in this watch keeps its record. The tasks that wait on its order are signaled at each of its events, at each loss, when it's found missing, and when its playbook is stopped or makes way for another.
 
 **Saving** (core/units.stet, core/ledger.stet, proved.stet, onu.stet):
-- An order is accepted, and a step is started, only while the watch knows that the storage holds that. It knows so only from a load, or from a save that answered `saved`, and a load is taken whole or not at all.
-- Each event, loss, stop, order, forgetting or finished step that changes a saved unit marks it for the next save, and so does a save that fails.
-- For one unit, over any series of events, saves and restarts, no step starts twice in one registration, whichever saves fail and whether or not they're written.
-- For one unit, until its accepted order is forgotten or another is offered for it, a kill at any point leaves that order in the storage, with each step that has started shown as started.
-- For one unit, once the watch takes a forgetting as saved, and until another order is offered for it, no restart finds an order there. That a forgotten order doesn't come back after another is offered is only tested.
+- An order is accepted, and a step is started, only once the watch takes that as saved.
+- The watch takes nothing as saved except on a load, or on a save that answered `saved`. A load is taken whole or not at all.
+- Each event, loss, stop, accepted order, forgetting or finished step that changes a saved unit marks it for the next save, and so does a save that fails.
 
-The last three are proved of the real record and ledger, with a few lines standing in for the tasks and for storage that keeps the port's promises. That the real tasks save the right records, and that those read back, is only tested.
+Three more rules are proved for one unit, using its real record, but with stand-ins for the rest of the watch and for storage that keeps the port's promises:
+- No step starts twice in one registration, over any series of events and restarts, whichever saves fail and whether or not they're written.
+- If the watch that accepted an order is killed at any point, the next one finds that order, with each step that has started shown as started. That holds until the order is forgotten, or another is offered for the unit.
+- Once the watch takes a forgetting as saved, no restart finds an order for the unit, until another is offered. That the forgotten order doesn't come back after that is only tested.
+
+**It's only tested that the real watch saves what it should:** that each new order and each marked unit gets into a save, that the watch takes just what it wrote as saved, and that the records read back. So for a whole watch, the rules about kills and restarts rest on tests too.
 
 **The calls that the tasks make** (core/playbook.stet, onu.stet):
 - An order's task runs no step unless that very order was accepted.
