@@ -42,3 +42,29 @@ Each was seen, and each follows from a rule in README.md or NOTES.md.
 
 ### What's called proved
 In a scratch copy, three slips in core/units.stet left the claims of their methods proved: `offer` not asking for a save, `begin_save` leaving marked units out, and `end_save` taking a unit's present state as saved in place of what was written. The proofs across restarts use a stand-in for that file. README.md now says that this part is only tested.
+
+## 2027-01-07, a second look at the same code
+One more bug was found. It's a narrow race, and loses no data. The package was tried as a dependency of another project.
+
+### Bug: `withdraw` can go on waiting after its withdrawal is saved
+**Input.** A built program calls `watch_with_storage`. Its storage always works: each save sleeps for 50 ms, calls `tasks.may_wait()` three times, as `queue.pop` would, computes for 20 ms and answers `saved`. One order is attached, and no unit comes up. One task withdraws it. 10 ms later, another attaches a new order for that serial inside `tasks.limit_waits(50ms, …)`. That runs out near the end of the withdrawal's save, so the new order is refused as `not_saved`.
+
+**The right answer.** `withdraw` returns true within about 0.2 s. README.md says that it "waits until the withdrawal is saved", and that save ends after 70 ms.
+
+**What it did.** It waited for as long as nothing else was saved. After 120 s a second watch read the order as `withdrawn`, and `withdraw` still hadn't returned. It returned only when an order for another serial was saved. On a quiet line that could be days, and the watch can't end meanwhile.
+
+It depends on the order of the tasks. Of 0 to 40 calls of `may_wait`, it waited with 3, 11, 19, 27 and 35, and the others took 0.2 s. The package's own fakes show it too. Call `onu.Shelf.set_delay(50ms)`, make the same calls inside `simulate(only: [], …)` with a limit of 45 ms on the new order, and run `stet test --thorough`. `withdraw` then waits out a deadline of an hour.
+
+### Gaps for the owner to decide
+1. **One record that the storage won't take holds up every unit.** A failure's text is saved whole, and changes share a save. With storage that fails any save with a record over 65,535 bytes, one step failed with 70,000 bytes of text. Every save then failed, so another unit's playbook stalled after its first step, and a new order was refused. That lasted until the failed order was forgotten, and the package doesn't say which order is at fault. Should a saved reason be cut short?
+2. **Running out of memory leaves orders stuck, and not just unreported.** With storage, 300 MB and no `max_open`, 30,000 orders were accepted, and then their units came up together. About 12,860 never ran or reported, in each of three runs, and still showed as unfinished once the rest had ended. Their serials refused new orders. For the one that was tried, `withdraw` waited out its whole deadline of 20 s, and `forget` returned false. The watch returned normally. README.md warns of lost reports and taken serials, but not that `withdraw` then hangs. 20,000 orders all completed.
+3. **Another project can't print an outcome.** With `outcome` from a report, `"{outcome}"` is refused as `not-printable`, and so is the step that `stopped_at()` gives. A whole report prints, and so do a step's name and status.
+
+### What else was tried, and was right
+- Records with five outcomes, saved by the version before `forget` under another import name and read by this one, and the other way around. The fakes, in another project's tests.
+- 5,000 steps or `on_end`s that panic, among as many good ones. A step that attaches an order and then panics. Among good playbooks, a step that takes memory until it's stopped, and one that goes on retrying after its cancel.
+- 65,536 saved playbooks with slow `on_end`s, with `runs.stop_all()`, with a loss of the terminal, and with units that come up one at a time, each in under 7 s.
+- README.md's 8,192 playbooks in 300 MB, with storage, all unplugged at once and resumed by their `on_end`. They took 125 MB.
+- No memory is kept by 200,000 orders that each attach the next, by two million units that come and go, or by 500 panics that each hold 1 MB.
+- Orders from `tasks.isolated` calls with limits. Loops of `withdraw` and `forget` past the caller's deadline. 200 watches cut off by deadlines at various points.
+- Storage that times out by its own limit for 8 s and recovers, and then a cancel during a save. A failure's text of 90 MB, across a restart.
