@@ -35,7 +35,7 @@
 - When the provider answers `complete`, each unit that was last known as registered or operational, and hasn't been mentioned since the latest loss, deregisters. That also cancels an order that was attached during the gap. If the provider never says so, no unit is taken to have left.
 - A unit that leaves and comes back within one gap is still in the same registration, for all that the watch knows.
 - A step that stops its own run, by `runs.current()`, ends just its own playbook, as `withdrawn`, with that step interrupted. `runs.stop_all()` does that to every open playbook. Either way, the watch goes on.
-- A cancel of the watch stops every playbook at once, even if the provider or the code that takes orders is still cleaning up.
+- A cancel of the watch stops every playbook at once, even if the provider or the code that takes orders is still cleaning up. It takes time in proportion to the orders. A run that the operator's code started is stopped once every playbook has reported, or after 5 s.
 - Steps have no time limit and aren't retried.
 - Unless it's forgotten, each serial's latest report is kept for as long as the watch lasts, and with storage for good.
 - `withdraw` leaves an order that has ended on the list. `forget` drops the latest order, whatever its outcome, unless it's still open, another for that serial is being saved, or the watch has ended.

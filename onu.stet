@@ -4,6 +4,7 @@ pub module
 
 import runs
 import tasks
+import ./core/crew { Crew, Roster }
 import ./core/playbook as playbooks
 import ./core/progress
 import ./core/serial as serials
@@ -161,15 +162,21 @@ pub fn watch_with_storage<E: Copy>(
 
 fn watch_units<E: Copy>(take_orders: scope concurrent fn(Desk) fails E) fails E {
   _ = tasks.all(listen_until_closed, () => {
-    runs.scope(
-      () => tasks.cancel_when(
-        () => take_orders(new_desk()),
-        units.wait_until_closed,
-      ) catch problem {
-        Units.close()
-        fail problem
-      }
-    )
+    // In the shelter, a cancel reaches `take_orders` by closing the watch, and a deadline by this.
+    time_left = tasks.deadline_left()
+    with Crew = Roster.new() {
+      crew.shelter(
+        () => runs.scope(
+          () => tasks.cancel_when(
+            () => tasks.limit_waits(time_left, () => take_orders(new_desk())),
+            units.wait_until_closed,
+          ) catch problem {
+            Units.close()
+            fail problem
+          }
+        )
+      )
+    }
 
     Units.close()
   })

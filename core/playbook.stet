@@ -2,6 +2,7 @@
 
 import runs
 import tasks
+import ./crew
 import ./progress { Report }
 import ./serial { Serial }
 import ./unit { Start }
@@ -120,6 +121,7 @@ fn play_if_accepted(serial: Serial, playbook: Playbook, ticket: Ticket) {
   claim before play { Units.has_accepted(serial, ticket) returned true } except [play]
 
   _ = tasks.sleep(0s)
+  _membership = crew.join()
   if Units.has_accepted(serial, ticket) { play(serial, playbook) }
 }
 
@@ -206,6 +208,7 @@ fn send_report(serial: Serial, ending: runs.Ending, take on_end: later fn(Report
   // A run that starts after the watch's cancel doesn't get that cancel, so it's passed on here. A
   // panic in `on_end` is logged, and ends nothing else.
   _ = runs.try_start(() => {
+    _membership = crew.join()
     report = settled else free_serial_once_settled(serial, ending)
     tasks.cancel_when(() => as_cleanup(() => on_end(report)), wait_until_closed)
   }) catch runs.Panicked(_) {

@@ -1,10 +1,11 @@
 // Whether a cancel reaches a playbook's run before the watch has closed depends on the order of
 // tasks. These tests call the run's parts directly, with nothing else there to stop the playbook.
 
+import ./crew { Crew, Roster }
 import ./units { Event, Tracker }
 import /tests/helpers { Journal, Lines, ann, note, slow_steps, wait }
 
-with Units = Tracker.new(), Journal = Lines.new()
+with Units = Tracker.new(), Crew = Roster.new(), Journal = Lines.new()
 
 // Returns a playbook that's attached to an operational unit, and has no run of its own.
 fn ready_playbook() -> Playbook {

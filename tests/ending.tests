@@ -1,4 +1,5 @@
 import onu
+import runs
 import sim
 import tasks
 import ./helpers { Journal, Lines, ann, bo, note, slow_steps, wait }
@@ -177,4 +178,35 @@ test "a panic while taking orders ends the watch at once, with no further step a
 
   wait(1h)
   expect Journal.lines() == ["start vlan"]
+}
+
+test "a run that takes orders keeps the watch going, until a cancel stops it and its playbooks" {
+  began = Clock.monotonic()
+  tasks.limit_waits(65s, () => onu.watch(desk => {
+    _ = runs.start(() => {
+      wait(1m)
+      expect attach_two(desk) succeeds
+      wait(forever)
+    })
+  }))
+
+  expect_both_stopped()
+  expect Clock.monotonic() - began < 67s
+}
+
+test "a failure to take orders doesn't stop such a run" {
+  expect onu.watch(_ => {
+    _ = runs.start(() => Journal.add("{tasks.sleep(1h)}"))
+    fail OrdersDown {}
+  }) fails OrdersDown {}
+
+  expect Journal.lines() == ["woke"]
+}
+
+test "the code that takes orders has the watch's deadline" {
+  tasks.limit_waits(5s, () => onu.watch(_ => {
+    expect 4s < tasks.deadline_left() <= 5s
+    wait(forever)
+    expect tasks.cancel_reason() == :timed_out
+  }))
 }

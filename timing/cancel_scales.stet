@@ -2,6 +2,7 @@
 // should grow only in proportion to the orders, so it's compared for each order.
 
 import onu { Desk, Playbook, Record, Serial }
+import runs
 import tasks
 
 const few = 4096
@@ -11,8 +12,8 @@ const allowed_growth = 3
 
 type State = waiting | in_step | slow_to_stop | in_on_end
 
-// What the code that takes orders does once it has attached them.
-type Taker = returns | waits | fails_when_canceled
+// What the code that takes orders does once it has attached them, unless it leaves that to a run.
+type Taker = returns | waits | fails_when_canceled | starts_a_run
 
 data Trial { state: State, taker: Taker, has_storage: Bool, is_deadline: Bool }
 
@@ -23,6 +24,7 @@ const trials: List<Trial> = [
   Trial { state: :in_step, taker: :fails_when_canceled, has_storage: true, is_deadline: false },
   Trial { state: :slow_to_stop, taker: :waits, has_storage: false, is_deadline: false },
   Trial { state: :in_on_end, taker: :returns, has_storage: false, is_deadline: false },
+  Trial { state: :in_step, taker: :starts_a_run, has_storage: true, is_deadline: false },
 ]
 
 // `ready` counts the playbooks that have reached the trial's state.
@@ -74,8 +76,7 @@ fn dawdle() {
 
 data Canceled {}
 
-fn take_orders(desk: Desk, trial: Trial, count: Size) {
-  state = trial.state
+fn attach_all(desk: Desk, state: State, count: Size) {
   var playbook = Playbook.new()
   playbook.add("vlan", _ => if state != :in_on_end {
     Counts.add_ready()
@@ -91,13 +92,22 @@ fn take_orders(desk: Desk, trial: Trial, count: Size) {
       }
 
       Counts.add_report()
-    }) catch :watch_ended {
+    }) catch refusal {
+      if refusal != :watch_ended { panic("an order was refused") }
       return
     }
 
     if state == :waiting { Counts.add_ready() }
   })
+}
 
+fn take_orders(desk: Desk, trial: Trial, count: Size) {
+  if trial.taker == :starts_a_run {
+    _ = runs.start(() => attach_all(desk, trial.state, count))
+    return
+  }
+
+  attach_all(desk, trial.state, count)
   if trial.taker != :returns { _ = tasks.sleep(forever) }
   if trial.taker == :fails_when_canceled { fail Canceled {} }
 }
