@@ -1,6 +1,8 @@
 import onu { Desk, Playbook }
 import tasks
-import ./helpers { Journal, Lines, ann, bo, listed, note, slow_steps, started, wait, whole_order }
+import ./helpers {
+  Journal, Lines, ann, bo, listed, note, slow_steps, started, wait, watch_until_killed, whole_order,
+}
 
 with onu, Journal = Lines.new()
 
@@ -106,4 +108,74 @@ test "the reasons to refuse a resume come in their order" {
   }))
 
   expect Journal.lines().last() == "the terminal is no longer being watched"
+}
+
+const billing_interrupted = "HWTC0000000A restarted: vlan done, profile done, billing interrupted"
+
+test "an interrupted step still shows after any number of resumes and kills" {
+  took_effect = each(true, false)
+  watch_until_killed(desk => {
+    run_until(desk, 2)
+    onu.unplug(ann())
+    wait(1s)
+    desk.resume(ann(), whole_order(), note)
+    waiting = "HWTC0000000A unfinished: vlan done, profile done, billing pending"
+    expect listed(desk) == [waiting]
+    onu.drop_connection()
+    expect listed(desk) == [waiting]
+  })
+
+  watch_until_killed(desk => {
+    expect listed(desk) == [billing_interrupted]
+    desk.resume(ann(), whole_order(), note)
+  })
+
+  onu.watch_with_storage(desk => {
+    expect listed(desk) == [billing_interrupted]
+    desk.resume(ann(), whole_order(), note, took_effect)
+    expect (desk.report(ann())?.outcome == :completed) == took_effect
+    onu.plug_in(ann())
+  })
+
+  expect started()[..3] == ["vlan", "profile", "billing"]
+  expect started()[3..] == if took_effect { [] } else { ["billing"] }
+  expect Journal.lines().last() == "HWTC0000000A completed: vlan done, profile done, billing done"
+}
+
+data Trouble {}
+
+test "a failed step shows as interrupted if the resumed playbook ends first, but not in a new one" {
+  is_resumed = each(true, false)
+  onu.watch(desk => {
+    var failing = slow_steps(["vlan"])
+    failing.add("profile", _ => fail Trouble {})
+    failing.add("billing", _ => Journal.add("start billing"))
+    desk.attach(ann(), failing, note)
+    onu.plug_in(ann())
+    wait(1m)
+    onu.unplug(ann())
+    desk.resume(ann(), whole_order(), note)
+    for state in [onu.UnitState.registered, :deregistered] {
+      onu.send([onu.Event { serial: ann(), state }])
+    }
+
+    wait(1s)
+    expect Journal.lines().last()
+      == "HWTC0000000A deregistered: vlan done, profile interrupted, billing canceled"
+    if is_resumed {
+      desk.resume(ann(), whole_order(), note, took_effect: true)
+      onu.plug_in(ann())
+    } else {
+      desk.attach(ann(), whole_order(), note)
+      expect desk.withdraw(ann())
+    }
+  })
+
+  expect started() == if is_resumed { ["vlan", "billing"] } else { ["vlan"] }
+  expect Journal.lines().last()
+    == if is_resumed {
+      "HWTC0000000A completed: vlan done, profile done, billing done"
+    } else {
+      "HWTC0000000A withdrawn: vlan canceled, profile canceled, billing canceled"
+    }
 }
