@@ -113,6 +113,32 @@ pub fn runs_after_registering_again(take unit: Unit, name: Text) -> Bool {
   apply(edit unit, :start_step) == name
 }
 
+// Whether this step would show as canceled if the playbook ended now.
+fn would_cancel(take latest: Progress?, step: Size) -> Bool {
+  edit playbook = latest else return false
+  playbook.stop(:withdrawn)
+  playbook.status(step) == :canceled
+}
+
+// Nobody is billed twice by resuming, either: however often an order is stopped and resumed, a step
+// that it has begun never shows as canceled. In `calls`, none is a restart.
+pub fn cancels_a_begun_step(take unit: Unit, step: Size, calls: [Call?]) -> Bool {
+  require unit.latest is some(playbook) and playbook.status(step) is not :pending | :canceled
+  require every call in calls { call is not some(:attach(_, :afresh)) }
+  claim not result
+
+  for call in calls {
+    invariant not would_cancel(unit.latest, step)
+
+    match call {
+      some(on_unit) => _ = apply(edit unit, on_unit)
+      none => unit = Unit.restore((copy unit).snapshot())
+    }
+  }
+
+  unit.latest is some(last) and last.status(step) == :canceled
+}
+
 // All that can happen to a unit whose watch has storage. A save may be written at any time until it
 // ends, whether or not it then seems to have worked, and the process may be killed at any time.
 pub type SavedCall =

@@ -30,7 +30,7 @@ type Lives = List<Life> where it.size <= 4
 
 // - `ran` has the steps that have begun since the unit was last plugged in afresh.
 // - `accepted` is the number of its latest accepted order, `names` has that order's steps, and
-//   `begun` has those of them that it began.
+//   `begun` has those of them that it began, even before it was resumed.
 // - `doubts` counts the orders since then that may have been saved without being accepted.
 // - `forgettings` counts the calls since then that may have dropped it.
 // - `gone` has the steps of each order whose forgetting has been saved.
@@ -81,8 +81,8 @@ fn Sightings.refuse(edit self, serial: Serial) { @seen(serial).doubts -= 1 }
 fn Sightings.accept(edit self, serial: Serial, order: Int, names: [Text]) {
   edit seen = @seen(serial)
   seen.accepted = order
+  if names != seen.names { seen.begun = [] }
   seen.names = names
-  seen.begun = []
   seen.doubts = 0
   seen.forgettings = 0
 }

@@ -31,13 +31,15 @@ fn serial_of(customer: Customer) -> Serial {
   if customer == :ann { ann() } else { bo() }
 }
 
-// `lines` is what the journal should have of this unit.
+// `tried` has the steps that the order has begun, in any of its playbooks. `lines` is what the
+// journal should have of this unit.
 type Model {
   serial: Serial,
   state: UnitState = :deregistered,
   ran: List<Text> = [],
   report: Report? = none,
   has_begun: Bool = false,
+  tried: List<Text> = [],
   lines: List<Text> = [],
 }
 
@@ -59,7 +61,10 @@ fn Model.end(edit self, outcome: Outcome) {
   if not @is_going() { return }
   edit report = @report else return
   for edit step in report.steps {
-    if step.status == :pending { step.status = :canceled }
+    if step.status == :pending {
+      step.status = if @tried.has(step.name) { :interrupted } else { :canceled }
+    }
+
     if step.status == :running {
       step.status = :interrupted
       @lines.push("{@serial} abandon {step.name}")
@@ -78,6 +83,7 @@ fn Model.settle(edit self) {
   name = @steps()[at].name
   @set(at, :running)
   @ran.push(name)
+  @tried.push(name)
   @has_begun = true
   @lines.push("{@serial} start {name}")
 }
@@ -89,7 +95,9 @@ fn Model.attach(edit self, names: [Text], is_full: Bool) -> Refusal? {
     if @ran.has(name) { return :already_ran(name) }
   }
 
-  @accept(names.map(name => StepReport { name, status: :pending }), is_full)
+  refusal = @accept(names.map(name => StepReport { name, status: :pending }), is_full)
+  if refusal is none { @tried = [] }
+  refusal
 }
 
 fn Model.resume(edit self, names: [Text], took_effect: Bool, is_full: Bool) -> Refusal? {
@@ -341,6 +349,16 @@ test "a watch agrees with the model from two orders that stopped partway" (actio
     :send([(:ann, :deregistered)]),
   ]
   compare(stopped + actions)
+}
+
+test "a watch agrees with the model from an order that was resumed" (actions: Actions) {
+  resumed: List<Action> = [
+    :attach(:ann, [:vlan, :billing]),
+    :plug_in(:ann),
+    :send([(:ann, :deregistered)]),
+    :resume(:ann, none, false),
+  ]
+  compare(resumed + actions)
 }
 
 test "watches with storage agree with the model across restarts" (lives: Lives, is_limited: Bool) {
