@@ -14,7 +14,7 @@
 8. The open playbooks never outnumber the limit, and however a playbook ends, it gives its place back.
 9. With storage, an order is accepted only once it's saved, and a step's code starts only once its start is saved.
 10. With storage, no restart loses an accepted order that hasn't been forgotten, or shows a step as canceled when that playbook had begun its code. A watch whose storage is unreadable or damaged fails, and never starts empty.
-11. Resuming skips exactly the steps that were done, or that the operator said took effect.
+11. Resuming skips exactly the steps that were done, or that the operator said took effect. It never makes a step that the order had begun show as canceled.
 12. An order that wasn't accepted never runs or reports, even if its caller was stopped midway and another order for that serial follows at once. No refusal changes a report.
 13. Once forgetting an order has been saved, no restart brings that order back.
 14. Forgetting never stops an open playbook, loses its report, or changes another serial's order.
@@ -44,7 +44,7 @@
 - While an order is being saved, it holds its serial and a place under the limit, so another may be refused as `already_attached` or `too_many`. It has no report yet, and neither a deregistration nor `withdraw` stops it.
 - An order whose caller is canceled or out of time before it's saved is refused as `not_saved`. One whose caller is stopped then is dropped. Either frees its serial at once.
 - While saving fails, an order waits for the next try, and is refused if that fails.
-- A step is `pending` while its start is being saved. If it then may not start, that's saved too, so a later restart shows it as canceled.
+- A step is `pending` while its start is being saved. If it then may not start, that's saved too, so a later restart shows it as canceled, unless the order had begun it before it was resumed.
 - `withdraw` waits for the save whenever the serial's latest order is `withdrawn`, even if an earlier call did that. If that order is forgotten before its withdrawal is saved, it waits as `forget` does. Otherwise it doesn't.
 - An order that's taken just after a restart ends as `deregistered` if its unit had steps started and left while no watch ran.
 - If the code that takes orders fails while saves fail, the watch keeps trying. Only a cancel limits that.

@@ -60,6 +60,7 @@ A report has each step's status, `stopped_at()` for the first that isn't done, a
 | `restarted` | It was unfinished when an earlier watch last saved it. It has no `on_end` to call, and holds no place. |
 
 - A step is interrupted by canceling its waits, so one that's `interrupted` or has `failed` may still have taken effect.
+- If you resume an order to run such a step again, it's `pending` while the playbook waits. If that ends before the step starts again, the step shows as `interrupted`, and `took_effect` skips it. This lasts through any number of resumes and restarts. A new `attach` carries nothing over.
 - The package knows a unit's state only from the events that have reached it. Have your provider pass on all that it holds at each call, and every deregistration. When it's asked `from_scratch`, it has to begin with the state of each unit that's registered.
 - A deregistration counts only if this watch has heard that the unit is registered or operational, or its storage says that steps have started in this registration. So one that's repeated leaves a new order waiting.
 - Have your provider answer `complete` once it has given the state of every registered unit, even if there were none. Each unit that was registered, and that it hasn't mentioned since the latest loss, then deregisters. If it never says so, a unit that left during a loss never counts as gone.
@@ -116,10 +117,11 @@ So 8,192 suits a limit of 300 MB. Count two things with the rest of your program
 **The record that's kept for each unit,** which decides when a step starts (core/unit.stet, core/progress.stet, proved.stet). It knows only what this watch has heard. So here a registration lasts until the watch hears of a deregistration, or your provider answers `complete` without having mentioned the unit:
 - It lets a step start exactly when the unit is operational, the playbook hasn't ended and no step is running, and only when all the earlier steps are done. With storage, the start also has to be saved.
 - It never lets two steps with the same name start in one registration, even in different playbooks or after one is forgotten, and however often the terminal is lost. After a deregistration it lets that step run again.
-- A deregistration of a unit that was registered, even before a loss, marks the running step as interrupted and those after it as canceled. Any other changes nothing. Once a playbook has ended, no step of it starts, and its record never changes until it's replaced or forgotten.
+- A deregistration of a unit that was registered, even before a loss, marks the running step as interrupted, or the one that a resumed playbook was waiting to run again, and those after it as canceled. Any other changes nothing. Once a playbook has ended, no step of it starts, and its record never changes until it's replaced or forgotten.
 - While a unit isn't known to have registered, ever or since it last left, nothing that the terminal says makes a new order report `deregistered`.
 - A step is marked as done exactly if it was still running and didn't fail. If it failed, the playbook ends with that reason. Only such a step shows as `failed`, and one that was running at any other ending shows as `interrupted`.
 - A resumed playbook begins with exactly those steps done that were done before, or that you said took effect. A loss stops it only once one of its own steps has started.
+- However often an order is stopped, resumed and restored from its saved form, a step that it had begun never shows as canceled. A new order has begun none.
 - A playbook's outcome is the first thing that ended it.
 - A report has each step's status, and `stopped_at()` is the first that isn't done. It's none exactly when the playbook has completed.
 

@@ -252,7 +252,7 @@ spec fn shows(snapshot: Snapshot, order: Progress?) -> Bool {
     and snapshot.latest is some(saved)
     and saved.names == real.names
     and saved.skipped == real.skipped
-    and saved.started >= real.started
+    and saved.started >= real.reached()
 }
 
 spec fn World.keeps_order(self) -> Bool {

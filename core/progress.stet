@@ -49,15 +49,20 @@ pub fn Report.stopped_at(self) -> StepReport? {
 
 // Steps run one at a time and in order, so two counts give the status of each. Both include the
 // `skipped` steps, which a resumed playbook takes as done.
+//
+// `is_retry` says that the next step was begun before this playbook was resumed. If the playbook
+// ends first, that step counts as started. So it's false once it has ended, and needn't be saved.
 pub type Progress {
   pub readonly names: List<Text>,
   pub readonly skipped: Size,
   pub readonly started: Size,
   pub readonly done: Size,
   pub readonly outcome: Outcome?,
+  pub readonly is_retry: Bool = false,
 } where skipped <= done <= started <= names.size, started <= done + 1
   claim (@outcome is some(:completed)) == (@done == @names.size)
   claim if @outcome is some(:failed(_)) { @started == @done + 1 }
+  claim if @is_retry { @outcome is none and @started == @skipped }
   claim every method { @names == old @names and @skipped == old @skipped }
 
   // Once it has ended, nothing starts and the record stands.
@@ -65,16 +70,21 @@ pub type Progress {
     if old @outcome is not none { self == old self }
   }
 
-pub Progress is Bytes
+pub Progress is Bytes { skip is_retry }
 
-pub fn Progress.new(take names: List<Text>, skipped: Size = 0) -> Progress {
-  require skipped <= names.size
+pub fn Progress.new(take names: List<Text>, skipped: Size = 0, is_retry: Bool = false) -> Progress {
+  require skipped <= names.size, not is_retry or skipped < names.size
 
   outcome: Outcome? = if skipped == names.size { :completed } else { none }
-  Progress { names, skipped, started: skipped, done: skipped, outcome }
+  Progress { names, skipped, started: skipped, done: skipped, outcome, is_retry }
 }
 
-// Whether one of its own steps has started.
+// How many steps the order has begun, in this playbook or an earlier one.
+pub spec fn Progress.reached(self) -> Int {
+  @started + if @is_retry { 1 } else { 0 }
+}
+
+// Whether one of its own steps has started, if it hasn't ended.
 pub fn Progress.has_begun(self) -> Bool { @started > @skipped }
 
 pub fn Progress.is_ready(self) -> Bool { @outcome is none and @started == @done }
@@ -131,6 +141,7 @@ pub fn Progress.start_step(edit self) -> Size? {
 
   if not @is_ready() { return none }
   @started += 1
+  @is_retry = false
   @done
 }
 
@@ -159,7 +170,10 @@ pub fn Progress.finish_step(edit self, take failure: Text?) {
 // Ends the playbook early, unless it has ended already.
 pub fn Progress.stop(edit self, take why: Interruption) {
   claim @outcome == (old @outcome else old why)
-  claim @started == old @started and @done == old @done
+  claim @started == (old self).reached() and @done == old @done
 
-  if @outcome is none { @outcome = why }
+  if @outcome is not none { return }
+  @outcome = why
+  if @is_retry { @started += 1 }
+  @is_retry = false
 }

@@ -89,7 +89,8 @@ pub type Unit {
   // Only `start_step` starts a step, only `finish_step` marks one as done, and a playbook that has
   // ended stays as it is until it's replaced or forgotten.
   claim every method except [attach, forget, start_step] {
-    started(@latest) == started(old @latest)
+    reached(@latest) == reached(old @latest)
+      and (has_ended(@latest) or started(@latest) == started(old @latest))
   }
   claim every method except [attach, forget, finish_step] { done(@latest) == done(old @latest) }
   claim every method except [attach, forget] {
@@ -104,6 +105,10 @@ spec fn are_distinct(names: [Text]) -> Bool {
 
 spec fn started(latest: Progress?) -> Int { latest?.started else 0 }
 
+spec fn reached(latest: Progress?) -> Int {
+  if latest is some(playbook) { playbook.reached() } else { 0 }
+}
+
 spec fn done(latest: Progress?) -> Int { latest?.done else 0 }
 
 pub spec fn has_begun(latest: Progress?) -> Bool { started(latest) > (latest?.skipped else 0) }
@@ -117,7 +122,7 @@ pub spec fn is_stopped(before: Progress?, after: Progress?, why: Outcome) -> Boo
       and stopped.outcome == why
       and stopped.names == going.names
       and stopped.skipped == going.skipped
-      and stopped.started == going.started
+      and stopped.started == going.reached()
       and stopped.done == going.done
   } else {
     after == before
@@ -153,9 +158,9 @@ pub fn Unit.snapshot(self) -> Snapshot {
 
 // Returns what the storage has to hold before this order is accepted.
 pub fn Unit.snapshot_with(self, names: [Text], start: Start) -> Snapshot {
-  require @steps_to_skip(start) <= names.size
+  proved require @accepts(names, start)
 
-  Snapshot.new(@ran, Progress.new(names, @steps_to_skip(start)))
+  Snapshot.new(@ran, @next_playbook(names, start))
 }
 
 // Returns the unit as a new watch knows it, which is as after a loss of the terminal.
@@ -189,10 +194,19 @@ pub spec fn Unit.skips(self, start: Start, at: Size) -> Bool {
       or (took_effect and before.status(at) is :interrupted | :failed))
 }
 
-pub fn Unit.steps_to_skip(self, start: Start) -> Size {
+fn Unit.steps_to_skip(self, start: Start) -> Size {
   :resumed(took_effect) = start else return 0
   before = @latest else return 0
   if took_effect { before.started } else { before.done }
+}
+
+// Returns the playbook that this order begins as.
+pub fn Unit.next_playbook(self, take names: List<Text>, start: Start) -> Progress {
+  proved require @accepts(names, start)
+
+  skipped = @steps_to_skip(start)
+  is_retry = start != :afresh and @latest is some(before) and skipped < before.started
+  Progress.new(names, skipped, is_retry)
 }
 
 pub spec fn Unit.has_order_to_resume(self) -> Bool {
@@ -257,10 +271,15 @@ pub fn Unit.attach(edit self, take names: List<Text>, start: Start = :afresh) fa
     }
   }
 
+  // A new order carries nothing over, and a resumed one has begun just the steps that it had.
+  claim if succeeds {
+    reached(@latest) == if start == :afresh { 0 } else { reached(old @latest) }
+  }
+
   claim if fails { identical(self, old self) }
 
   @check(names, start)
-  @latest = Progress.new(names, @steps_to_skip(start))
+  @latest = @next_playbook(names, start)
   @is_attached = true
 }
 
@@ -298,7 +317,7 @@ pub fn Unit.hear(edit self, state: UnitState) {
     @latest is some(after) and after.outcome == :deregistered and every at in 0..before.names.size {
       after.status(at) == match before.status(at) {
         :running => :interrupted
-        :pending => :canceled
+        :pending => if at < before.reached() { :interrupted } else { :canceled }
         else => before.status(at)
       }
     }

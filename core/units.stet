@@ -382,7 +382,7 @@ fn Tracker.offer(edit self, serial: Serial, take names: List<Text>, start: Start
   claim identical(@entries, old @entries)
 
   @check(serial, names, start)
-  playbook = Progress.new(names, @copy_of(serial).steps_to_skip(start))
+  playbook = @copy_of(serial).next_playbook(names, start)
   @offers[serial] = Offer { playbook, ticket }
   @ledger.take_order(serial)
 }
@@ -418,7 +418,7 @@ fn Tracker.attach(edit self, serial: Serial, take names: List<Text>, start: Star
   claim (fails :not_saved) == (fails and is_allowed and has_room)
   claim if succeeds {
     @unit(serial).is_attached
-      and @latest(serial) == Progress.new(old names, (old self).unit(serial).steps_to_skip(start))
+      and @latest(serial) == (old self).unit(serial).next_playbook(old names, start)
       and @ticket(serial) == ticket
   } else {
     identical(self, old self)
