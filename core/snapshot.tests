@@ -18,6 +18,26 @@ test "an unfinished playbook is saved as restarted" {
     == "HWTC0000000A restarted: vlan done, profile interrupted, billing canceled"
 }
 
+type Padding = Int where 1000 <= it <= 1030
+
+test "a reason is saved with as many whole characters as fit in 1,024 bytes" (
+  padding: Padding,
+  ending: Text,
+) {
+  reason = "x".repeat(padding) + ending
+  var fitting = ""
+  for char in reason.chars {
+    if fitting.size + char.utf8_size() > 1024 { break }
+    fitting.push_char(char)
+  }
+
+  var playbook = Progress.new(["vlan"])
+  expect playbook.start_step() == 0
+  playbook.finish_step(reason)
+  (_, saved) = try Snapshot.from_record(Snapshot.new(Set(), playbook).record(serial()))
+  expect saved.latest?.outcome == :failed(fitting)
+}
+
 test "a record that has been cut, or has had a bit changed, is damaged" {
   whole = halfway().record(serial())
   for at in 0..whole.contents.size {

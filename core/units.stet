@@ -719,6 +719,11 @@ fn Tracker.begin_save(edit self) -> List<(Serial, Snapshot)> {
     change.1 == @snapshot(change.0) and @ledger.backups.get(change.0) is some(:writing(_))
   }
 
+  // However a step fails, that adds little to its record.
+  claim every change in result {
+    if change.1.latest?.outcome is some(:failed(reason)) { reason.size <= 1024 }
+  }
+
   var changes = List<(Serial, Snapshot)>()
   for serial in @ledger.take_touched() {
     wanted = @snapshot(serial)
