@@ -49,3 +49,4 @@
 - An order that's taken just after a restart ends as `deregistered` if its unit had steps started and left while no watch ran.
 - If the code that takes orders fails while saves fail, the watch keeps trying. Only a cancel limits that.
 - A watch that's canceled while it reads its storage returns without taking orders.
+- A longer reason than 1,024 bytes that an earlier version saved is loaded whole, and cut when its record is next saved.

@@ -89,6 +89,7 @@ The package sets no time limit on either, so give your own calls one. It makes o
 - The watch reads the storage before it takes orders, and fails with `unreadable` or `damaged` if it can't. Each record has a checksum.
 - A step's code starts only once its start is saved. Other changes are saved right after they happen, and those that are ready together share a save. Reports don't wait for that, so a kill can leave an order as `restarted` that `on_end` had heard the end of.
 - While saving fails, the watch tries again each second. It still hears events, and running steps go on, but no step starts and orders are refused.
+- A record that the storage never takes holds up every save, and so every unit. A record has its order's step names, those of the steps that have started in this registration, and any reason for a failure. Only the first 1,024 bytes of a reason are saved, less any character that this would split. `on_end` and that watch's reports have the whole text.
 - The watch returns once everything is saved. If it's canceled, it tries for 5 s at most.
 - Playbooks' code isn't saved. After a restart, go through `desk.list()`, build each playbook again and `resume` it, or `forget` the order. Find out from your own systems whether an interrupted step took effect.
 - A new watch knows which steps have started in each unit's registration, as after a loss of the terminal. So a unit that left meanwhile counts as gone only once the terminal says so, or your provider answers `complete`. Until then its steps are refused as `already_ran`, and an order that it's given ends as `deregistered` at that point.
@@ -138,6 +139,7 @@ So 8,192 suits a limit of 300 MB. Count two things with the rest of your program
 
 **Saving** (core/units.stet, core/ledger.stet, proved.stet, onu.stet):
 - An order is accepted, and a step is started, only once the watch takes that as saved.
+- No reason that goes into a save is longer than 1,024 bytes.
 - The watch takes nothing as saved except on a load, or on a save that answered `saved`. A load is taken whole or not at all.
 - Each event, loss, stop, accepted order, forgetting or finished step that changes a saved unit marks it for the next save, and so does a save that fails.
 

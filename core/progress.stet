@@ -177,3 +177,9 @@ pub fn Progress.stop(edit self, take why: Interruption) {
   if @is_retry { @started += 1 }
   @is_retry = false
 }
+
+// Returns this playbook with no more than `size` bytes of its failure's reason.
+pub fn Progress.with_reason_cut(take self, size: Size) -> Progress {
+  some(:failed(reason)) = @outcome else return self
+  Progress { ..self, outcome: :failed(reason.first_bytes(size)) }
+}

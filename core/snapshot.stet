@@ -9,6 +9,9 @@ import ./serial { Serial }
 
 const checksum_size = 4
 
+// Storage may limit a record's size, and one that it never takes holds up every save.
+const max_reason_size = 1024
+
 // A unit as a new watch should find it, so its playbook has always ended. One whose order was
 // forgotten has none, but still has the steps that have run.
 pub type Snapshot { pub readonly ran: Set<Text>, pub readonly latest: Progress? }
@@ -17,8 +20,9 @@ pub type Snapshot { pub readonly ran: Set<Text>, pub readonly latest: Progress? 
 Snapshot is Bytes
 
 pub fn Snapshot.new(take ran: Set<Text>, take latest: Progress?) -> Snapshot {
-  if edit latest is some(playbook) { playbook.stop(:restarted) }
-  Snapshot { ran, latest }
+  var playbook = latest else return Snapshot { ran, latest: none }
+  playbook.stop(:restarted)
+  Snapshot { ran, latest: playbook.with_reason_cut(max_reason_size) }
 }
 
 // `key` is a serial's text, and `contents` only means something to this package.

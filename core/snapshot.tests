@@ -78,6 +78,11 @@ test "so is one with a good checksum, if no unit could have been in that state" 
   expect not is_readable(AnySnapshot { ran: ["vlan"], latest: bad })
 }
 
+test "a long reason that an earlier version saved still reads" {
+  long = AnyPlaybook { names: ["vlan"], started: 1, done: 0, outcome: :failed("x".repeat(70_000)) }
+  expect is_readable(AnySnapshot { ran: ["vlan"], latest: long })
+}
+
 fn read_hex(hex: Str) -> Snapshot? {
   (_, snapshot) =
     try Snapshot.from_record(Record { key: "HWTC0000000A", contents: try codec.from_hex(hex) })

@@ -129,6 +129,20 @@ pub spec fn is_stopped(before: Progress?, after: Progress?, why: Outcome) -> Boo
   }
 }
 
+// Whether `saved` is `latest` as a new watch should find it.
+spec fn is_saved_as(latest: Progress?, saved: Progress?) -> Bool {
+  if latest is some(ended) and ended.outcome is some(:failed(reason)) {
+    saved is some(kept)
+      and kept.outcome == :failed(reason.first_bytes(1024))
+      and kept.names == ended.names
+      and kept.skipped == ended.skipped
+      and kept.started == ended.started
+      and kept.done == ended.done
+  } else {
+    is_stopped(latest, saved, :restarted)
+  }
+}
+
 pub fn Unit.new() -> Unit { Unit {} }
 
 // Returns what the storage should hold of this unit. A step that may start is in it as started
@@ -136,7 +150,7 @@ pub fn Unit.new() -> Unit { Unit {} }
 pub fn Unit.snapshot(self) -> Snapshot {
   claim every name in @ran { result.ran.has(name) }
   claim if not @can_start_step() {
-    identical(result.ran, @ran) and is_stopped(@latest, result.latest, :restarted)
+    identical(result.ran, @ran) and is_saved_as(@latest, result.latest)
   }
 
   claim if @can_start_step() {
