@@ -179,3 +179,21 @@ test "withdrawing waits for no save if there's no withdrawal to save" {
     onu.Shelf.set_health(:working)
   })
 }
+
+test "withdraw returns once that's saved, though a new order runs out of time as the save ends" {
+  simulate(only: [], () => onu.watch_with_storage(desk => {
+    onu.Shelf.set_delay(50ms)
+    desk.attach(ann(), slow_steps(["silver"]), note)
+    _ = tasks.all(
+      () => {
+        expect tasks.within(1s, () => desk.withdraw(ann())) is :whole(true)
+      },
+      () => {
+        wait(10ms)
+        tasks.limit_waits(45ms, () => desk.attach(ann(), slow_steps(["gold"]), note)) catch _ {}
+      },
+    )
+
+    onu.plug_in(ann())
+  }))
+}
