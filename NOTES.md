@@ -1,7 +1,7 @@
 # Notes
 
 ## Open questions
-1. Should a second `forget` wait while the first one's save is still to come? The ticket says that it returns false, and that `forget` waits "as `withdraw` does". Today it waits and then returns false, so that a caller who ran out of time can try again and know that it's saved.
+None.
 
 ## Rules that must always hold
 1. A serial is accepted only as four letters and then eight hexadecimal digits, and letter case never makes it another unit.
@@ -18,6 +18,7 @@
 12. An order that wasn't accepted never runs or reports, even if its caller was stopped midway and another order for that serial follows at once. No refusal changes a report.
 13. Once forgetting an order has been saved, no restart brings that order back.
 14. Forgetting never stops an open playbook, loses its report, or changes another serial's order.
+15. No call goes on waiting for a save that has been made.
 
 ## Other rules
 - A playbook that has stopped stays stopped, even if its unit registers again. The operator may attach it again, or resume it.
@@ -45,7 +46,7 @@
 - An order whose caller is canceled or out of time before it's saved is refused as `not_saved`. One whose caller is stopped then is dropped. Either frees its serial at once.
 - While saving fails, an order waits for the next try, and is refused if that fails.
 - A step is `pending` while its start is being saved. If it then may not start, that's saved too, so a later restart shows it as canceled, unless the order had begun it before it was resumed.
-- `withdraw` waits for the save whenever the serial's latest order is `withdrawn`, even if an earlier call did that. If that order is forgotten before its withdrawal is saved, it waits as `forget` does. Otherwise it doesn't.
+- `withdraw` waits for a save just while the latest order's withdrawal is unsaved, even if an earlier call withdrew it. That ends once the storage holds the order as `withdrawn` or holds none, or a new one has been accepted.
 - An order that's taken just after a restart ends as `deregistered` if its unit had steps started and left while no watch ran.
 - If the code that takes orders fails while saves fail, the watch keeps trying. Only a cancel limits that.
 - A watch that's canceled while it reads its storage returns without taking orders.

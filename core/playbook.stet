@@ -95,24 +95,24 @@ fn save_order(serial: Serial, names: [Text], start: Start, ticket: Ticket) {
 // A playbook that had ended already may still be in its last step, so this waits for that too.
 pub fn withdraw(serial: Serial) -> Bool {
   was_going = Units.withdraw(serial)
+  order = Units.ticket(serial)
   if Units.is_stopping(serial) {
     _ = Units.changed_key(serial).wait_until(() => not Units.is_stopping(serial))
   }
 
-  if Units.is_saving_withdrawal(serial) {
-    _ = Units.save_ended_key().wait_until(() => not Units.is_saving_withdrawal(serial))
-  }
-
+  _ = Units.save_ended_key()
+    .wait_until(() => not Units.is_saving_withdrawal(serial) or Units.ticket(serial) != order)
   was_going
 }
 
 // This also waits for an earlier call's save, so that a caller who ran out of time can try again.
 pub fn forget(serial: Serial) -> Bool {
   was_dropped = Units.forget(serial)
-  if Units.is_forgetting(serial) {
-    _ = Units.save_ended_key().wait_until(() => not Units.is_forgetting(serial))
-  }
 
+  // A later order may have been forgotten too, by the time that this task gets its turn.
+  order = Units.ticket(serial)
+  _ = Units.save_ended_key()
+    .wait_until(() => not Units.is_forgetting(serial) or Units.ticket(serial) != order)
   was_dropped
 }
 

@@ -25,6 +25,10 @@ pub fn Snapshot.new(take ran: Set<Text>, take latest: Progress?) -> Snapshot {
   Snapshot { ran, latest: playbook.with_reason_cut(max_reason_size) }
 }
 
+pub fn Snapshot.is_withdrawn_or_gone(self) -> Bool {
+  @latest is none or @latest?.outcome == :withdrawn
+}
+
 // `key` is a serial's text, and `contents` only means something to this package.
 pub data Record { key: Text, contents: List<u8> }
 

@@ -22,13 +22,7 @@ pub type Ticket { number: Int }
 
 // - `changed` wakes the tasks that wait for this unit alone.
 // - `ticket` is its latest playbook's.
-// - `forgot_withdrawal` says that the last order to be forgotten had a withdrawal still to save.
-type Entry {
-  unit: Unit,
-  changed: tasks.Notify,
-  ticket: Ticket? = none,
-  forgot_withdrawal: Bool = false,
-}
+type Entry { unit: Unit, changed: tasks.Notify, ticket: Ticket? = none }
 
 // One with a ticket is kept even if its order was forgotten, since a task may still wait on its
 // key.
@@ -110,10 +104,19 @@ pub type Tracker {
     }
   }
 
-  // A forgotten order counts as gone from the storage only after a save, or once another has taken
-  // its place there.
+  // A withdrawal or a forgetting is done with only after a save, or once another order has taken
+  // its place in the storage. Nothing but another such call then makes anyone wait again.
   claim every method except [attach, end_save, entry] {
     every serial in (old @ledger).forgetting { @ledger.forgetting.has(serial) }
+      and every serial in (old @ledger).withdrawing { @ledger.withdrawing.has(serial) }
+  }
+  claim every method except [forget, entry] {
+    every serial in @ledger.forgetting { (old @ledger).forgetting.has(serial) }
+  }
+  claim every method except [entry] {
+    every serial in @ledger.withdrawing {
+      (old @ledger).withdrawing.has(serial) or @latest(serial)?.outcome == :withdrawn
+    }
   }
 
   // A playbook's run can tell that it's the unit's until another is attached.
@@ -130,8 +133,6 @@ spec fn Tracker.unit(self, serial: Serial) -> Unit {
 }
 
 spec fn Tracker.latest(self, serial: Serial) -> Progress? { @unit(serial).latest }
-
-spec fn Tracker.ticket(self, serial: Serial) -> Ticket? { @entries.get(serial)?.ticket }
 
 spec fn others_are_unchanged(before: Tracker, after: Tracker, serial: Serial) -> Bool {
   every other: Serial {
@@ -188,6 +189,7 @@ pub shared port Units = Tracker {
   is_awaiting_save,
   retract,
   attach,
+  ticket,
   has_accepted,
   detach,
   can_start_step,
@@ -272,6 +274,7 @@ fn Tracker.hear(edit self, events: [Event]) {
     }
 
     invariant identical(@ledger.forgetting, (old @ledger).forgetting)
+    invariant identical(@ledger.withdrawing, (old @ledger).withdrawing)
     invariant every serial, before in old @entries {
       (before.unit.latest is none and before.ticket is none)
         or (@entries.get(serial) is some(now)
@@ -435,7 +438,14 @@ fn Tracker.attach(edit self, serial: Serial, take names: List<Text>, start: Star
   claim every other: Serial {
     other == serial
       or (@ticket(other) == (old self).ticket(other)
+        and @is_saving_withdrawal(other) == (old self).is_saving_withdrawal(other)
         and @is_forgetting(other) == (old self).is_forgetting(other))
+  }
+
+  // Whoever waits for the last order's save is told that it's no longer needed.
+  claim if succeeds
+      and ((old self).is_saving_withdrawal(serial) or (old self).is_forgetting(serial)) {
+    wake(@save_ended) called and not @is_saving_withdrawal(serial) and not @is_forgetting(serial)
   }
 
   @check(serial, names, start)
@@ -444,9 +454,11 @@ fn Tracker.attach(edit self, serial: Serial, take names: List<Text>, start: Star
   entry.unit.attach(names, start)
   entry.ticket = ticket
   @open_count += 1
-  if @is_forgetting(serial) { wake(@save_ended) }
+  if @is_saving_withdrawal(serial) or @is_forgetting(serial) { wake(@save_ended) }
   @ledger.accept_order(serial)
 }
+
+fn Tracker.ticket(self, serial: Serial) -> Ticket? { @entries.get(serial)?.ticket }
 
 fn Tracker.has_accepted(self, serial: Serial, ticket: Ticket) -> Bool {
   claim result == (@ticket(serial) == ticket)
@@ -515,10 +527,17 @@ fn Tracker.stop(edit self, serial: Serial, take why: Interruption) {
   claim @has_woken(serial)
   claim others_are_unchanged(old self, self, serial)
 
+  claim if @ledger.has_storage
+      and not (old self).unit(serial).has_ended()
+      and old why == :withdrawn {
+    @is_saving_withdrawal(serial)
+  }
+
   edit entry = @entry(serial)
+  is_withdrawal = why == :withdrawn and not entry.unit.has_ended()
   entry.unit.stop(why)
   wake(entry.changed)
-  @ledger.touch(serial)
+  if is_withdrawal { @ledger.withdraw_order(serial) } else { @ledger.touch(serial) }
 }
 
 // Returns false if the unit had no playbook that was still going.
@@ -541,12 +560,8 @@ fn Tracker.is_stopping(self, serial: Serial) -> Bool {
   @entries.get(serial) is some(entry) and entry.unit.is_attached and entry.unit.has_ended()
 }
 
-// If the order was forgotten first, its withdrawal is safe once the forgetting is saved.
-fn Tracker.is_saving_withdrawal(self, serial: Serial) -> Bool {
-  entry = @entries.get(serial) else return false
-  if @is_forgetting(serial) { return entry.forgot_withdrawal }
-  entry.unit.latest?.outcome == :withdrawn and not @is_saved(serial)
-}
+// Whether a restart could still find a withdrawn order unfinished.
+fn Tracker.is_saving_withdrawal(self, serial: Serial) -> Bool { @ledger.withdrawing.has(serial) }
 
 // Returns false if there was no order that could be dropped.
 fn Tracker.forget(edit self, serial: Serial) -> Bool {
@@ -567,10 +582,8 @@ fn Tracker.forget(edit self, serial: Serial) -> Bool {
   claim others_are_unchanged(old self, self, serial) and identical(@offers, old @offers)
 
   if not @is_open or @offers.has(serial) { return false }
-  had_withdrawal = @is_saving_withdrawal(serial)
   edit entry = @entries.get(serial) else return false
   if not entry.unit.forget() { return false }
-  entry.forgot_withdrawal = had_withdrawal
   @ledger.forget_order(serial)
   true
 }
@@ -748,6 +761,16 @@ fn Tracker.end_save(edit self, serials: [Serial], is_saved: Bool) {
     @is_forgetting(serial)
       or (is_saved and @ledger.backups.get(serial) is some(:holds(held)) and held.latest is none)
   }
+
+  // Nor is a withdrawal, until that's saved or the order is gone.
+  claim every serial in (old @ledger).withdrawing {
+    @is_saving_withdrawal(serial)
+      or (is_saved
+        and @ledger.backups.get(serial) is some(:holds(held))
+        and held.is_withdrawn_or_gone())
+  }
+
+  claim wake(@save_ended) called
 
   wake(@save_ended)
   for serial in serials {
