@@ -19,6 +19,7 @@ None.
 13. Once forgetting an order has been saved, no restart brings that order back.
 14. Forgetting never stops an open playbook, loses its report, or changes another serial's order.
 15. No call goes on waiting for a save that has been made.
+16. An order that `withdraw` has stopped starts no further step, even if it was still being saved.
 
 ## Other rules
 - A playbook that has stopped stays stopped, even if its unit registers again. The operator may attach it again, or resume it.
@@ -42,8 +43,10 @@ None.
 - `withdraw` leaves an order that has ended on the list. `forget` drops the latest order, whatever its outcome, unless it's still open, another for that serial is being saved, or the watch has ended.
 - Forgetting keeps what the watch knows of the unit: its state, and the steps that have started in this registration.
 - `forget` waits until the storage holds no order for that serial, or a new one has been accepted, even if an earlier call did the forgetting.
-- While an order is being saved, it holds its serial and a place under the limit, so another may be refused as `already_attached` or `too_many`. It has no report yet, and neither a deregistration nor `withdraw` stops it.
-- An order whose caller is canceled or out of time before it's saved is refused as `not_saved`. One whose caller is stopped then is dropped. Either frees its serial at once.
+- While an order is being saved, it holds its serial and a place under the limit, so another may be refused as `already_attached` or `too_many`. It has no report yet, and a deregistration doesn't stop it.
+- Of several calls that withdraw one order, only the first returns true, and all of them wait. One that's cut short while the order is being saved returns true unless that has no step to run, even if the order is then refused.
+- Any resume of an order is withdrawn if it comes before an earlier `withdraw` has returned, even a second try after a refusal. One that comes after it has returned or run out of time is left alone.
+- An order whose caller is canceled or out of time while it waits for the save is refused as `not_saved`. One whose caller is stopped then is dropped. Either frees its serial at once.
 - While saving fails, an order waits for the next try, and is refused if that fails.
 - A step is `pending` while its start is being saved. If it then may not start, that's saved too, so a later restart shows it as canceled, unless the order had begun it before it was resumed.
 - `withdraw` waits for a save just while the latest order's withdrawal is unsaved, even if an earlier call withdrew it. That ends once the storage holds the order as `withdrawn` or holds none, or a new one has been accepted.

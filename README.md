@@ -43,7 +43,7 @@ A service calls `watch` once, and takes orders in a loop inside it. Catch each o
 | `desk.resume(…, took_effect: true)` | Also counts the step that was interrupted or failed as done. Otherwise that step runs again if its unit has deregistered since, and the call fails as `already_ran` if not. |
 | `desk.list()` | Gives the latest report of each serial whose playbook is unfinished, or ended as anything but `completed` or `withdrawn`, in order of serial. |
 | `desk.report(serial)` | Says how far the serial's latest playbook has come. |
-| `desk.withdraw(serial)` | Stops its playbook, and waits for its running step to return, so that another can be attached. It returns false if there was none to stop, but still waits for the step of one that has just ended. With storage, it then waits until the withdrawal is saved. |
+| `desk.withdraw(serial)` | Stops its playbook, and waits for its running step to return, so that another can be attached. It returns false if there was none to stop, but still waits for the step of one that has just ended. With storage, it then waits until the withdrawal is saved. It also stops an order that's being saved, or that's resumed while it waits. |
 | `desk.forget(serial)` | Drops its latest order, whatever the outcome, so that it has no report, isn't listed and can't be resumed. It returns false, and changes nothing, if the serial has no order, its playbook is still open, another order for it is being saved, or the watch has ended. With storage, the order is dropped at once, and the call waits until that's saved. |
 
 A report has each step's status, `stopped_at()` for the first that isn't done, and one of these outcomes:
@@ -67,6 +67,12 @@ A report has each step's status, `stopped_at()` for the first that isn't done, a
 - No event is read while code holds the watch's core, so other units' steps may then start on old news. Put a step's long computing in `cores.compute`, and its blocking calls on another thread.
 - Without storage, attach your open orders again after a restart. The package doesn't know which steps have run, so leave those out, or make them safe to repeat.
 - Steps run as tasks on the watch's core, so a provider that they change has to be a `shared type`.
+
+## Withdrawing an order
+- An order that's being saved when you call `withdraw` is accepted once it's saved, runs no step, and reports `withdrawn`. `withdraw` waits until that's saved too, and returns true. If the order is refused, or has no step to run, it ends as it would have, and a `withdraw` that waited for it returns false.
+- If the order is resumed while `withdraw` waits for its step, as by its own `on_end`, the resumed playbook is withdrawn too, and `withdraw` returns true.
+- An `attach` that begins after `withdraw` was called is a new order, and is left alone.
+- A cancel of the caller cuts only the wait short. What it has stopped stays stopped.
 
 ## Forgetting an order
 Use `forget` for an order that has stopped and will never be resumed: the serial was mistyped, the customer canceled, or the job was finished by hand. Otherwise it stays on the list for good, and code that resumes the list after a restart brings it back. `withdraw` is for a playbook that's still going, and leaves one that has ended on the list. If you don't know which you have, call `withdraw` and then `forget`.
@@ -132,6 +138,7 @@ So 8,192 suits a limit of 300 MB. Count two things with the rest of your program
 - When events are lost, no unit stays operational, and every playbook that has begun is stopped. When the watch closes, every playbook is stopped, and no more are accepted.
 - When the states are complete, each unit that was registered and hasn't been mentioned since the latest loss deregisters, and no other changes.
 - A playbook is refused exactly for the reasons under `attach` and `resume` above, or because the watch has ended. The reason that's given is true, `too_many` and then `not_saved` come after every other, and a refusal changes no unit's record. Here `not_saved` means just that the watch doesn't take the order as saved.
+- Once `withdraw` has been called, an order that was being saved can only be refused, or accepted as a playbook that has already ended. So it starts no step.
 - The open playbooks and the orders that are being saved never outnumber `max_open`, and nothing else counts toward it.
 - The list has the latest report of just those serials that the table above says, in order of serial.
 - `forget` drops an order exactly when the table above says, so never one that's open. It changes nothing else of that unit, and no other serial's order, and if it returns false it changes nothing. No other call leaves a serial that had an order with none.
@@ -141,6 +148,7 @@ So 8,192 suits a limit of 300 MB. Count two things with the rest of your program
 - An order is accepted, and a step is started, only once the watch takes that as saved.
 - No reason that goes into a save is longer than 1,024 bytes.
 - The watch takes nothing as saved except on a load, or on a save that answered `saved`. A load is taken whole or not at all.
+- A withdrawal or a forgetting counts as unsaved until a save that worked has written it, or a later order is accepted. It no longer does once that save ends, whatever has happened to the unit since.
 - Each event, loss, stop, accepted order, forgetting or finished step that changes a saved unit marks it for the next save, and so does a save that fails.
 
 Three more rules are proved for one unit, using its real record, but with stand-ins for the rest of the watch and for storage that keeps the port's promises:
@@ -164,12 +172,12 @@ These proofs say what a call does if it returns, and which calls come before whi
 - That a step that stops its own run gets `withdrawn` while the others go on, and that a cancel of the watch gets `watch_ended`.
 - That each name goes with its own step's code, that a failure's text becomes the reason, that `Desk` passes its calls on, and that a watch gives the records its `max_open` and what it has loaded.
 - That a caller who's stopped inside `attach`, `withdraw` or `forget`, as at a request's limit, has made the call in full or not at all, and that an order that wasn't accepted never reports. `resume` shares `attach`'s code.
-- That changes are saved promptly and together, that a failed save is tried each second, that `withdraw`, `forget` and the watch wait for their saves, and that a cancel limits that to 5 s.
+- That changes are saved promptly and together, that a failed save is tried each second, that `withdraw`, `forget` and the watch wait for their saves and no longer, and that a cancel limits that to 5 s.
 - That a damaged record fails the watch, and that one which an earlier version saved still reads.
-- That `withdraw` waits for the running step, so that two playbooks never overlap.
+- That `withdraw` waits for the running step, so that two playbooks never overlap. That it stops an order that's resumed meanwhile, leaves a later `attach` alone, and says whether it stopped an order that was being saved or resumed. tests/canceling_orders.tests tries those at drawn times.
 - That each playbook reports once and gives its place back, including after a cancel or a step's panic. A report is lost if the process ends, if your provider or the code that you gave `watch` panics, or if memory runs out as it's delivered, which may also leave its serial and its place taken.
 - That the fake terminal keeps the port's promises.
-- Size: test/many_units.stet runs 32,768 playbooks at once, in about a second. test/short_of_memory.stet takes that many orders in 300 MB, with a limit of 8,192. test/many_saved_units.stet completes 8,192 orders of 30 s within 35 s, with saves of 10 ms, and then forgets them all.
+- Size: test/many_units.stet runs 32,768 playbooks at once, in about a second. test/short_of_memory.stet takes that many orders in 300 MB, with a limit of 8,192. test/many_saved_units.stet completes 8,192 orders of 30 s within 35 s, with saves of 10 ms, and then forgets them all. test/cancel_times.sh cancels watches of 65,536 orders, which takes about a second, in proportion to the orders, and checks that the last save is made.
 
 tests/model.tests compares every answer, report and step of a whole watch with a plain model, over generated actions and restarts. tests/races.tests simulates operators and the terminal acting at once, with late answers, failed saves and cancels. tests/kills.tests kills watches and fails their saves at any point, and test/killed_on_disk.py kills the real example.
 

@@ -102,7 +102,10 @@ pub fn Desk.resume(
 // Stops this serial's playbook, as when an order is canceled, and waits for its running step to
 // return, so that another playbook can be attached. Returns false if there was none to stop, but
 // still waits for the step of one that has just ended. With storage, it then waits until the
-// withdrawal is saved. A cancel of the caller cuts either wait short.
+// withdrawal is saved. A cancel of the caller cuts only the waits short.
+//
+// It also stops an order that's being saved, and one that's resumed while it waits. Those are
+// accepted, and run no step. An `attach` that begins after this call is left alone.
 pub fn Desk.withdraw(self, serial: Serial) -> Bool uses tasks { @withdraw_playbook(serial) }
 
 // Drops this serial's latest order, whatever its outcome, so that it has no report and can't be

@@ -65,6 +65,7 @@ pub fn attach(
   names = playbook.names()
   Units.check(serial, names, start)
   ticket = Units.new_ticket()
+  _hold = Hold { serial, ticket }
   if Units.has_storage() { save_order(serial, names, start, ticket) }
 
   // A limit may stop the caller at any line, and a serial that had no run would never be freed. So
@@ -80,29 +81,27 @@ pub fn attach(
 // Gives an offer's serial and place back, even if its caller is stopped while it waits.
 unique type Hold { serial: Serial, ticket: Ticket } cleanup Units.retract(serial, ticket)
 
-// Returns once the order's save has ended, or the caller is canceled. If it was saved, nothing may
-// wait between this and `Units.attach`, or the next save would take it out again.
+// Returns once the order's save has ended, or the caller is canceled.
 fn save_order(serial: Serial, names: [Text], start: Start, ticket: Ticket) {
-  hold = Hold { serial, ticket }
   Units.offer(serial, names, start, ticket)
   _ = Units.save_ended_key().wait_until(() => not Units.is_awaiting_save(serial, ticket))
-  _ = take hold
+  if not is_canceled() { return }
+  Units.retract(serial, ticket)
 
   // If the cancel is the watch's, the reason to give is `watch_ended`, so let it close first.
-  if is_canceled() { as_cleanup(let_watch_catch_up) }
+  as_cleanup(let_watch_catch_up)
 }
+
+// Ends a call of `withdraw` even if its caller is stopped, or it would stop every later resume.
+unique type Withdrawal { serial: Serial, call: Ticket } cleanup Units.end_withdrawal(serial, call)
 
 // A playbook that had ended already may still be in its last step, so this waits for that too.
 pub fn withdraw(serial: Serial) -> Bool {
-  was_going = Units.withdraw(serial)
-  order = Units.ticket(serial)
-  if Units.is_stopping(serial) {
-    _ = Units.changed_key(serial).wait_until(() => not Units.is_stopping(serial))
-  }
-
-  _ = Units.save_ended_key()
-    .wait_until(() => not Units.is_saving_withdrawal(serial) or Units.ticket(serial) != order)
-  was_going
+  (call, changed) = (Units.new_ticket(), tasks.Notify.new())
+  _withdrawal = Withdrawal { serial, call }
+  was_going = Units.withdraw(serial, call, changed)
+  _ = changed.wait_until(() => not Units.is_withdrawing(serial, call))
+  was_going or Units.has_stopped_offer(serial, call)
 }
 
 // This also waits for an earlier call's save, so that a caller who ran out of time can try again.

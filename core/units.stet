@@ -11,18 +11,21 @@ import ./unit {
   Presence, Refusal, Start, Unit, UnitState, has_begun, has_finished_step, has_regained_sight,
   has_started_step, is_stopped, presence_of,
 }
+import ./withdrawals { Withdrawals, covers }
 
 pub data Event { serial: Serial, state: UnitState }
 
 // The most playbooks that may be open at once.
 pub type Limit = Int where it >= 1
 
-// Tells one call of `attach` from every other.
-pub type Ticket { number: Int }
+// Tells one call of `attach`, `resume` or `withdraw` from every other. A later one has a higher
+// number.
+pub type Ticket { pub readonly number: Int }
 
 // - `changed` wakes the tasks that wait for this unit alone.
 // - `ticket` is its latest playbook's.
-type Entry { unit: Unit, changed: tasks.Notify, ticket: Ticket? = none }
+// - `origin` is the ticket of the `attach` that began that order, unless an earlier watch took it.
+type Entry { unit: Unit, changed: tasks.Notify, ticket: Ticket? = none, origin: Ticket? = none }
 
 // One with a ticket is kept even if its order was forgotten, since a task may still wait on its
 // key.
@@ -31,7 +34,8 @@ fn Entry.is_blank(self) -> Bool {
 }
 
 // An order that's being saved. It holds its serial and a place, but hasn't been accepted.
-type Offer { playbook: Progress, ticket: Ticket }
+// `withdrawer` is the first call to have withdrawn it, which may have stopped waiting since.
+type Offer { playbook: Progress, ticket: Ticket, origin: Ticket?, withdrawer: Ticket? }
 
 // `referred` has the serials whose runs were canceled, until the watch has withdrawn them or
 // closed. `save_ended` wakes the callers who wait for a save.
@@ -47,6 +51,7 @@ pub type Tracker {
   ledger: Ledger,
   offers: Map<Serial, Offer> = Map(),
   save_ended: tasks.Notify,
+  withdrawals: Withdrawals = Withdrawals.new(),
 }
   // The open playbooks never outnumber the limit.
   claim @open_count == @entries.count((_, entry) => entry.unit.is_attached)
@@ -55,6 +60,16 @@ pub type Tracker {
 
   // An order that's being saved never hides a playbook that's open.
   claim every serial, entry in @entries { not (entry.unit.is_attached and @offers.has(serial)) }
+
+  // If it has been withdrawn, it stays so.
+  claim every method except [entry] {
+    every serial, now in @offers {
+      if (old @offers).get(serial) is some(before) {
+        now.ticket == before.ticket
+          and (before.withdrawer is none or now.withdrawer == before.withdrawer)
+      }
+    }
+  }
 
   // Once the watch has ended, so has every playbook, for good.
   claim @is_open or every _, entry in @entries { entry.unit.has_ended() }
@@ -198,8 +213,9 @@ pub shared port Units = Tracker {
   finish_step,
   stop,
   withdraw,
-  is_stopping,
-  is_saving_withdrawal,
+  is_withdrawing,
+  has_stopped_offer,
+  end_withdrawal,
   forget,
   is_forgetting,
   is_in_step,
@@ -383,55 +399,92 @@ fn Tracker.has_storage(self) -> Bool { @ledger.has_storage }
 fn Tracker.offer(edit self, serial: Serial, take names: List<Text>, start: Start, ticket: Ticket)
     fails Refusal {
   claim identical(@entries, old @entries)
+  claim if succeeds {
+    @withdrawer(serial, start, ticket) == (old self).withdrawer(serial, start, ticket)
+  }
 
   @check(serial, names, start)
   playbook = @copy_of(serial).next_playbook(names, start)
-  @offers[serial] = Offer { playbook, ticket }
+  origin = @origin(serial, start, ticket)
+  withdrawer = @withdrawer(serial, start, ticket)
+  @offers[serial] = Offer { playbook, ticket, origin, withdrawer }
   @ledger.take_order(serial)
 }
 
+fn Tracker.has_offer(self, serial: Serial, ticket: Ticket) -> Bool {
+  @offers.get(serial)?.ticket == ticket
+}
+
+// A resumed playbook carries its order on, so it has the same origin.
+fn Tracker.origin(self, serial: Serial, start: Start, ticket: Ticket) -> Ticket? {
+  if start == :afresh { ticket } else { @entries.get(serial)?.origin }
+}
+
+// Returns the call of `withdraw` that stops this playbook, which hasn't been accepted yet.
+fn Tracker.withdrawer(self, serial: Serial, start: Start, ticket: Ticket) -> Ticket? {
+  if @offers.get(serial) is some(offer) and offer.ticket == ticket { return offer.withdrawer }
+  @withdrawals.covering(serial, @origin(serial, start, ticket))
+}
+
 fn Tracker.is_awaiting_save(self, serial: Serial, ticket: Ticket) -> Bool {
-  @offers.get(serial)?.ticket == ticket and not @is_saved(serial)
+  @has_offer(serial, ticket) and not @is_saved(serial)
 }
 
 // Unless the order is then attached, the next save takes it out of the storage again.
 fn Tracker.retract(edit self, serial: Serial, ticket: Ticket) {
   claim identical(@entries, old @entries)
 
-  if @offers.get(serial)?.ticket != ticket { return }
+  if not @has_offer(serial, ticket) { return }
   _ = @offers.swap_remove(serial)
+  @withdrawals.wake(serial)
   @ledger.touch(serial)
 }
 
 fn Tracker.is_order_saved(self, serial: Serial, names: [Text], start: Start) -> Bool {
   proved require @unit(serial).accepts(names, start)
 
-  not @ledger.has_storage or @ledger.holds(serial, @copy_of(serial).snapshot_with(names, start))
+  @ledger.holds(serial, @copy_of(serial).snapshot_with(names, start))
 }
 
+// With storage, this accepts the offer that has this ticket, or else takes it back.
 fn Tracker.attach(edit self, serial: Serial, take names: List<Text>, start: Start, ticket: Ticket)
     fails Refusal {
-  spec is_allowed = (old self).allows(serial, old names, start)
-  spec has_room = (old self).has_room()
+  spec before = (old self).unit(serial)
+  spec was_offered = (old self).has_offer(serial, ticket)
+  spec is_allowed = old @is_open
+    and (was_offered or not (old @offers).has(serial))
+    and before.accepts(old names, start)
+  spec has_room = was_offered or (old self).has_room()
 
   claim succeeds
-    == (is_allowed and has_room and (old self).is_order_saved(serial, old names, start))
+    == (is_allowed
+      and has_room
+      and (not @ledger.has_storage
+        or (was_offered and (old self).is_order_saved(serial, old names, start))))
   claim (fails :watch_ended) == not @is_open
   claim (fails :too_many) == (is_allowed and not has_room)
   claim (fails :not_saved) == (fails and is_allowed and has_room)
   claim if succeeds {
-    @unit(serial).is_attached
-      and @latest(serial) == (old self).unit(serial).next_playbook(old names, start)
-      and @ticket(serial) == ticket
+    @unit(serial).is_attached and @ticket(serial) == ticket and not @offers.has(serial)
   } else {
-    identical(self, old self)
+    identical(@entries, old @entries) and (was_offered or identical(self, old self))
+  }
+
+  // An order that `withdraw` has stopped has ended by the time it's accepted, and no other has.
+  claim if succeeds {
+    playbook = before.next_playbook(old names, start)
+    if (old self).withdrawer(serial, start, ticket) is none {
+      @latest(serial) == playbook
+    } else {
+      is_stopped(playbook, @latest(serial), :withdrawn)
+    }
   }
 
   // With storage, an order is accepted only if that holds it, along with the steps that have run.
   claim if succeeds and @ledger.has_storage {
     @ledger.backups.get(serial) is some(:holds(held))
       and held.ran == @unit(serial).ran
-      and is_stopped(@latest(serial), held.latest, :restarted)
+      and is_stopped(before.next_playbook(old names, start), held.latest, :restarted)
   }
 
   claim others_are_unchanged(old self, self, serial)
@@ -442,20 +495,31 @@ fn Tracker.attach(edit self, serial: Serial, take names: List<Text>, start: Star
         and @is_forgetting(other) == (old self).is_forgetting(other))
   }
 
-  // Whoever waits for the last order's save is told that it's no longer needed.
-  claim if succeeds
-      and ((old self).is_saving_withdrawal(serial) or (old self).is_forgetting(serial)) {
-    wake(@save_ended) called and not @is_saving_withdrawal(serial) and not @is_forgetting(serial)
+  // Whoever waits for the last order's forgetting is told that it's no longer needed.
+  claim if succeeds and (old self).is_forgetting(serial) {
+    wake(@save_ended) called and not @is_forgetting(serial)
   }
 
+  is_offered = @has_offer(serial, ticket)
+  withdrawer = @withdrawer(serial, start, ticket)
+  @retract(serial, ticket)
   @check(serial, names, start)
-  if not @is_order_saved(serial, names, start) { fail :not_saved }
+  if @ledger.has_storage and not (is_offered and @is_order_saved(serial, names, start)) {
+    fail :not_saved
+  }
+
+  origin = @origin(serial, start, ticket)
   edit entry = @entries.get_or_insert_by(serial, new_entry)
   entry.unit.attach(names, start)
   entry.ticket = ticket
+  entry.origin = origin
   @open_count += 1
-  if @is_saving_withdrawal(serial) or @is_forgetting(serial) { wake(@save_ended) }
+  if @is_forgetting(serial) { wake(@save_ended) }
   @ledger.accept_order(serial)
+  if withdrawer is some(call) and not @has_ended(serial) {
+    @stop(serial, :withdrawn)
+    @withdrawals.note_stop(serial, call)
+  }
 }
 
 fn Tracker.ticket(self, serial: Serial) -> Ticket? { @entries.get(serial)?.ticket }
@@ -479,6 +543,7 @@ fn Tracker.detach(edit self, serial: Serial) -> Report {
   was_attached = entry.unit.is_attached
   entry.unit.detach()
   wake(entry.changed)
+  @withdrawals.wake(serial)
   if was_attached and not entry.unit.is_attached { @open_count -= 1 }
   _ = @referred.swap_remove(serial)
   @report(serial) else panic("only an attached playbook is detached")
@@ -533,6 +598,10 @@ fn Tracker.stop(edit self, serial: Serial, take why: Interruption) {
     @is_saving_withdrawal(serial)
   }
 
+  claim every other: Serial {
+    other == serial or @is_saving_withdrawal(other) == (old self).is_saving_withdrawal(other)
+  }
+
   edit entry = @entry(serial)
   is_withdrawal = why == :withdrawn and not entry.unit.has_ended()
   entry.unit.stop(why)
@@ -540,24 +609,52 @@ fn Tracker.stop(edit self, serial: Serial, take why: Interruption) {
   if is_withdrawal { @ledger.withdraw_order(serial) } else { @ledger.touch(serial) }
 }
 
-// Returns false if the unit had no playbook that was still going.
-fn Tracker.withdraw(edit self, serial: Serial) -> Bool {
+// Begins the call that has this ticket, which `changed` then wakes. Returns false if the unit had
+// no playbook that was still going.
+fn Tracker.withdraw(edit self, serial: Serial, call: Ticket, changed: tasks.Notify) -> Bool {
   claim result == not (old self).unit(serial).has_ended()
   claim is_stopped((old self).latest(serial), @latest(serial), :withdrawn)
   claim if result { @has_woken(serial) }
   claim others_are_unchanged(old self, self, serial)
 
+  // It also stops an order that's being saved, and any that's resumed before it returns.
+  claim if (old @offers).get(serial) is some(before) {
+    @offers.get(serial) is some(now) and now.ticket == before.ticket and now.withdrawer is not none
+  }
+
+  claim @withdrawals.is_waiting(serial, call)
+
+  @withdrawals.begin(serial, call, changed)
+  if edit @offers.get(serial) is some(offer) { offer.withdrawer = offer.withdrawer else call }
   entry = @entries.get(serial) else return false
   if entry.unit.has_ended() { return false }
   @stop(serial, :withdrawn)
   true
 }
 
-// Whether the playbook has ended, but its last step may not have returned.
-fn Tracker.is_stopping(self, serial: Serial) -> Bool {
-  claim result == (@unit(serial).is_attached and @unit(serial).has_ended())
+// Whether an order that began before this call is still being saved or open, or its withdrawal is
+// still to be saved. A later order can't hold the call up.
+fn Tracker.is_withdrawing(self, serial: Serial, call: Ticket) -> Bool {
+  // Once it's false, the serial is free unless a later order has it.
+  claim result or not @unit(serial).is_attached or not covers(call, @entries.get(serial)?.origin)
 
-  @entries.get(serial) is some(entry) and entry.unit.is_attached and entry.unit.has_ended()
+  if @offers.get(serial) is some(offer) and covers(call, offer.origin) { return true }
+  entry = @entries.get(serial) else return false
+  covers(call, entry.origin) and (entry.unit.is_attached or @is_saving_withdrawal(serial))
+}
+
+// Whether this call has stopped a playbook as it was accepted, or will if it is.
+fn Tracker.has_stopped_offer(self, serial: Serial, call: Ticket) -> Bool {
+  @withdrawals.has_stopped(serial, call)
+    or (@offers.get(serial) is some(offer)
+      and offer.withdrawer == call
+      and offer.playbook.outcome is none)
+}
+
+fn Tracker.end_withdrawal(edit self, serial: Serial, call: Ticket) {
+  claim identical(@entries, old @entries)
+
+  @withdrawals.end(serial, call)
 }
 
 // Whether a restart could still find a withdrawn order unfinished.
@@ -686,6 +783,7 @@ fn Tracker.close(edit self) {
   @is_open = false
   wake(@closed)
   @offers = Map()
+  @withdrawals.wake_all()
   wake(@save_ended)
   for _, edit entry in @entries {
     entry.unit.stop(:watch_ended)
@@ -779,6 +877,7 @@ fn Tracker.end_save(edit self, serials: [Serial], is_saved: Bool) {
     }
 
     @ledger.end_save(serial, is_saved)
+    @withdrawals.wake(serial)
     if is_saved and @entries.get(serial) is some(entry) { wake(entry.changed) }
   }
 }
