@@ -166,7 +166,7 @@ pub fn watch_with_storage<E: Copy>(
 fn watch_units<E: Copy>(take_orders: scope concurrent fn(Desk) fails E) fails E {
   _ = tasks.all(listen_until_closed, () => {
     // In the shelter, a cancel reaches `take_orders` by closing the watch, and a deadline by this.
-    time_left = tasks.deadline_left()
+    time_left = if tasks.is_canceled() { 0s } else { tasks.deadline_left() }
     with Crew = Roster.new() {
       crew.shelter(
         () => runs.scope(

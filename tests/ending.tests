@@ -210,3 +210,13 @@ test "the code that takes orders has the watch's deadline" {
     expect tasks.cancel_reason() == :timed_out
   }))
 }
+
+test "it's canceled from the start if the watch is" {
+  tasks.cancel_when(
+    () => {
+      wait(forever)
+      onu.watch(_ => { expect tasks.is_canceled() })
+    },
+    () => wait(1s),
+  )
+}
