@@ -67,9 +67,9 @@ fn take_orders(desk: Desk) {
   })
 
   _ = tasks.sleep(500ms)
-  Trial.plan_cancel(Clock.monotonic() + 80ms)
   tasks.each_index(2, number => {
     _ = tasks.sleep(30ms * number)
+    if number == 1 { Trial.plan_cancel(Clock.monotonic() + 50ms) }
     _ = desk.withdraw(serial_of(number))
   })
 }
