@@ -44,7 +44,7 @@ None.
 - Forgetting keeps what the watch knows of the unit: its state, and the steps that have started in this registration.
 - `forget` waits until the storage holds no order for that serial, or a new one has been accepted, even if an earlier call did the forgetting.
 - While an order is being saved, it holds its serial and a place under the limit, so another may be refused as `already_attached` or `too_many`. It has no report yet, and a deregistration doesn't stop it.
-- Of several calls that withdraw one order, only the first returns true, and all of them wait. One that's cut short while the order is being saved returns true unless that has no step to run, even if the order is then refused.
+- Of several calls that withdraw one order, only one returns true, and all of them wait. One that's cut short while the order is being saved returns true unless that has no step to run, even if the order is then refused.
 - Any resume of an order is withdrawn if it comes before an earlier `withdraw` has returned, even a second try after a refusal. One that comes after it has returned or run out of time is left alone.
 - An order whose caller is canceled or out of time while it waits for the save is refused as `not_saved`. One whose caller is stopped then is dropped. Either frees its serial at once.
 - While saving fails, an order waits for the next try, and is refused if that fails.

@@ -8,9 +8,9 @@ import ./serial { Serial }
 import ./units { Ticket }
 
 // `has_stopped` says that a playbook was withdrawn for this call as it was accepted.
-type Call { ticket: Ticket, changed: tasks.Notify, has_stopped: Bool = false }
+type Call { changed: tasks.Notify, has_stopped: Bool = false }
 
-pub type Withdrawals { calls: Map<Serial, List<Call>> = Map() }
+pub type Withdrawals { calls: Map<Serial, Map<Ticket, Call>> = Map() }
 
 pub fn Withdrawals.new() -> Withdrawals { Withdrawals {} }
 
@@ -22,20 +22,20 @@ pub fn covers(call: Ticket, origin: Ticket?) -> Bool {
 pub fn Withdrawals.begin(edit self, serial: Serial, ticket: Ticket, changed: tasks.Notify) {
   claim @is_waiting(serial, ticket)
 
-  @calls.get_or_insert(serial, []).push(Call { ticket, changed })
+  @calls.get_or_insert(serial, Map()).put(ticket, Call { changed })
 }
 
 pub fn Withdrawals.end(edit self, serial: Serial, ticket: Ticket) {
   edit calls = @calls.get(serial) else return
-  calls.retain(call => call.ticket != ticket)
+  _ = calls.swap_remove(ticket)
   if calls.is_empty() { _ = @calls.swap_remove(serial) }
 }
 
 pub spec fn Withdrawals.is_waiting(self, serial: Serial, ticket: Ticket) -> Bool {
-  @calls.get(serial) is some(calls) and any call in calls { call.ticket == ticket }
+  @calls.get(serial) is some(calls) and calls.has(ticket)
 }
 
-// Returns the first call that's to stop this order.
+// Returns a call that's to stop this order.
 pub fn Withdrawals.covering(self, serial: Serial, origin: Ticket?) -> Ticket? {
   claim if result is some(call) {
     @is_waiting(serial, call) and covers(call, origin)
@@ -43,22 +43,25 @@ pub fn Withdrawals.covering(self, serial: Serial, origin: Ticket?) -> Ticket? {
     every call: Ticket { not (@is_waiting(serial, call) and covers(call, origin)) }
   }
 
-  (try @calls.get(serial)).first_where(call => covers(call.ticket, origin))?.ticket
+  for ticket, _ in try @calls.get(serial) {
+    if covers(ticket, origin) { return ticket }
+  }
+
+  none
 }
 
 pub fn Withdrawals.note_stop(edit self, serial: Serial, ticket: Ticket) {
   edit calls = @calls.get(serial) else return
-  if edit calls.first_where(each => each.ticket == ticket) is some(call) { call.has_stopped = true }
+  if edit calls.get(ticket) is some(call) { call.has_stopped = true }
 }
 
 pub fn Withdrawals.has_stopped(self, serial: Serial, ticket: Ticket) -> Bool {
-  @calls.get(serial) is some(calls)
-    and calls.any(call => call.ticket == ticket and call.has_stopped)
+  @calls.get(serial) is some(calls) and calls.get(ticket)?.has_stopped == true
 }
 
 pub fn Withdrawals.wake(self, serial: Serial) {
   calls = @calls.get(serial) else return
-  for call in calls { call.changed.wake_all() }
+  for _, call in calls { call.changed.wake_all() }
 }
 
 pub fn Withdrawals.wake_all(self) {
