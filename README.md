@@ -148,7 +148,7 @@ So 8,192 suits a limit of 300 MB. Count two things with the rest of your program
 - An order is accepted, and a step is started, only once the watch takes that as saved.
 - No reason that goes into a save is longer than 1,024 bytes.
 - The watch takes nothing as saved except on a load, or on a save that answered `saved`. A load is taken whole or not at all.
-- A withdrawal or a forgetting counts as unsaved until a save that worked has written it, or a later order is accepted. It no longer does once that save ends, whatever has happened to the unit since.
+- What `withdraw` or `forget` has done counts as unsaved until a save that worked has written it, or a later order is accepted. Once the ledger is told of that save it's done with, whatever has happened to the unit since. That the call then returns is only tested.
 - Each event, loss, stop, accepted order, forgetting or finished step that changes a saved unit marks it for the next save, and so does a save that fails.
 
 Three more rules are proved for one unit, using its real record, but with stand-ins for the rest of the watch and for storage that keeps the port's promises:

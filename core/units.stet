@@ -480,6 +480,10 @@ fn Tracker.attach(edit self, serial: Serial, take names: List<Text>, start: Star
     }
   }
 
+  claim if succeeds and @ledger.has_storage and @latest(serial)?.outcome == :withdrawn {
+    @is_saving_withdrawal(serial)
+  }
+
   // With storage, an order is accepted only if that holds it, along with the steps that have run.
   claim if succeeds and @ledger.has_storage {
     @ledger.backups.get(serial) is some(:holds(held))
@@ -615,6 +619,7 @@ fn Tracker.withdraw(edit self, serial: Serial, call: Ticket, changed: tasks.Noti
   claim result == not (old self).unit(serial).has_ended()
   claim is_stopped((old self).latest(serial), @latest(serial), :withdrawn)
   claim if result { @has_woken(serial) }
+  claim if result and @ledger.has_storage { @is_saving_withdrawal(serial) }
   claim others_are_unchanged(old self, self, serial)
 
   // It also stops an order that's being saved, and any that's resumed before it returns.

@@ -16,7 +16,7 @@ test "nor does one that left while the terminal was lost" {
   expect tracker.entries.is_empty()
 }
 
-test "a unit whose order was forgotten keeps the key that a withdrawal may still wait on" {
+test "a unit whose order was forgotten keeps the key that a task may still wait on" {
   serial = Serial.parse("HWTC00000001")
   var tracker = Tracker.new()
   tracker.attach(serial, [], :afresh, tracker.new_ticket())
