@@ -5,7 +5,7 @@ import onu { Event, Playbook, Report, Serial }
 import tasks
 
 const memory_limit = 300_000_000
-const unit_count = 32_768
+const unit_count = 131_072
 const max_open = 8192
 
 shared port Counts = Tally { add, count }

@@ -125,3 +125,27 @@ test "a storage error says what's wrong" {
   expect "{onu.StorageError.unreadable}" == "the saved orders can't be read"
   expect "{onu.StorageError.damaged("HWTC0000000A")}" == "the saved record HWTC0000000A is damaged"
 }
+
+test "a step stays refused if its unit left and came back while no watch ran" {
+  watch_until_killed(desk => {
+    desk.attach(ann(), whole_order(), note)
+    onu.plug_in(ann())
+    wait(15s)
+  })
+
+  for state in [onu.UnitState.deregistered, :operational] {
+    onu.Line.queue([Event { serial: ann(), state }])
+  }
+
+  onu.Line.hang_up()
+  onu.watch_with_storage(desk => {
+    onu.send([])
+    expect desk.resume(ann(), whole_order(), note) fails :already_ran("profile")
+    onu.unplug(ann())
+    desk.resume(ann(), whole_order(), note)
+    onu.plug_in(ann())
+  })
+
+  expect started() == ["vlan", "profile", "profile", "billing"]
+  expect Journal.lines().last() == "HWTC0000000A completed: vlan done, profile done, billing done"
+}

@@ -179,3 +179,20 @@ test "but not if the withdrawal was saved already" {
     onu.Shelf.set_health(:working)
   })
 }
+
+test "a second forget drops a newer order, if one has stopped in between" {
+  onu.watch_with_storage(desk => {
+    leave_a_withdrawn_order(desk)
+    onu.Shelf.set_delay(2s)
+    expect tasks.limit_waits(1s, () => desk.forget(ann()))
+    desk.attach(ann(), whole_order(), note)
+    for state in [onu.UnitState.registered, :deregistered] {
+      onu.send([onu.Event { serial: ann(), state }])
+    }
+
+    wait(1s)
+    expect desk.list().map(report => report.outcome) == [:deregistered]
+    expect desk.forget(ann())
+    expect desk.report(ann()) is none
+  })
+}

@@ -189,3 +189,40 @@ test "a unit that leaves before an order is accepted doesn't cancel it" {
     onu.plug_in(ann())
   })
 }
+
+test "an order isn't refused for the failure of a save that its serial had under way" {
+  onu.watch_with_storage(desk => {
+    desk.attach(ann(), whole_order(), note)
+    onu.plug_in(ann())
+    wait(1m)
+    onu.Shelf.set_delay(2s)
+    onu.Shelf.set_health(:failing)
+    onu.unplug(ann())
+    _ = tasks.all(
+      () => {
+        wait(1s)
+        expect desk.attach(ann(), whole_order(), note) succeeds
+      },
+      () => {
+        wait(2.5s)
+        onu.Shelf.set_health(:working)
+      },
+    )
+
+    onu.plug_in(ann())
+  })
+
+  expect started() == ["vlan", "profile", "billing", "vlan", "profile", "billing"]
+  expect Journal.lines().last() == "HWTC0000000A completed: vlan done, profile done, billing done"
+}
+
+test "an order whose caller runs out of time is taken out of the storage, even in a quiet watch" {
+  onu.Shelf.set_delay(2s)
+  watch_until_killed(desk => {
+    wait(10s)
+    expect tasks.limit_waits(1s, () => desk.attach(ann(), whole_order(), note)) fails :not_saved
+    wait(1m)
+  })
+
+  onu.watch_with_storage(desk => { expect desk.report(ann()) is none })
+}

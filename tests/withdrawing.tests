@@ -1,6 +1,6 @@
 import onu { Playbook }
 import tasks
-import ./helpers { Journal, Lines, ann, note, saved_report, slow_steps, wait }
+import ./helpers { Journal, Lines, ann, note, saved_report, slow_steps, wait, whole_order }
 
 with onu, Journal = Lines.new()
 
@@ -196,4 +196,17 @@ test "withdraw returns once that's saved, though a new order runs out of time as
 
     onu.plug_in(ann())
   }))
+}
+
+test "a withdrawn order comes back as restarted if a canceled watch couldn't save it" {
+  tasks.limit_waits(10s, () => onu.watch_with_storage(desk => {
+    desk.attach(ann(), whole_order(), note)
+    onu.Shelf.set_health(:failing)
+    expect desk.withdraw(ann())
+  }))
+
+  expect Journal.lines()
+    == ["HWTC0000000A withdrawn: vlan canceled, profile canceled, billing canceled"]
+  onu.Shelf.set_health(:working)
+  onu.watch_with_storage(desk => { expect desk.report(ann())?.outcome == :restarted })
 }

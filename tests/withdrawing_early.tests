@@ -1,9 +1,13 @@
 // Withdrawing an order that hasn't been accepted yet, or that's about to be resumed.
 
 import onu { Desk, Playbook, Report }
+import runs
 import sim
 import tasks
-import ./helpers { Journal, Lines, ann, note, saved_report, slow_steps, started, wait, whole_order }
+import ./helpers {
+  Journal, Lines, ann, listed, note, saved_report, slow_steps, started, wait, watch_until_killed,
+  whole_order,
+}
 
 with onu, Journal = Lines.new()
 
@@ -187,4 +191,53 @@ test "so is one that's resumed after withdraw has run out of time, or its caller
   })
 
   expect started() == ["vlan", "profile", "billing"]
+}
+
+test "a restarted order that's withdrawn while its resume is being saved stays withdrawn" {
+  ended = "HWTC0000000A withdrawn: vlan done, profile done, billing canceled"
+  watch_until_killed(desk => {
+    desk.attach(ann(), whole_order(), note)
+    onu.plug_in(ann())
+    wait(15s)
+  })
+
+  watch_until_killed(
+    desk => during_save(
+      () => desk.resume(ann(), whole_order(), note, took_effect: true),
+      () => { expect desk.withdraw(ann()) },
+    )
+  )
+
+  onu.watch_with_storage(desk => {
+    expect "{try desk.report(ann())}" == ended
+    expect listed(desk).is_empty()
+  })
+
+  expect Journal.lines() == ["start vlan", "end vlan", "start profile", ended]
+}
+
+data OrdersDown {}
+
+test "withdraw returns false at once if the watch ends while the order is being saved" {
+  onu.Shelf.set_delay(4s)
+  began = Clock.monotonic()
+  expect onu.watch_with_storage(desk => {
+    _ = runs.start(() => {
+      expect desk.attach(ann(), whole_order(), note) fails :watch_ended
+      Journal.add("refused")
+    })
+
+    _ = runs.start(() => {
+      wait(1s)
+      expect not desk.withdraw(ann())
+      expect 2s <= Clock.monotonic() - began < 2.1s
+      Journal.add("not withdrawn")
+    })
+
+    wait(2s)
+    fail OrdersDown {}
+  }) fails OrdersDown {}
+
+  onu.watch_with_storage(desk => { expect desk.report(ann()) is none })
+  expect Journal.lines().sorted() == ["not withdrawn", "refused"]
 }
