@@ -132,7 +132,7 @@ So 8,192 suits a limit of 300 MB. Count two things with the rest of your program
 - A playbook's outcome is the first thing that ended it.
 - A report has each step's status, and `stopped_at()` is the first that isn't done. It's none exactly when the playbook has completed.
 
-**All the units' records together** (core/units.stet):
+**All the units' records together** (core/tracker.stet):
 - An event, or a call that names a serial, changes that unit's record and no other.
 - A batch is taken whole and in order. A unit's last event gives its state, and a deregistration that counts, anywhere in the batch, stops its playbook.
 - When events are lost, no unit stays operational, and every playbook that has begun is stopped. When the watch closes, every playbook is stopped, and no more are accepted.
@@ -144,7 +144,7 @@ So 8,192 suits a limit of 300 MB. Count two things with the rest of your program
 - `forget` drops an order exactly when the table above says, so never one that's open. It changes nothing else of that unit, and no other serial's order, and if it returns false it changes nothing. No other call leaves a serial that had an order with none.
 - A unit that has been given a playbook in this watch keeps its record. The tasks that wait on its order are signaled at each of its events, at each loss, when it's found missing, and when its playbook is stopped or makes way for another.
 
-**Saving** (core/units.stet, core/ledger.stet, proved.stet, onu.stet):
+**Saving** (core/tracker.stet, core/ledger.stet, proved.stet, onu.stet):
 - An order is accepted, and a step is started, only once the watch takes that as saved.
 - No reason that goes into a save is longer than 1,024 bytes.
 - The watch takes nothing as saved except on a load, or on a save that answered `saved`. A load is taken whole or not at all.

@@ -9,14 +9,14 @@ import ./core/playbook as playbooks
 import ./core/progress
 import ./core/serial as serials
 import ./core/snapshot { Snapshot }
+import ./core/tracker { Tracker, Units }
 import ./core/unit
-import ./core/units { Tracker, Units }
 
 pub type Serial = serials.Serial
 pub type InvalidSerial = serials.InvalidSerial
 pub type UnitState = unit.UnitState
-pub type Event = units.Event
-pub type Limit = units.Limit
+pub type Event = tracker.Event
+pub type Limit = tracker.Limit
 pub type Playbook = playbooks.Playbook
 pub type Refusal = unit.Refusal
 pub type Report = progress.Report
@@ -172,7 +172,7 @@ fn watch_units<E: Copy>(take_orders: scope concurrent fn(Desk) fails E) fails E 
         () => runs.scope(
           () => tasks.cancel_when(
             () => tasks.limit_waits(time_left, () => take_orders(new_desk())),
-            units.wait_until_closed,
+            tracker.wait_until_closed,
           ) catch problem {
             Units.close()
             fail problem
@@ -196,7 +196,7 @@ fn new_desk() -> Desk {
 }
 
 fn listen_until_closed() {
-  _ = tasks.race(listen, units.wait_until_closed, () => {
+  _ = tasks.race(listen, tracker.wait_until_closed, () => {
     playbooks.withdraw_stopped_runs()
 
     // Nobody would hear of a deregistration now, so no step may go on. This doesn't wait for

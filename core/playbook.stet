@@ -5,8 +5,9 @@ import tasks
 import ./crew
 import ./progress { Report }
 import ./serial { Serial }
+import ./ticket { Ticket }
+import ./tracker { Units, wait_until_closed }
 import ./unit { Start }
-import ./units { Ticket, Units, wait_until_closed }
 
 // Long enough that the runtime looks at its sockets, and the terminal's provider gets all the turns
 // that it needs. A sleep of 0s does neither: it only lets the tasks that are ready have one turn.

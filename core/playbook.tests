@@ -2,7 +2,7 @@
 // tasks. These tests call the run's parts directly, with nothing else there to stop the playbook.
 
 import ./crew { Crew, Roster }
-import ./units { Event, Tracker }
+import ./tracker { Event, Tracker }
 import /tests/helpers { Journal, Lines, ann, note, slow_steps, wait }
 
 with Units = Tracker.new(), Crew = Roster.new(), Journal = Lines.new()

@@ -5,7 +5,7 @@ must only panic explicitly
 
 import tasks
 import ./serial { Serial }
-import ./units { Ticket }
+import ./ticket { Ticket }
 
 // `has_stopped` says that a playbook was withdrawn for this call as it was accepted.
 type Call { changed: tasks.Notify, has_stopped: Bool = false }

@@ -7,6 +7,7 @@ import ./ledger { Backup, Ledger }
 import ./progress { Interruption, Progress, Report }
 import ./serial { Serial }
 import ./snapshot { Snapshot }
+import ./ticket { Ticket, TicketRoll }
 import ./unit {
   Presence, Refusal, Start, Unit, UnitState, has_begun, has_finished_step, has_regained_sight,
   has_started_step, is_stopped, presence_of,
@@ -17,10 +18,6 @@ pub data Event { serial: Serial, state: UnitState }
 
 // The most playbooks that may be open at once.
 pub type Limit = Int where it >= 1
-
-// Tells one call of `attach`, `resume` or `withdraw` from every other. A later one has a higher
-// number.
-pub type Ticket { pub readonly number: Int }
 
 // - `changed` wakes the tasks that wait for this unit alone.
 // - `ticket` is its latest playbook's.
@@ -41,7 +38,7 @@ type Offer { playbook: Progress, ticket: Ticket, origin: Ticket?, withdrawer: Ti
 // closed. `save_ended` wakes the callers who wait for a save.
 pub type Tracker {
   entries: Map<Serial, Entry> = Map(),
-  ticket_count: Int = 0,
+  tickets: TicketRoll = TicketRoll.new(),
   open_count: Size = 0,
   max_open: Limit?,
   is_open: Bool = true,
@@ -386,12 +383,7 @@ fn Tracker.check(self, serial: Serial, names: [Text], start: Start) fails Refusa
   if @open_count + @offers.size == @max_open { fail :too_many }
 }
 
-fn Tracker.new_ticket(edit self) -> Ticket {
-  claim result.number == @ticket_count and @ticket_count > old @ticket_count
-
-  @ticket_count += 1
-  Ticket { number: @ticket_count }
-}
+fn Tracker.new_ticket(edit self) -> Ticket { @tickets.issue() }
 
 fn Tracker.has_storage(self) -> Bool { @ledger.has_storage }
 
