@@ -2,6 +2,8 @@
 
 must only panic explicitly
 
+part tracker/events, tracker/steps, tracker/saving
+
 import tasks
 import ./ledger { Backup, Ledger }
 import ./progress { Interruption, Progress, Report }
@@ -161,35 +163,6 @@ spec fn Tracker.has_woken(self, serial: Serial) -> Bool {
   }
 }
 
-// What a batch makes of one unit. Only that unit's own events count. The last of them gives its
-// state, and if it has left anywhere among them, that stops its playbook and ends its registration.
-spec fn has_heard(before: Unit, after: Unit, serial: Serial, events: [Event]) -> Bool {
-  after.presence == presence_after(before.presence, serial, events)
-    and after.is_attached == before.is_attached
-    and if has_left(before.presence, serial, events) {
-      is_stopped(before.latest, after.latest, :deregistered)
-        and every name: Text { not after.ran.has(name) }
-    } else {
-      after.latest == before.latest and identical(after.ran, before.ran)
-    }
-}
-
-// Whether the unit deregistered at a time when it was known to be registered.
-spec fn has_left(at_first: Presence, serial: Serial, events: [Event]) -> Bool {
-  last = events.last() else return false
-  earlier = events[..events.size - 1]
-  has_left(at_first, serial, earlier)
-    or (last.serial == serial
-      and last.state == :deregistered
-      and presence_after(at_first, serial, earlier) != :absent)
-}
-
-spec fn presence_after(at_first: Presence, serial: Serial, events: [Event]) -> Presence {
-  last = events.last() else return at_first
-  if last.serial == serial { return presence_of(last.state) }
-  presence_after(at_first, serial, events[..events.size - 1])
-}
-
 pub shared port Units = Tracker {
   hear,
   lose_sight,
@@ -247,104 +220,6 @@ pub fn Tracker.new(max_open: Limit? = none) -> Tracker {
   }
 }
 
-// Returns the state of a watch whose storage holds these units.
-pub fn Tracker.restore(max_open: Limit?, saved: Map<Serial, Snapshot>) -> Tracker {
-  claim result.is_open and result.max_open == max_open and result.ledger.has_storage
-  claim result.open_count == 0
-  claim every serial, snapshot in saved { identical(result.unit(serial), Unit.restore(snapshot)) }
-  claim every serial, backup in result.ledger.backups {
-    backup is :holds(held) and saved.get(serial) == held
-  }
-
-  var entries = Map<Serial, Entry>(), ledger = Ledger.new(has_storage: true)
-  for serial, snapshot in saved {
-    entries[serial] = Entry { unit: Unit.restore(snapshot), changed: tasks.Notify.new() }
-    ledger.restore(serial, snapshot)
-  }
-
-  Tracker { ..Tracker.new(max_open), entries, ledger }
-}
-
-// Takes in a whole batch at once, so that no step starts on an event that a later one has undone.
-fn Tracker.hear(edit self, events: [Event]) {
-  claim every serial: Serial {
-    has_heard((old self).unit(serial), @unit(serial), serial, events)
-  }
-
-  // Another unit's events change nothing.
-  claim every serial: Serial {
-    if every event in events { event.serial != serial } {
-      identical(@unit(serial), (old self).unit(serial))
-    }
-  }
-
-  claim every event in events { @has_woken(event.serial) }
-
-  for at, event in events {
-    // Each unit has heard just the part of the batch that's done.
-    invariant every serial: Serial {
-      has_heard((old self).unit(serial), @unit(serial), serial, events[..at])
-    }
-
-    invariant identical(@ledger.forgetting, (old @ledger).forgetting)
-    invariant identical(@ledger.withdrawing, (old @ledger).withdrawing)
-    invariant every serial, before in old @entries {
-      (before.unit.latest is none and before.ticket is none)
-        or (@entries.get(serial) is some(now)
-          and now.changed == before.changed
-          and now.ticket == before.ticket
-          and (now.unit.latest is none) == (before.unit.latest is none))
-    }
-
-    edit entry = @entries.get_or_insert_by(event.serial, new_entry)
-    entry.unit.hear(event.state)
-    wake(entry.changed)
-    if entry.is_blank() { _ = @entries.swap_remove(event.serial) }
-    @ledger.touch(event.serial)
-  }
-}
-
-fn Tracker.lose_sight(edit self) {
-  claim every serial: Serial {
-    was_absent = (old self).unit(serial).presence == :absent
-    @unit(serial).presence == if was_absent { :absent } else { :unconfirmed }
-  }
-
-  claim every serial: Serial {
-    before = (old self).latest(serial)
-    if has_begun(before) {
-      is_stopped(before, @latest(serial), :terminal_lost)
-    } else {
-      @latest(serial) == before
-    }
-  }
-
-  claim every serial: Serial { @has_woken(serial) }
-
-  for _, edit entry in @entries {
-    entry.unit.lose_sight()
-    wake(entry.changed)
-  }
-
-  @ledger.touch_all()
-}
-
-// Deregisters each unit that the terminal has left out of its states since the latest loss.
-fn Tracker.regain_sight(edit self) {
-  claim every serial: Serial { has_regained_sight((old self).unit(serial), @unit(serial)) }
-  claim every _, before in old @entries {
-    if before.unit.presence == :unconfirmed { wake(before.changed) called }
-  }
-
-  for _, edit entry in @entries {
-    if entry.unit.presence == :unconfirmed { wake(entry.changed) }
-    entry.unit.regain_sight()
-  }
-
-  @entries.retain((_, entry) => not entry.is_blank())
-  @ledger.touch_all()
-}
-
 spec fn Tracker.has_room(self) -> Bool {
   if @max_open is some(limit) { @open_count + @offers.size < limit } else { true }
 }
@@ -384,8 +259,6 @@ fn Tracker.check(self, serial: Serial, names: [Text], start: Start) fails Refusa
 }
 
 fn Tracker.new_ticket(edit self) -> Ticket { @tickets.issue() }
-
-fn Tracker.has_storage(self) -> Bool { @ledger.has_storage }
 
 // Has this order saved, and keeps its serial and a place for it until it's retracted.
 fn Tracker.offer(edit self, serial: Serial, take names: List<Text>, start: Start, ticket: Ticket)
@@ -526,85 +399,6 @@ fn Tracker.has_accepted(self, serial: Serial, ticket: Ticket) -> Bool {
   @entries.get(serial)?.ticket == ticket
 }
 
-// Frees the serial and the place of a playbook that has ended, and returns its report.
-fn Tracker.detach(edit self, serial: Serial) -> Report {
-  claim @unit(serial).is_attached == not @unit(serial).has_ended()
-  claim @latest(serial) == (old self).latest(serial)
-  claim @latest(serial) is some(playbook) and result == playbook.report(serial)
-  claim not @referred.has(serial)  // Its run's cancel can't reach the next playbook.
-  claim @has_woken(serial)
-  claim others_are_unchanged(old self, self, serial)
-
-  edit entry = @entry(serial)
-  was_attached = entry.unit.is_attached
-  entry.unit.detach()
-  wake(entry.changed)
-  @withdrawals.wake(serial)
-  if was_attached and not entry.unit.is_attached { @open_count -= 1 }
-  _ = @referred.swap_remove(serial)
-  @report(serial) else panic("only an attached playbook is detached")
-}
-
-fn Tracker.can_start_step(self, serial: Serial) -> Bool {
-  claim result == (@unit(serial).can_start_step() and @is_saved(serial))
-
-  @entry(serial).unit.can_start_step() and @is_saved(serial)
-}
-
-fn Tracker.has_ended(self, serial: Serial) -> Bool {
-  claim result == @unit(serial).has_ended()
-
-  @entry(serial).unit.has_ended()
-}
-
-// A unit's snapshot shows a step as started from when it may start, so this waits for that save.
-fn Tracker.start_step(edit self, serial: Serial) -> Size? {
-  claim if (old self).is_saved(serial) {
-    has_started_step((old self).unit(serial), @unit(serial), result)
-  } else {
-    result is none and identical(self, old self)
-  }
-
-  claim if result is not none and @ledger.has_storage {
-    @ledger.holds(serial, (old self).unit(serial).snapshot())
-  }
-
-  claim others_are_unchanged(old self, self, serial)
-
-  if not @is_saved(serial) { return none }
-  @entry(serial).unit.start_step()
-}
-
-fn Tracker.finish_step(edit self, serial: Serial, take failure: Text?) {
-  claim has_finished_step((old self).latest(serial), @latest(serial), old failure)
-  claim others_are_unchanged(old self, self, serial)
-
-  @entry(serial).unit.finish_step(failure)
-  @ledger.touch(serial)
-}
-
-fn Tracker.stop(edit self, serial: Serial, take why: Interruption) {
-  claim is_stopped((old self).latest(serial), @latest(serial), old why)
-  claim @has_woken(serial)
-  claim others_are_unchanged(old self, self, serial)
-
-  claim if @ledger.has_storage
-      and not (old self).unit(serial).has_ended()
-      and old why == :withdrawn {
-    @is_saving_withdrawal(serial)
-  }
-
-  claim every other: Serial {
-    other == serial or @is_saving_withdrawal(other) == (old self).is_saving_withdrawal(other)
-  }
-
-  edit entry = @entry(serial)
-  is_withdrawal = why == :withdrawn and not entry.unit.has_ended()
-  entry.unit.stop(why)
-  wake(entry.changed)
-  if is_withdrawal { @ledger.withdraw_order(serial) } else { @ledger.touch(serial) }
-}
-
 // Begins the call that has this ticket, which `changed` then wakes. Returns false if the unit had
 // no playbook that was still going.
 fn Tracker.withdraw(edit self, serial: Serial, call: Ticket, changed: tasks.Notify) -> Bool {
@@ -685,10 +479,6 @@ fn Tracker.forget(edit self, serial: Serial) -> Bool {
 // Whether a restart could still bring back an order that was forgotten.
 fn Tracker.is_forgetting(self, serial: Serial) -> Bool { @ledger.forgetting.has(serial) }
 
-fn Tracker.is_in_step(self, serial: Serial) -> Bool {
-  @entry(serial).unit.latest is some(playbook) and playbook.status(playbook.done) == :running
-}
-
 // Has the watch decide what the cancel of this serial's run means.
 fn Tracker.refer(edit self, serial: Serial) {
   claim identical(@entries, old @entries)
@@ -720,12 +510,6 @@ fn Tracker.withdraw_referred(edit self) -> Serial? {
 }
 
 fn Tracker.referral_key(self) -> tasks.Notify { @referral }
-
-fn Tracker.changed_key(self, serial: Serial) -> tasks.Notify {
-  claim @entries.get(serial)?.changed == result
-
-  @entry(serial).changed
-}
 
 fn Tracker.report(self, serial: Serial) -> Report? {
   claim if @latest(serial) is some(playbook) {
@@ -794,90 +578,7 @@ fn Tracker.is_closed(self) -> Bool { not @is_open }
 
 fn Tracker.closed_key(self) -> tasks.Notify { @closed }
 
-// Returns what the storage should hold of this unit.
-fn Tracker.snapshot(self, serial: Serial) -> Snapshot {
-  claim if @offers.has(serial) {
-    not @unit(serial).is_attached and identical(result.ran, @unit(serial).ran)
-  } else {
-    identical(result, @unit(serial).snapshot())
-  }
-
-  unit = @copy_of(serial)
-  offer = @offers.get(serial) else return unit.snapshot()
-  Snapshot.new(unit.ran, offer.playbook)
-}
-
 fn Tracker.copy_of(self, serial: Serial) -> Unit { @entries.get(serial)?.unit else Unit.new() }
-
-// Whether a new watch would find this unit as it should. Without storage, there's nothing to save.
-fn Tracker.is_saved(self, serial: Serial) -> Bool {
-  not @ledger.has_storage or @ledger.holds(serial, @snapshot(serial))
-}
-
-fn Tracker.has_changes(self) -> Bool { not @ledger.touched.is_empty() }
-
-fn Tracker.work_key(self) -> tasks.Notify { @ledger.work }
-
-fn Tracker.save_ended_key(self) -> tasks.Notify { @save_ended }
-
-// Returns all that has to be saved now, which may be nothing.
-fn Tracker.begin_save(edit self) -> List<(Serial, Snapshot)> {
-  claim identical(@entries, old @entries)
-  claim every change in result {
-    change.1 == @snapshot(change.0) and @ledger.backups.get(change.0) is some(:writing(_))
-  }
-
-  // However a step fails, that adds little to its record.
-  claim every change in result {
-    if change.1.latest?.outcome is some(:failed(reason)) { reason.size <= 1024 }
-  }
-
-  var changes = List<(Serial, Snapshot)>()
-  for serial in @ledger.take_touched() {
-    wanted = @snapshot(serial)
-    if @ledger.begin_save(serial, wanted) { changes.push((serial, wanted)) }
-  }
-
-  changes
-}
-
-// A save that failed turns down the orders that were in it, but not those that came meanwhile.
-fn Tracker.end_save(edit self, serials: [Serial], is_saved: Bool) {
-  claim identical(@entries, old @entries)
-  claim is_saved or every serial in serials { @ledger.touched.has(serial) }
-
-  // A save that failed is never relied on.
-  claim is_saved or every serial, backup in @ledger.backups {
-    backup is not :holds(_) or (old @ledger).backups.get(serial) == backup
-  }
-
-  // Forgetting is done with only once a record with no order has been saved.
-  claim every serial in (old @ledger).forgetting {
-    @is_forgetting(serial)
-      or (is_saved and @ledger.backups.get(serial) is some(:holds(held)) and held.latest is none)
-  }
-
-  // Nor is a withdrawal, until that's saved or the order is gone.
-  claim every serial in (old @ledger).withdrawing {
-    @is_saving_withdrawal(serial)
-      or (is_saved
-        and @ledger.backups.get(serial) is some(:holds(held))
-        and held.is_withdrawn_or_gone())
-  }
-
-  claim wake(@save_ended) called
-
-  wake(@save_ended)
-  for serial in serials {
-    if not is_saved and @ledger.backups.get(serial) == Backup.writing(@snapshot(serial)) {
-      _ = @offers.swap_remove(serial)
-    }
-
-    @ledger.end_save(serial, is_saved)
-    @withdrawals.wake(serial)
-    if is_saved and @entries.get(serial) is some(entry) { wake(entry.changed) }
-  }
-}
 
 fn Tracker.entry(self, serial: Serial) -> edit Entry {
   @entries.get(serial) else panic("a unit that has had a playbook keeps its entry")
