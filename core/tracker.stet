@@ -3,7 +3,7 @@
 
 must only panic explicitly
 
-part tracker/events, tracker/offers, tracker/steps, tracker/orders
+part tracker/events, tracker/offers, tracker/accepting, tracker/steps, tracker/orders
 part tracker/withdrawing, tracker/canceled_runs, tracker/saving
 
 import tasks
@@ -93,7 +93,7 @@ pub type Tracker {
   claim every method except [hear, regain_sight, start_step, entry] {
     every serial: Serial { identical(@unit(serial).ran, (old self).unit(serial).ran) }
   }
-  claim every method except [attach, detach, entry] {
+  claim every method except [attach, open_playbook, detach, entry] {
     every serial: Serial {
       @unit(serial).is_attached == (old self).unit(serial).is_attached
     }
@@ -118,7 +118,7 @@ pub type Tracker {
 
   // A withdrawal or a forgetting is done with only after a save, or once another order has taken
   // its place in the storage. Nothing but another such call then makes anyone wait again.
-  claim every method except [attach, end_save, entry] {
+  claim every method except [attach, open_playbook, end_save, entry] {
     every serial in (old @ledger).forgetting { @ledger.forgetting.has(serial) }
       and every serial in (old @ledger).withdrawing { @ledger.withdrawing.has(serial) }
   }
@@ -132,7 +132,7 @@ pub type Tracker {
   }
 
   // A playbook's run can tell that it's the unit's until another is attached.
-  claim every method except [attach, entry] {
+  claim every method except [attach, open_playbook, entry] {
     every serial, before in old @entries {
       (before.unit.latest is none and before.ticket is none)
         or @entries.get(serial)?.ticket == before.ticket
@@ -173,7 +173,7 @@ pub shared port Units = Tracker {
   lose_sight,
   regain_sight,
 
-  // In tracker/offers.stet.
+  // In tracker/offers.stet and tracker/accepting.stet.
   check,
   offer,
   is_awaiting_save,

@@ -26,6 +26,13 @@ fn Tracker.withdraw(edit self, serial: Serial, call: Ticket, changed: tasks.Noti
   true
 }
 
+// Stops the serial's playbook on behalf of this call, unless it has ended.
+fn Tracker.stop_for(edit self, serial: Serial, call: Ticket) {
+  if @has_ended(serial) { return }
+  @stop(serial, :withdrawn)
+  @withdrawals.note_stop(serial, call)
+}
+
 // Returns the call of `withdraw` that stops this playbook, which hasn't been accepted yet.
 fn Tracker.withdrawer(self, serial: Serial, start: Start, ticket: Ticket) -> Ticket? {
   if @offers.get(serial) is some(offer) and offer.ticket == ticket { return offer.withdrawer }
