@@ -324,12 +324,12 @@ pub fn comes_back_once_forgotten(
   _ = world.apply(:on_unit(:forget))
   for call in later {
     invariant world.serial == serial and world.unit.latest is none
-    invariant if not world.ledger.forgetting.has(serial) {
+    invariant if not world.ledger.unsaved_forgettings.has(serial) {
       world.disk.latest is none and world.writing()?.latest is none
     }
 
     // A kill before the save may bring the order back.
-    if call is :restart and world.ledger.forgetting.has(serial) { return false }
+    if call is :restart and world.ledger.unsaved_forgettings.has(serial) { return false }
     _ = world.apply(call)
   }
 

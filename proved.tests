@@ -23,9 +23,9 @@ test "in the laws' world, forgetting is done with once a save has worked" {
   calls: List<SavedCall> = [:on_unit(:forget), :begin_save, :write, :end_save(false), :begin_save]
   for call in calls {
     _ = world.apply(call)
-    expect world.ledger.forgetting.has(serial)
+    expect world.ledger.unsaved_forgettings.has(serial)
   }
 
   _ = world.apply(:end_save(true))
-  expect world.ledger.forgetting.is_empty()
+  expect world.ledger.unsaved_forgettings.is_empty()
 }

@@ -12,15 +12,16 @@ pub type Backup = holds(Snapshot) | writing(Snapshot) | unsure
 // - `backups` has each serial that has been offered an order, or none at all if the watch has no
 //   storage.
 // - `touched` has those that may have changed since their last save began.
-// - `withdrawing` has those whose order was withdrawn, but may still be unfinished in the storage.
-// - `forgetting` has those whose order was forgotten, but may still be in the storage.
+// - `unsaved_withdrawals` has those whose order was withdrawn, but may still be unfinished in the
+//   storage.
+// - `unsaved_forgettings` has those whose order was forgotten, but may still be in the storage.
 // - `work` wakes the task that saves.
 pub type Ledger {
   pub readonly has_storage: Bool,
   pub readonly backups: Map<Serial, Backup> = Map(),
   pub readonly touched: Set<Serial> = Set(),
-  pub readonly withdrawing: Set<Serial> = Set(),
-  pub readonly forgetting: Set<Serial> = Set(),
+  pub readonly unsaved_withdrawals: Set<Serial> = Set(),
+  pub readonly unsaved_forgettings: Set<Serial> = Set(),
   pub readonly work: tasks.Notify,
 }
   claim every method { @has_storage == old @has_storage }
@@ -44,18 +45,18 @@ pub fn Ledger.take_order(edit self, serial: Serial) {
 
 // An order is accepted only once the storage holds it, in place of any earlier one.
 pub fn Ledger.accept_order(edit self, serial: Serial) {
-  _ = @withdrawing.swap_remove(serial)
-  _ = @forgetting.swap_remove(serial)
+  _ = @unsaved_withdrawals.swap_remove(serial)
+  _ = @unsaved_forgettings.swap_remove(serial)
   @touch(serial)
 }
 
 pub fn Ledger.withdraw_order(edit self, serial: Serial) {
-  if @has_storage { @withdrawing.add(serial) }
+  if @has_storage { @unsaved_withdrawals.add(serial) }
   @touch(serial)
 }
 
 pub fn Ledger.forget_order(edit self, serial: Serial) {
-  if @has_storage { @forgetting.add(serial) }
+  if @has_storage { @unsaved_forgettings.add(serial) }
   @touch(serial)
 }
 
@@ -96,14 +97,14 @@ pub fn Ledger.end_save(edit self, serial: Serial, is_saved: Bool) {
 
   // What was written ends a wait for it, whatever has happened to the unit since.
   claim if is_saved and (old @backups).get(serial) is some(:writing(written)) {
-    (written.latest is not none or not @forgetting.has(serial))
-      and not (written.is_withdrawn_or_gone() and @withdrawing.has(serial))
+    (written.latest is not none or not @unsaved_forgettings.has(serial))
+      and not (written.is_withdrawn_or_gone() and @unsaved_withdrawals.has(serial))
   }
 
   edit backup = @backups.get(serial) else panic("only a serial that has a backup is saved")
   :writing(snapshot) = replace(edit backup, :unsure) else panic("its save has begun")
   if not is_saved { return @touch(serial) }
   backup = :holds(snapshot)
-  if snapshot.is_withdrawn_or_gone() { _ = @withdrawing.swap_remove(serial) }
-  if snapshot.latest is none { _ = @forgetting.swap_remove(serial) }
+  if snapshot.is_withdrawn_or_gone() { _ = @unsaved_withdrawals.swap_remove(serial) }
+  if snapshot.latest is none { _ = @unsaved_forgettings.swap_remove(serial) }
 }

@@ -66,7 +66,7 @@ pub fn attach(
   names = playbook.names()
   Units.check(serial, names, start)
   ticket = Units.new_ticket()
-  _hold = Hold { serial, ticket }
+  _guard = OfferGuard { serial, ticket }
   if Units.has_storage() { save_order(serial, names, start, ticket) }
 
   // A limit may stop the caller at any line, and a serial that had no run would never be freed. So
@@ -80,7 +80,7 @@ pub fn attach(
 }
 
 // Gives an offer's serial and place back, even if its caller is stopped while it waits.
-unique type Hold { serial: Serial, ticket: Ticket } cleanup Units.retract(serial, ticket)
+unique type OfferGuard { serial: Serial, ticket: Ticket } cleanup Units.retract(serial, ticket)
 
 // Returns once the order's save has ended, or the caller is canceled.
 fn save_order(serial: Serial, names: [Text], start: Start, ticket: Ticket) {
@@ -94,14 +94,15 @@ fn save_order(serial: Serial, names: [Text], start: Start, ticket: Ticket) {
 }
 
 // Ends a call of `withdraw` even if its caller is stopped, or it would stop every later resume.
-unique type Withdrawal { serial: Serial, call: Ticket } cleanup Units.end_withdrawal(serial, call)
+unique type WithdrawGuard { serial: Serial, call: Ticket }
+  cleanup Units.end_withdrawal(serial, call)
 
 // A playbook that had ended already may still be in its last step, so this waits for that too.
 pub fn withdraw(serial: Serial) -> Bool {
   (call, changed) = (Units.new_ticket(), tasks.Notify.new())
-  _withdrawal = Withdrawal { serial, call }
+  _guard = WithdrawGuard { serial, call }
   was_going = Units.withdraw(serial, call, changed)
-  _ = changed.wait_until(() => not Units.is_withdrawing(serial, call))
+  _ = changed.wait_until(() => not Units.must_withdraw_wait(serial, call))
   was_going or Units.has_stopped_offer(serial, call)
 }
 
@@ -112,7 +113,7 @@ pub fn forget(serial: Serial) -> Bool {
   // A later order may have been forgotten too, by the time that this task gets its turn.
   order = Units.ticket(serial)
   _ = Units.save_ended_key()
-    .wait_until(() => not Units.is_forgetting(serial) or Units.ticket(serial) != order)
+    .wait_until(() => not Units.is_saving_forgetting(serial) or Units.ticket(serial) != order)
   was_dropped
 }
 

@@ -16,7 +16,7 @@ import ./unit {
   Presence, Refusal, Start, Unit, UnitState, has_begun, has_finished_step, has_regained_sight,
   has_started_step, is_stopped, presence_of,
 }
-import ./withdrawals { Withdrawals, covers }
+import ./withdraw_calls { WithdrawCalls, covers }
 
 pub data Event { serial: Serial, state: UnitState }
 
@@ -48,7 +48,7 @@ pub type Tracker {
   ledger: Ledger,
   offers: Map<Serial, Offer> = Map(),
   save_ended: tasks.Notify,
-  withdrawals: Withdrawals = Withdrawals.new(),
+  withdraw_calls: WithdrawCalls = WithdrawCalls.new(),
 }
   // The open playbooks never outnumber the limit.
   claim @open_count == @entries.count((_, entry) => entry.unit.is_attached)
@@ -119,15 +119,17 @@ pub type Tracker {
   // A withdrawal or a forgetting is done with only after a save, or once another order has taken
   // its place in the storage. Nothing but another such call then makes anyone wait again.
   claim every method except [attach, open_playbook, end_save, entry] {
-    every serial in (old @ledger).forgetting { @ledger.forgetting.has(serial) }
-      and every serial in (old @ledger).withdrawing { @ledger.withdrawing.has(serial) }
+    every serial in (old @ledger).unsaved_forgettings { @ledger.unsaved_forgettings.has(serial) }
+      and every serial in (old @ledger).unsaved_withdrawals {
+        @ledger.unsaved_withdrawals.has(serial)
+      }
   }
   claim every method except [forget, entry] {
-    every serial in @ledger.forgetting { (old @ledger).forgetting.has(serial) }
+    every serial in @ledger.unsaved_forgettings { (old @ledger).unsaved_forgettings.has(serial) }
   }
   claim every method except [entry] {
-    every serial in @ledger.withdrawing {
-      (old @ledger).withdrawing.has(serial) or @latest(serial)?.outcome == :withdrawn
+    every serial in @ledger.unsaved_withdrawals {
+      (old @ledger).unsaved_withdrawals.has(serial) or @latest(serial)?.outcome == :withdrawn
     }
   }
 
@@ -196,11 +198,11 @@ pub shared port Units = Tracker {
   report,
   list,
   forget,
-  is_forgetting,
+  is_saving_forgetting,
 
   // In tracker/withdrawing.stet.
   withdraw,
-  is_withdrawing,
+  must_withdraw_wait,
   has_stopped_offer,
   end_withdrawal,
 
@@ -250,7 +252,7 @@ fn Tracker.close(edit self) {
   @is_open = false
   wake(@closed)
   @offers = Map()
-  @withdrawals.wake_all()
+  @withdraw_calls.wake_all()
   wake(@save_ended)
   for _, edit entry in @entries {
     entry.unit.stop(:watch_ended)

@@ -23,8 +23,8 @@ fn Tracker.attach(edit self, serial: Serial, take names: List<Text>, start: Star
   claim other_orders_are_unchanged(old self, self, serial)
 
   // Whoever waits for the last order's forgetting is told that it's no longer needed.
-  claim if succeeds and (old self).is_forgetting(serial) {
-    wake(@save_ended) called and not @is_forgetting(serial)
+  claim if succeeds and (old self).is_saving_forgetting(serial) {
+    wake(@save_ended) called and not @is_saving_forgetting(serial)
   }
 
   withdrawer = @withdrawer(serial, start, ticket)
@@ -73,7 +73,7 @@ fn Tracker.open_playbook(
   entry.ticket = ticket
   entry.origin = origin
   @open_count += 1
-  if @is_forgetting(serial) { wake(@save_ended) }
+  if @is_saving_forgetting(serial) { wake(@save_ended) }
   @ledger.accept_order(serial)
 }
 
@@ -144,6 +144,6 @@ spec fn other_orders_are_unchanged(before: Tracker, after: Tracker, serial: Seri
     other == serial
       or (after.ticket(other) == before.ticket(other)
         and after.is_saving_withdrawal(other) == before.is_saving_withdrawal(other)
-        and after.is_forgetting(other) == before.is_forgetting(other))
+        and after.is_saving_forgetting(other) == before.is_saving_forgetting(other))
   }
 }

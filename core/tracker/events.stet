@@ -23,8 +23,8 @@ fn Tracker.hear(edit self, events: [Event]) {
       has_heard((old self).unit(serial), @unit(serial), serial, events[..at])
     }
 
-    invariant identical(@ledger.forgetting, (old @ledger).forgetting)
-    invariant identical(@ledger.withdrawing, (old @ledger).withdrawing)
+    invariant identical(@ledger.unsaved_forgettings, (old @ledger).unsaved_forgettings)
+    invariant identical(@ledger.unsaved_withdrawals, (old @ledger).unsaved_withdrawals)
     invariant every serial, before in old @entries {
       (before.unit.latest is none and before.ticket is none)
         or (@entries.get(serial) is some(now)

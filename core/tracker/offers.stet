@@ -76,7 +76,7 @@ fn Tracker.retract(edit self, serial: Serial, ticket: Ticket) {
 
   if not @has_offer(serial, ticket) { return }
   _ = @offers.swap_remove(serial)
-  @withdrawals.wake(serial)
+  @withdraw_calls.wake(serial)
   @ledger.touch(serial)
 }
 

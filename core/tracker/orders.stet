@@ -63,7 +63,7 @@ fn Tracker.forget(edit self, serial: Serial) -> Bool {
     identical(self, old self)
   }
 
-  claim if result and @ledger.has_storage { @is_forgetting(serial) }
+  claim if result and @ledger.has_storage { @is_saving_forgetting(serial) }
   claim others_are_unchanged(old self, self, serial) and identical(@offers, old @offers)
 
   if not @is_open or @offers.has(serial) { return false }
@@ -74,4 +74,6 @@ fn Tracker.forget(edit self, serial: Serial) -> Bool {
 }
 
 // Whether a restart could still bring back an order that was forgotten.
-fn Tracker.is_forgetting(self, serial: Serial) -> Bool { @ledger.forgetting.has(serial) }
+fn Tracker.is_saving_forgetting(self, serial: Serial) -> Bool {
+  @ledger.unsaved_forgettings.has(serial)
+}

@@ -78,13 +78,13 @@ fn Tracker.end_save(edit self, serials: [Serial], is_saved: Bool) {
   }
 
   // Forgetting is done with only once a record with no order has been saved.
-  claim every serial in (old @ledger).forgetting {
-    @is_forgetting(serial)
+  claim every serial in (old @ledger).unsaved_forgettings {
+    @is_saving_forgetting(serial)
       or (is_saved and @ledger.backups.get(serial) is some(:holds(held)) and held.latest is none)
   }
 
   // Nor is a withdrawal, until that's saved or the order is gone.
-  claim every serial in (old @ledger).withdrawing {
+  claim every serial in (old @ledger).unsaved_withdrawals {
     @is_saving_withdrawal(serial)
       or (is_saved
         and @ledger.backups.get(serial) is some(:holds(held))
@@ -100,7 +100,7 @@ fn Tracker.end_save(edit self, serials: [Serial], is_saved: Bool) {
     }
 
     @ledger.end_save(serial, is_saved)
-    @withdrawals.wake(serial)
+    @withdraw_calls.wake(serial)
     if is_saved and @entries.get(serial) is some(entry) { wake(entry.changed) }
   }
 }

@@ -85,7 +85,7 @@ fn Tracker.detach(edit self, serial: Serial) -> Report {
   was_attached = entry.unit.is_attached
   entry.unit.detach()
   wake(entry.changed)
-  @withdrawals.wake(serial)
+  @withdraw_calls.wake(serial)
   if was_attached and not entry.unit.is_attached { @open_count -= 1 }
   _ = @referred.swap_remove(serial)
   @report(serial) else panic("only an attached playbook is detached")

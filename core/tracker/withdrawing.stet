@@ -16,9 +16,9 @@ fn Tracker.withdraw(edit self, serial: Serial, call: Ticket, changed: tasks.Noti
     @offers.get(serial) is some(now) and now.ticket == before.ticket and now.withdrawer is not none
   }
 
-  claim @withdrawals.is_waiting(serial, call)
+  claim @withdraw_calls.has(serial, call)
 
-  @withdrawals.begin(serial, call, changed)
+  @withdraw_calls.begin(serial, call, changed)
   if edit @offers.get(serial) is some(offer) { offer.withdrawer = offer.withdrawer else call }
   entry = @entries.get(serial) else return false
   if entry.unit.has_ended() { return false }
@@ -30,18 +30,18 @@ fn Tracker.withdraw(edit self, serial: Serial, call: Ticket, changed: tasks.Noti
 fn Tracker.stop_for(edit self, serial: Serial, call: Ticket) {
   if @has_ended(serial) { return }
   @stop(serial, :withdrawn)
-  @withdrawals.note_stop(serial, call)
+  @withdraw_calls.note_stop(serial, call)
 }
 
 // Returns the call of `withdraw` that stops this playbook, which hasn't been accepted yet.
 fn Tracker.withdrawer(self, serial: Serial, start: Start, ticket: Ticket) -> Ticket? {
   if @offers.get(serial) is some(offer) and offer.ticket == ticket { return offer.withdrawer }
-  @withdrawals.covering(serial, @origin(serial, start, ticket))
+  @withdraw_calls.covering(serial, @origin(serial, start, ticket))
 }
 
 // Whether an order that began before this call is still being saved or open, or its withdrawal is
 // still to be saved. A later order can't hold the call up.
-fn Tracker.is_withdrawing(self, serial: Serial, call: Ticket) -> Bool {
+fn Tracker.must_withdraw_wait(self, serial: Serial, call: Ticket) -> Bool {
   // Once it's false, the serial is free unless a later order has it.
   claim result or not @unit(serial).is_attached or not covers(call, @entries.get(serial)?.origin)
 
@@ -51,11 +51,13 @@ fn Tracker.is_withdrawing(self, serial: Serial, call: Ticket) -> Bool {
 }
 
 // Whether a restart could still find a withdrawn order unfinished.
-fn Tracker.is_saving_withdrawal(self, serial: Serial) -> Bool { @ledger.withdrawing.has(serial) }
+fn Tracker.is_saving_withdrawal(self, serial: Serial) -> Bool {
+  @ledger.unsaved_withdrawals.has(serial)
+}
 
 // Whether this call has stopped a playbook as it was accepted, or will if it is.
 fn Tracker.has_stopped_offer(self, serial: Serial, call: Ticket) -> Bool {
-  @withdrawals.has_stopped(serial, call)
+  @withdraw_calls.has_stopped(serial, call)
     or (@offers.get(serial) is some(offer)
       and offer.withdrawer == call
       and offer.playbook.outcome is none)
@@ -64,5 +66,5 @@ fn Tracker.has_stopped_offer(self, serial: Serial, call: Ticket) -> Bool {
 fn Tracker.end_withdrawal(edit self, serial: Serial, call: Ticket) {
   claim identical(@entries, old @entries)
 
-  @withdrawals.end(serial, call)
+  @withdraw_calls.end(serial, call)
 }

@@ -10,37 +10,37 @@ import ./ticket { Ticket }
 // `has_stopped` says that a playbook was withdrawn for this call as it was accepted.
 type Call { changed: tasks.Notify, has_stopped: Bool = false }
 
-pub type Withdrawals { calls: Map<Serial, Map<Ticket, Call>> = Map() }
+pub type WithdrawCalls { calls: Map<Serial, Map<Ticket, Call>> = Map() }
 
-pub fn Withdrawals.new() -> Withdrawals { Withdrawals {} }
+pub fn WithdrawCalls.new() -> WithdrawCalls { WithdrawCalls {} }
 
 // `origin` is the ticket of the order's `attach`, or none if an earlier watch took it.
 pub fn covers(call: Ticket, origin: Ticket?) -> Bool {
   if origin is some(ticket) { ticket.number < call.number } else { true }
 }
 
-pub fn Withdrawals.begin(edit self, serial: Serial, ticket: Ticket, changed: tasks.Notify) {
-  claim @is_waiting(serial, ticket)
+pub fn WithdrawCalls.begin(edit self, serial: Serial, ticket: Ticket, changed: tasks.Notify) {
+  claim @has(serial, ticket)
 
   @calls.get_or_insert(serial, Map()).put(ticket, Call { changed })
 }
 
-pub fn Withdrawals.end(edit self, serial: Serial, ticket: Ticket) {
+pub fn WithdrawCalls.end(edit self, serial: Serial, ticket: Ticket) {
   edit calls = @calls.get(serial) else return
   _ = calls.swap_remove(ticket)
   if calls.is_empty() { _ = @calls.swap_remove(serial) }
 }
 
-pub spec fn Withdrawals.is_waiting(self, serial: Serial, ticket: Ticket) -> Bool {
+pub spec fn WithdrawCalls.has(self, serial: Serial, ticket: Ticket) -> Bool {
   @calls.get(serial) is some(calls) and calls.has(ticket)
 }
 
 // Returns a call that's to stop this order.
-pub fn Withdrawals.covering(self, serial: Serial, origin: Ticket?) -> Ticket? {
+pub fn WithdrawCalls.covering(self, serial: Serial, origin: Ticket?) -> Ticket? {
   claim if result is some(call) {
-    @is_waiting(serial, call) and covers(call, origin)
+    @has(serial, call) and covers(call, origin)
   } else {
-    every call: Ticket { not (@is_waiting(serial, call) and covers(call, origin)) }
+    every call: Ticket { not (@has(serial, call) and covers(call, origin)) }
   }
 
   for ticket, _ in try @calls.get(serial) {
@@ -50,20 +50,20 @@ pub fn Withdrawals.covering(self, serial: Serial, origin: Ticket?) -> Ticket? {
   none
 }
 
-pub fn Withdrawals.note_stop(edit self, serial: Serial, ticket: Ticket) {
+pub fn WithdrawCalls.note_stop(edit self, serial: Serial, ticket: Ticket) {
   edit calls = @calls.get(serial) else return
   if edit calls.get(ticket) is some(call) { call.has_stopped = true }
 }
 
-pub fn Withdrawals.has_stopped(self, serial: Serial, ticket: Ticket) -> Bool {
+pub fn WithdrawCalls.has_stopped(self, serial: Serial, ticket: Ticket) -> Bool {
   @calls.get(serial) is some(calls) and calls.get(ticket)?.has_stopped == true
 }
 
-pub fn Withdrawals.wake(self, serial: Serial) {
+pub fn WithdrawCalls.wake(self, serial: Serial) {
   calls = @calls.get(serial) else return
   for _, call in calls { call.changed.wake_all() }
 }
 
-pub fn Withdrawals.wake_all(self) {
+pub fn WithdrawCalls.wake_all(self) {
   for serial, _ in @calls { @wake(serial) }
 }
