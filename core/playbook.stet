@@ -94,16 +94,16 @@ fn save_order(serial: Serial, names: [Text], start: Start, ticket: Ticket) {
 }
 
 // Ends a call of `withdraw` even if its caller is stopped, or it would stop every later resume.
-unique type WithdrawGuard { serial: Serial, call: Ticket }
-  cleanup Units.end_withdrawal(serial, call)
+unique type WithdrawGuard { serial: Serial, ticket: Ticket }
+  cleanup Units.end_withdraw(serial, ticket)
 
 // A playbook that had ended already may still be in its last step, so this waits for that too.
 pub fn withdraw(serial: Serial) -> Bool {
-  (call, changed) = (Units.new_ticket(), tasks.Notify.new())
-  _guard = WithdrawGuard { serial, call }
-  was_going = Units.withdraw(serial, call, changed)
-  _ = changed.wait_until(() => not Units.must_withdraw_wait(serial, call))
-  was_going or Units.has_stopped_offer(serial, call)
+  (ticket, changed) = (Units.new_ticket(), tasks.Notify.new())
+  _guard = WithdrawGuard { serial, ticket }
+  Units.begin_withdraw(serial, ticket, changed)
+  _ = changed.wait_until(() => not Units.must_withdraw_wait(serial, ticket))
+  Units.withdraw_answer(serial, ticket)
 }
 
 // This also waits for an earlier call's save, so that a caller who ran out of time can try again.
@@ -111,9 +111,9 @@ pub fn forget(serial: Serial) -> Bool {
   was_dropped = Units.forget(serial)
 
   // A later order may have been forgotten too, by the time that this task gets its turn.
-  order = Units.ticket(serial)
+  ticket = Units.ticket(serial)
   _ = Units.save_ended_key()
-    .wait_until(() => not Units.is_saving_forgetting(serial) or Units.ticket(serial) != order)
+    .wait_until(() => not Units.is_saving_forgetting(serial) or Units.ticket(serial) != ticket)
   was_dropped
 }
 

@@ -24,9 +24,14 @@ pub data Event { serial: Serial, state: UnitState }
 pub type Limit = Int where it >= 1
 
 // - `changed` wakes the tasks that wait for this unit alone.
-// - `ticket` is its latest playbook's.
-// - `origin` is the ticket of the `attach` that began that order, unless an earlier watch took it.
-type Entry { unit: Unit, changed: tasks.Notify, ticket: Ticket? = none, origin: Ticket? = none }
+// - `ticket` is from the `attach` or `resume` that gave it its latest playbook.
+// - `attach_ticket` is from the `attach` that began that order, unless an earlier watch took it.
+type Entry {
+  unit: Unit,
+  changed: tasks.Notify,
+  ticket: Ticket? = none,
+  attach_ticket: Ticket? = none,
+}
 
 // One with a ticket is kept even if its order was forgotten, since a task may still wait on its
 // key.
@@ -63,7 +68,7 @@ pub type Tracker {
     every serial, now in @offers {
       if (old @offers).get(serial) is some(before) {
         now.ticket == before.ticket
-          and (before.withdrawer is none or now.withdrawer == before.withdrawer)
+          and (before.withdraw_ticket is none or now.withdraw_ticket == before.withdraw_ticket)
       }
     }
   }
@@ -201,10 +206,10 @@ pub shared port Units = Tracker {
   is_saving_forgetting,
 
   // In tracker/withdrawing.stet.
-  withdraw,
+  begin_withdraw,
   must_withdraw_wait,
-  has_stopped_offer,
-  end_withdrawal,
+  withdraw_answer,
+  end_withdraw,
 
   // In tracker/canceled_runs.stet.
   refer,

@@ -1,5 +1,5 @@
-// The calls of `withdraw` that haven't returned yet. Each stops any playbook of an order that began
-// before it did.
+// The calls of `withdraw` that haven't returned yet, by serial and ticket. tracker/withdrawing.stet
+// says what they do.
 
 must only panic explicitly
 
@@ -7,20 +7,20 @@ import tasks
 import ./serial { Serial }
 import ./ticket { Ticket }
 
-// `has_stopped` says that a playbook was withdrawn for this call as it was accepted.
+// `has_stopped` says that a playbook has been withdrawn for this call.
 type Call { changed: tasks.Notify, has_stopped: Bool = false }
 
 pub type WithdrawCalls { calls: Map<Serial, Map<Ticket, Call>> = Map() }
 
 pub fn WithdrawCalls.new() -> WithdrawCalls { WithdrawCalls {} }
 
-// `origin` is the ticket of the order's `attach`, or none if an earlier watch took it.
-pub fn covers(call: Ticket, origin: Ticket?) -> Bool {
-  if origin is some(ticket) { ticket.number < call.number } else { true }
+// Whether an order began before this `withdraw` did. One that an earlier watch took has no ticket.
+pub fn covers(withdraw_ticket: Ticket, attach_ticket: Ticket?) -> Bool {
+  if attach_ticket is some(ticket) { ticket.number < withdraw_ticket.number } else { true }
 }
 
 pub fn WithdrawCalls.begin(edit self, serial: Serial, ticket: Ticket, changed: tasks.Notify) {
-  claim @has(serial, ticket)
+  claim @has(serial, ticket) and not @has_stopped(serial, ticket)
 
   @calls.get_or_insert(serial, Map()).put(ticket, Call { changed })
 }
@@ -35,16 +35,16 @@ pub spec fn WithdrawCalls.has(self, serial: Serial, ticket: Ticket) -> Bool {
   @calls.get(serial) is some(calls) and calls.has(ticket)
 }
 
-// Returns a call that's to stop this order.
-pub fn WithdrawCalls.covering(self, serial: Serial, origin: Ticket?) -> Ticket? {
-  claim if result is some(call) {
-    @has(serial, call) and covers(call, origin)
+// Returns the ticket of a call that covers this order.
+pub fn WithdrawCalls.covering(self, serial: Serial, attach_ticket: Ticket?) -> Ticket? {
+  claim if result is some(ticket) {
+    @has(serial, ticket) and covers(ticket, attach_ticket)
   } else {
-    every call: Ticket { not (@has(serial, call) and covers(call, origin)) }
+    every ticket: Ticket { not (@has(serial, ticket) and covers(ticket, attach_ticket)) }
   }
 
   for ticket, _ in try @calls.get(serial) {
-    if covers(ticket, origin) { return ticket }
+    if covers(ticket, attach_ticket) { return ticket }
   }
 
   none

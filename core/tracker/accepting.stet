@@ -27,10 +27,10 @@ fn Tracker.attach(edit self, serial: Serial, take names: List<Text>, start: Star
     wake(@save_ended) called and not @is_saving_forgetting(serial)
   }
 
-  withdrawer = @withdrawer(serial, start, ticket)
+  withdraw_ticket = @withdraw_ticket(serial, start, ticket)
   @settle_offer(serial, names, start, ticket)
   @open_playbook(serial, names, start, ticket)
-  if withdrawer is some(call) { @stop_for(serial, call) }
+  if withdraw_ticket is some(its_ticket) { @stop_for(serial, its_ticket) }
 }
 
 // Ends this order's offer, if it has one, and fails unless the order may be accepted now.
@@ -67,11 +67,11 @@ fn Tracker.open_playbook(
   claim identical(@offers, old @offers) and identical(@ledger.backups, (old @ledger).backups)
   claim other_orders_are_unchanged(old self, self, serial)
 
-  origin = @origin(serial, start, ticket)
+  attach_ticket = @attach_ticket(serial, start, ticket)
   edit entry = @entries.get_or_insert_by(serial, new_entry)
   entry.unit.attach(names, start)
   entry.ticket = ticket
-  entry.origin = origin
+  entry.attach_ticket = attach_ticket
   @open_count += 1
   if @is_saving_forgetting(serial) { wake(@save_ended) }
   @ledger.accept_order(serial)
@@ -114,7 +114,7 @@ spec fn has_opened(
   after.unit(serial).is_attached
     and after.ticket(serial) == ticket
     and not after.offers.has(serial)
-    and if before.withdrawer(serial, start, ticket) is none {
+    and if before.withdraw_ticket(serial, start, ticket) is none {
       after.latest(serial) == playbook
     } else {
       is_stopped(playbook, after.latest(serial), :withdrawn)

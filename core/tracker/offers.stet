@@ -3,9 +3,10 @@
 
 part of tracker
 
-// An order that's being saved. It holds its serial and a place, but hasn't been accepted.
-// `withdrawer` is the first call to have withdrawn it, which may have stopped waiting since.
-type Offer { playbook: Progress, ticket: Ticket, origin: Ticket?, withdrawer: Ticket? }
+// An order that's being saved. It holds its serial and a place, but hasn't been accepted. `ticket`
+// and `attach_ticket` are those that its entry will have. `withdraw_ticket` is from the first
+// `withdraw` that covered it, which may have stopped waiting since.
+type Offer { playbook: Progress, ticket: Ticket, attach_ticket: Ticket?, withdraw_ticket: Ticket? }
 
 spec fn Tracker.has_room(self) -> Bool {
   if @max_open is some(limit) { @open_count + @offers.size < limit } else { true }
@@ -51,14 +52,14 @@ fn Tracker.offer(edit self, serial: Serial, take names: List<Text>, start: Start
     fails Refusal {
   claim identical(@entries, old @entries)
   claim if succeeds {
-    @withdrawer(serial, start, ticket) == (old self).withdrawer(serial, start, ticket)
+    @withdraw_ticket(serial, start, ticket) == (old self).withdraw_ticket(serial, start, ticket)
   }
 
   @check(serial, names, start)
   playbook = @copy_of(serial).next_playbook(names, start)
-  origin = @origin(serial, start, ticket)
-  withdrawer = @withdrawer(serial, start, ticket)
-  @offers[serial] = Offer { playbook, ticket, origin, withdrawer }
+  attach_ticket = @attach_ticket(serial, start, ticket)
+  withdraw_ticket = @withdraw_ticket(serial, start, ticket)
+  @offers[serial] = Offer { playbook, ticket, attach_ticket, withdraw_ticket }
   @ledger.take_order(serial)
 }
 
@@ -80,7 +81,7 @@ fn Tracker.retract(edit self, serial: Serial, ticket: Ticket) {
   @ledger.touch(serial)
 }
 
-// A resumed playbook carries its order on, so it has the same origin.
-fn Tracker.origin(self, serial: Serial, start: Start, ticket: Ticket) -> Ticket? {
-  if start == :afresh { ticket } else { @entries.get(serial)?.origin }
+// A resumed playbook carries its order on, so it goes back to the same `attach`.
+fn Tracker.attach_ticket(self, serial: Serial, start: Start, ticket: Ticket) -> Ticket? {
+  if start == :afresh { ticket } else { @entries.get(serial)?.attach_ticket }
 }

@@ -1,53 +1,68 @@
 // What a call of `withdraw` stops, waits for and answers.
+//
+// A call *covers* each order that began before it did, however often that has been resumed. From
+// `begin_withdraw` to `end_withdraw`, it stops any playbook of such an order:
+// - One that's going is stopped at once.
+// - One that's still to be accepted is stopped as `attach` accepts it. If it's being saved, its
+//   offer has the call's ticket, so that this happens even if the call has given up by then.
+//
+// Both go through `stop_for`, which gives the call the credit.
 
 part of tracker
 
-// Begins the call that has this ticket, which `changed` then wakes. Returns false if the unit had
-// no playbook that was still going.
-fn Tracker.withdraw(edit self, serial: Serial, call: Ticket, changed: tasks.Notify) -> Bool {
-  claim result == not (old self).unit(serial).has_ended()
+// `changed` wakes this call whenever it may be able to return.
+fn Tracker.begin_withdraw(edit self, serial: Serial, ticket: Ticket, changed: tasks.Notify) {
+  spec was_going = not (old self).unit(serial).has_ended()
+
+  claim @withdraw_calls.has_stopped(serial, ticket) == was_going
   claim is_stopped((old self).latest(serial), @latest(serial), :withdrawn)
-  claim if result { @has_woken(serial) }
-  claim if result and @ledger.has_storage { @is_saving_withdrawal(serial) }
+  claim if was_going { @has_woken(serial) }
+  claim if was_going and @ledger.has_storage { @is_saving_withdrawal(serial) }
   claim others_are_unchanged(old self, self, serial)
 
   // It also stops an order that's being saved, and any that's resumed before it returns.
   claim if (old @offers).get(serial) is some(before) {
-    @offers.get(serial) is some(now) and now.ticket == before.ticket and now.withdrawer is not none
+    @offers.get(serial) is some(now)
+      and now.ticket == before.ticket
+      and now.withdraw_ticket is not none
   }
 
-  claim @withdraw_calls.has(serial, call)
+  claim @withdraw_calls.has(serial, ticket)
 
-  @withdraw_calls.begin(serial, call, changed)
-  if edit @offers.get(serial) is some(offer) { offer.withdrawer = offer.withdrawer else call }
-  entry = @entries.get(serial) else return false
-  if entry.unit.has_ended() { return false }
+  @withdraw_calls.begin(serial, ticket, changed)
+  if edit @offers.get(serial) is some(offer) {
+    offer.withdraw_ticket = offer.withdraw_ticket else ticket
+  }
+
+  @stop_for(serial, ticket)
+}
+
+// Stops the serial's playbook on behalf of this call, if it has one that's going.
+fn Tracker.stop_for(edit self, serial: Serial, ticket: Ticket) {
+  entry = @entries.get(serial) else return
+  if entry.unit.has_ended() { return }
   @stop(serial, :withdrawn)
-  true
+  @withdraw_calls.note_stop(serial, ticket)
 }
 
-// Stops the serial's playbook on behalf of this call, unless it has ended.
-fn Tracker.stop_for(edit self, serial: Serial, call: Ticket) {
-  if @has_ended(serial) { return }
-  @stop(serial, :withdrawn)
-  @withdraw_calls.note_stop(serial, call)
+// Returns the ticket of the `withdraw` that's to stop this playbook, which hasn't been accepted
+// yet.
+fn Tracker.withdraw_ticket(self, serial: Serial, start: Start, ticket: Ticket) -> Ticket? {
+  if @offers.get(serial) is some(offer) and offer.ticket == ticket { return offer.withdraw_ticket }
+  @withdraw_calls.covering(serial, @attach_ticket(serial, start, ticket))
 }
 
-// Returns the call of `withdraw` that stops this playbook, which hasn't been accepted yet.
-fn Tracker.withdrawer(self, serial: Serial, start: Start, ticket: Ticket) -> Ticket? {
-  if @offers.get(serial) is some(offer) and offer.ticket == ticket { return offer.withdrawer }
-  @withdraw_calls.covering(serial, @origin(serial, start, ticket))
-}
-
-// Whether an order that began before this call is still being saved or open, or its withdrawal is
-// still to be saved. A later order can't hold the call up.
-fn Tracker.must_withdraw_wait(self, serial: Serial, call: Ticket) -> Bool {
+// Whether an order that this call covers is still being saved or open, or its withdrawal is still
+// to be saved. A later order can't hold the call up.
+fn Tracker.must_withdraw_wait(self, serial: Serial, ticket: Ticket) -> Bool {
   // Once it's false, the serial is free unless a later order has it.
-  claim result or not @unit(serial).is_attached or not covers(call, @entries.get(serial)?.origin)
+  claim result
+    or not @unit(serial).is_attached
+    or not covers(ticket, @entries.get(serial)?.attach_ticket)
 
-  if @offers.get(serial) is some(offer) and covers(call, offer.origin) { return true }
+  if @offers.get(serial) is some(offer) and covers(ticket, offer.attach_ticket) { return true }
   entry = @entries.get(serial) else return false
-  covers(call, entry.origin) and (entry.unit.is_attached or @is_saving_withdrawal(serial))
+  covers(ticket, entry.attach_ticket) and (entry.unit.is_attached or @is_saving_withdrawal(serial))
 }
 
 // Whether a restart could still find a withdrawn order unfinished.
@@ -55,16 +70,19 @@ fn Tracker.is_saving_withdrawal(self, serial: Serial) -> Bool {
   @ledger.unsaved_withdrawals.has(serial)
 }
 
-// Whether this call has stopped a playbook as it was accepted, or will if it is.
-fn Tracker.has_stopped_offer(self, serial: Serial, call: Ticket) -> Bool {
-  @withdraw_calls.has_stopped(serial, call)
-    or (@offers.get(serial) is some(offer)
-      and offer.withdrawer == call
-      and offer.playbook.outcome is none)
+// Returns what `withdraw` does, which is whether this call has stopped a playbook. A call that's
+// cut short may have left its ticket on an offer, and that counts if the offer has a step to run.
+fn Tracker.withdraw_answer(self, serial: Serial, ticket: Ticket) -> Bool {
+  claim if not @offers.has(serial) { result == @withdraw_calls.has_stopped(serial, ticket) }
+  claim if @withdraw_calls.has_stopped(serial, ticket) { result }
+
+  if @withdraw_calls.has_stopped(serial, ticket) { return true }
+  offer = @offers.get(serial) else return false
+  offer.withdraw_ticket == ticket and offer.playbook.outcome is none
 }
 
-fn Tracker.end_withdrawal(edit self, serial: Serial, call: Ticket) {
+fn Tracker.end_withdraw(edit self, serial: Serial, ticket: Ticket) {
   claim identical(@entries, old @entries)
 
-  @withdraw_calls.end(serial, call)
+  @withdraw_calls.end(serial, ticket)
 }
