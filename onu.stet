@@ -5,6 +5,7 @@ pub module
 import runs
 import tasks
 import ./core/crew { Crew, Roster }
+import ./core/desk as desk_calls
 import ./core/playbook as playbooks
 import ./core/progress
 import ./core/serial as serials
@@ -187,9 +188,9 @@ fn watch_units<E: Copy>(take_orders: scope concurrent fn(Desk) fails E) fails E 
 
 fn new_desk() -> Desk {
   Desk {
-    attach_playbook: playbooks.attach,
-    withdraw_playbook: playbooks.withdraw,
-    forget_order: playbooks.forget,
+    attach_playbook: desk_calls.attach,
+    withdraw_playbook: desk_calls.withdraw,
+    forget_order: desk_calls.forget,
     find_report: serial => Units.report(serial),
     list_reports: () => Units.list(),
   }

@@ -1,4 +1,4 @@
-// A playbook's steps, and the task that runs them.
+// A playbook's steps, and the runs that play them and deliver its report.
 
 import runs
 import tasks
@@ -7,7 +7,6 @@ import ./progress { Report }
 import ./serial { Serial }
 import ./ticket { Ticket }
 import ./tracker { Units, wait_until_closed }
-import ./unit { Start }
 
 // Long enough that the runtime looks at its sockets, and the terminal's provider gets all the turns
 // that it needs. A sleep of 0s does neither: it only lets the tasks that are ready have one turn.
@@ -40,12 +39,13 @@ internal fn Playbook.names(self) -> List<Text> { @steps.map(step => step.name) }
 // Returns the reason if the step fails.
 fn Playbook.run_step(self, step: Size, serial: Serial) -> Text? { @steps[step].action(serial) }
 
-// Starts a task that outlasts this call, and that runs the playbook when its unit is ready.
-pub fn attach(
+// Starts the run that plays this playbook and reports on it, which outlasts this call. It does
+// neither unless the caller has the order accepted before it next waits.
+internal fn start_run(
   serial: Serial,
   take playbook: Playbook,
   take on_end: later fn(Report),
-  start: Start,
+  ticket: Ticket,
 ) {
   // There's no way around the claims of `play_if_accepted`, `run_next_step` and `free_serial`.
   claim never uses run_next_step except [play_if_accepted]
@@ -54,76 +54,23 @@ pub fn attach(
   claim never uses Units.finish_step except [run_next_step]
   claim never uses Units.detach except [free_serial]
 
-  // A playbook's task never speaks for the terminal.
-  claim never uses Units.hear
-  claim never uses Units.lose_sight
-  claim never uses Units.regain_sight
-
-  // Nor does it end the watch, whatever its steps do to it.
-  claim never uses Units.close
-
-  // A run takes memory until its next turn, so a burst of refused orders mustn't start any.
-  names = playbook.names()
-  Units.check(serial, names, start)
-  ticket = Units.new_ticket()
-  _guard = OfferGuard { serial, ticket }
-  if Units.has_storage() { save_order(serial, names, start, ticket) }
-
-  // A limit may stop the caller at any line, and a serial that had no run would never be freed. So
-  // the run starts first, and does nothing unless the record has accepted it by its next turn.
   _ = runs.start(
     () => play_if_accepted(serial, playbook, ticket),
-    at_end: ending => if Units.has_accepted(serial, ticket) { send_report(serial, ending, on_end) },
+    at_end: ending => if Units.ticket(serial) == ticket { send_report(serial, ending, on_end) },
   )
-
-  Units.attach(serial, names, start, ticket)
-}
-
-// Gives an offer's serial and place back, even if its caller is stopped while it waits.
-unique type OfferGuard { serial: Serial, ticket: Ticket } cleanup Units.retract(serial, ticket)
-
-// Returns once the order's save has ended, or the caller is canceled.
-fn save_order(serial: Serial, names: [Text], start: Start, ticket: Ticket) {
-  Units.offer(serial, names, start, ticket)
-  _ = Units.save_ended_key().wait_until(() => not Units.is_awaiting_save(serial, ticket))
-  if not is_canceled() { return }
-  Units.retract(serial, ticket)
-
-  // If the cancel is the watch's, the reason to give is `watch_ended`, so let it close first.
-  as_cleanup(let_watch_catch_up)
-}
-
-// Ends a call of `withdraw` even if its caller is stopped, or it would stop every later resume.
-unique type WithdrawGuard { serial: Serial, ticket: Ticket }
-  cleanup Units.end_withdraw(serial, ticket)
-
-// A playbook that had ended already may still be in its last step, so this waits for that too.
-pub fn withdraw(serial: Serial) -> Bool {
-  (ticket, changed) = (Units.new_ticket(), tasks.Notify.new())
-  _guard = WithdrawGuard { serial, ticket }
-  Units.begin_withdraw(serial, ticket, changed)
-  _ = changed.wait_until(() => not Units.must_withdraw_wait(serial, ticket))
-  Units.withdraw_answer(serial, ticket)
-}
-
-// This also waits for an earlier call's save, so that a caller who ran out of time can try again.
-pub fn forget(serial: Serial) -> Bool {
-  was_dropped = Units.forget(serial)
-
-  // A later order may have been forgotten too, by the time that this task gets its turn.
-  ticket = Units.ticket(serial)
-  _ = Units.save_ended_key()
-    .wait_until(() => not Units.is_saving_forgetting(serial) or Units.ticket(serial) != ticket)
-  was_dropped
 }
 
 fn play_if_accepted(serial: Serial, playbook: Playbook, ticket: Ticket) {
   // An order that wasn't accepted never runs, even if another for its serial was.
-  claim before play { Units.has_accepted(serial, ticket) returned true } except [play]
+  claim before play {
+    last Units.ticket(serial) returned some(accepted) and accepted == ticket
+  } except [play]
 
+  // A run begins at once, before its order has been accepted. This gives the turn back to the
+  // caller, which accepts it, is refused or is stopped before this goes on.
   _ = tasks.sleep(0s)
   _membership = crew.join()
-  if Units.has_accepted(serial, ticket) { play(serial, playbook) }
+  if Units.ticket(serial) == ticket { play(serial, playbook) }
 }
 
 // Returns once the playbook has ended or its run is canceled, and its last step has returned.
@@ -188,7 +135,7 @@ fn run_next_step(serial: Serial, playbook: Playbook) {
 }
 
 // The record may be behind the terminal, whose events are only read while other code waits.
-fn let_watch_catch_up() { _ = tasks.sleep(catch_up_time) }
+internal fn let_watch_catch_up() { _ = tasks.sleep(catch_up_time) }
 
 // This is here for the claims, which can't ask about calls of `tasks.is_canceled` itself.
 fn is_canceled() -> Bool { tasks.is_canceled() }

@@ -199,7 +199,6 @@ pub shared port Units = Tracker {
 
   // In tracker/orders.stet.
   ticket,
-  has_accepted,
   report,
   list,
   forget,

@@ -2,13 +2,8 @@
 
 part of tracker
 
+// Returns the ticket of the latest playbook that this watch has accepted for this serial.
 fn Tracker.ticket(self, serial: Serial) -> Ticket? { @entries.get(serial)?.ticket }
-
-fn Tracker.has_accepted(self, serial: Serial, ticket: Ticket) -> Bool {
-  claim result == (@ticket(serial) == ticket)
-
-  @entries.get(serial)?.ticket == ticket
-}
 
 fn Tracker.report(self, serial: Serial) -> Report? {
   claim if @latest(serial) is some(playbook) {
