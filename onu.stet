@@ -4,7 +4,7 @@ pub module
 
 import runs
 import tasks
-import ./core/crew { Crew, Roster }
+import ./core/own_runs { OwnRuns, RunSet }
 import ./core/desk as desk_calls
 import ./core/playbook as playbooks
 import ./core/progress
@@ -166,10 +166,11 @@ pub fn watch_with_storage<E: Copy>(
 
 fn watch_units<E: Copy>(take_orders: scope concurrent fn(Desk) fails E) fails E {
   _ = tasks.all(listen_until_closed, () => {
-    // In the shelter, a cancel reaches `take_orders` by closing the watch, and a deadline by this.
+    // A cancel is held back, so it reaches `take_orders` by closing the watch, and a deadline by
+    // this.
     time_left = if tasks.is_canceled() { 0s } else { tasks.deadline_left() }
-    with Crew = Roster.new() {
-      crew.shelter(
+    with OwnRuns = RunSet.new() {
+      own_runs.hold_back_cancel(
         () => runs.scope(
           () => tasks.cancel_when(
             () => tasks.limit_waits(time_left, () => take_orders(new_desk())),
@@ -198,7 +199,7 @@ fn new_desk() -> Desk {
 
 fn listen_until_closed() {
   _ = tasks.race(listen, tracker.wait_until_closed, () => {
-    playbooks.withdraw_stopped_runs()
+    tracker.withdraw_canceled_runs()
 
     // Nobody would hear of a deregistration now, so no step may go on. This doesn't wait for
     // `listen` to return, since a provider may take seconds to clean up after a cancel.

@@ -2,7 +2,7 @@
 
 import runs
 import tasks
-import ./crew
+import ./own_runs
 import ./progress { Report }
 import ./serial { Serial }
 import ./ticket { Ticket }
@@ -69,14 +69,14 @@ fn play_if_accepted(serial: Serial, playbook: Playbook, ticket: Ticket) {
   // A run begins at once, before its order has been accepted. This gives the turn back to the
   // caller, which accepts it, is refused or is stopped before this goes on.
   _ = tasks.sleep(0s)
-  _membership = crew.join()
+  _guard = own_runs.add_this_run()
   if Units.ticket(serial) == ticket { play(serial, playbook) }
 }
 
 // Returns once the playbook has ended or its run is canceled, and its last step has returned.
 //
 // A step can stop its own run, and from here that looks just like a cancel of the watch. So each
-// cancel is referred to the watch, which knows whether it has been canceled itself.
+// cancel is only noted, and the watch explains it (see tracker/canceled_runs.stet).
 fn play(serial: Serial, playbook: Playbook) {
   changed = Units.changed_key(serial)
   while not Units.has_ended(serial) and not is_canceled() {
@@ -87,13 +87,13 @@ fn play(serial: Serial, playbook: Playbook) {
         _ = changed.wait_until(() => Units.has_ended(serial))
 
         // Only a cancel gets here during a step, and the step may be slow to return.
-        if Units.is_in_step(serial) { Units.refer(serial) }
+        if Units.is_in_step(serial) { Units.note_canceled_run(serial) }
       },
     )
   }
 
   // This is for a playbook that has ended too, since `on_end` mustn't attach to a canceled watch.
-  if is_canceled() { Units.refer(serial) }
+  if is_canceled() { Units.note_canceled_run(serial) }
 }
 
 fn run_next_step(serial: Serial, playbook: Playbook) {
@@ -140,23 +140,21 @@ internal fn let_watch_catch_up() { _ = tasks.sleep(catch_up_time) }
 // This is here for the claims, which can't ask about calls of `tasks.is_canceled` itself.
 fn is_canceled() -> Bool { tasks.is_canceled() }
 
-// Withdraws each playbook whose run was canceled, until the caller is canceled too. That has to be
-// one of the watch's own tasks, which a cancel of the watch reaches no later than any run.
-pub fn withdraw_stopped_runs() {
-  while Units.referral_key().wait_for_item(() => Units.withdraw_referred()) is :ok(_) {}
-}
-
 // This is outside the playbook's run, so there's a report even if that was killed. It can't wait,
-// so a playbook that's still referred to the watch is freed by the run that reports it.
+// so a playbook whose cancel is still unexplained is freed by the run that reports it.
 fn send_report(serial: Serial, ending: runs.Ending, take on_end: later fn(Report)) {
-  claim free_serial called or Units.is_referred returned true except [on_end]
+  claim free_serial called or Units.is_cancel_unexplained returned true except [on_end]
 
-  settled: Report? = if Units.is_referred(serial) { none } else { free_serial(serial, ending) }
+  settled: Report? = if Units.is_cancel_unexplained(serial) {
+    none
+  } else {
+    free_serial(serial, ending)
+  }
 
   // A run that starts after the watch's cancel doesn't get that cancel, so it's passed on here. A
   // panic in `on_end` is logged, and ends nothing else.
   _ = runs.try_start(() => {
-    _membership = crew.join()
+    _guard = own_runs.add_this_run()
     report = settled else free_serial_once_settled(serial, ending)
     tasks.cancel_when(() => as_cleanup(() => on_end(report)), wait_until_closed)
   }) catch runs.Panicked(_) {
@@ -169,7 +167,9 @@ fn send_report(serial: Serial, ending: runs.Ending, take on_end: later fn(Report
 fn free_serial_once_settled(serial: Serial, ending: runs.Ending) -> Report {
   claim free_serial called
 
-  _ = as_cleanup(() => Units.changed_key(serial).wait_until(() => not Units.is_referred(serial)))
+  _ = as_cleanup(
+    () => Units.changed_key(serial).wait_until(() => not Units.is_cancel_unexplained(serial))
+  )
   free_serial(serial, ending)
 }
 

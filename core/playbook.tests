@@ -1,11 +1,11 @@
 // Whether a cancel reaches a playbook's run before the watch has closed depends on the order of
 // tasks. These tests call the run's parts directly, with nothing else there to stop the playbook.
 
-import ./crew { Crew, Roster }
-import ./tracker { Event, Tracker }
+import ./own_runs { OwnRuns, RunSet }
+import ./tracker { Event, Tracker, withdraw_canceled_runs }
 import /tests/helpers { Journal, Lines, ann, note, slow_steps, wait }
 
-with Units = Tracker.new(), Crew = Roster.new(), Journal = Lines.new()
+with Units = Tracker.new(), OwnRuns = RunSet.new(), Journal = Lines.new()
 
 // Returns a playbook that's attached to an operational unit, and has no run of its own.
 fn ready_playbook() -> Playbook {
@@ -42,7 +42,7 @@ test "a run that's canceled while it waits reports only once the watch has said 
     runs.stop_all()
     wait(1s)
     expect Journal.lines().is_empty()
-    if is_watch_canceled { Units.close() } else { tasks.limit_waits(1s, withdraw_stopped_runs) }
+    if is_watch_canceled { Units.close() } else { tasks.limit_waits(1s, withdraw_canceled_runs) }
   })
 
   outcome = if is_watch_canceled { "watch_ended" } else { "withdrawn" }
@@ -59,7 +59,7 @@ test "a cancel that outlasts even the report's wait for the watch is taken for t
   })
 
   expect Journal.lines().last() == "HWTC0000000A watch_ended: vlan interrupted, billing canceled"
-  expect not Units.is_referred(ann())
+  expect not Units.is_cancel_unexplained(ann())
 }
 
 test "a run that's cut off in a step reports why, and frees its serial" {

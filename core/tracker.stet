@@ -39,8 +39,9 @@ fn Entry.is_blank(self) -> Bool {
   @unit.presence == :absent and @unit.latest is none and @ticket is none
 }
 
-// `referred` has the serials whose runs were canceled, until the watch has withdrawn them or
-// closed. `save_ended` wakes the callers who wait for a save.
+// - `canceled_runs` has the serials whose runs were canceled, until the watch has withdrawn them or
+//   closed. `run_canceled` wakes the task that withdraws them.
+// - `save_ended` wakes the callers who wait for a save.
 pub type Tracker {
   entries: Map<Serial, Entry> = Map(),
   tickets: TicketRoll = TicketRoll.new(),
@@ -48,8 +49,8 @@ pub type Tracker {
   max_open: Limit?,
   is_open: Bool = true,
   closed: tasks.Notify,
-  referred: Set<Serial> = Set(),
-  referral: tasks.Notify,
+  canceled_runs: Set<Serial> = Set(),
+  run_canceled: tasks.Notify,
   ledger: Ledger,
   offers: Map<Serial, Offer> = Map(),
   save_ended: tasks.Notify,
@@ -211,10 +212,10 @@ pub shared port Units = Tracker {
   end_withdraw,
 
   // In tracker/canceled_runs.stet.
-  refer,
-  is_referred,
-  withdraw_referred,
-  referral_key,
+  note_canceled_run,
+  is_cancel_unexplained,
+  withdraw_canceled_run,
+  run_canceled_key,
 
   // In tracker/saving.stet.
   has_storage,
@@ -233,7 +234,7 @@ pub fn Tracker.new(max_open: Limit? = none) -> Tracker {
   Tracker {
     max_open,
     closed: tasks.Notify.new(),
-    referral: tasks.Notify.new(),
+    run_canceled: tasks.Notify.new(),
     ledger: Ledger.new(has_storage: false),
     save_ended: tasks.Notify.new(),
   }

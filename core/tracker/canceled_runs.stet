@@ -1,35 +1,47 @@
-// The playbooks whose runs were canceled, until the watch has said why.
+// The playbooks whose runs were canceled, until the watch has explained why.
+//
+// A run can't tell whether a step or the watch's caller has canceled it, so it only notes that. If
+// the watch has been canceled, it closes, and the playbook ends as `watch_ended`. If not, it
+// withdraws that one playbook.
 
 part of tracker
 
 // Has the watch decide what the cancel of this serial's run means.
-fn Tracker.refer(edit self, serial: Serial) {
+fn Tracker.note_canceled_run(edit self, serial: Serial) {
   claim identical(@entries, old @entries)
-  claim wake(@referral) called
+  claim wake(@run_canceled) called
 
-  @referred.add(serial)
-  wake(@referral)
+  @canceled_runs.add(serial)
+  wake(@run_canceled)
 }
 
-fn Tracker.is_referred(self, serial: Serial) -> Bool { @is_open and @referred.has(serial) }
+fn Tracker.is_cancel_unexplained(self, serial: Serial) -> Bool {
+  @is_open and @canceled_runs.has(serial)
+}
 
-// Withdraws one of the playbooks that were referred, and returns its serial.
-fn Tracker.withdraw_referred(edit self) -> Serial? {
+// Withdraws one of the playbooks whose runs were canceled, and returns its serial.
+fn Tracker.withdraw_canceled_run(edit self) -> Serial? {
   claim if result is some(serial) {
-    (old @referred).has(serial)
-      and not @referred.has(serial)
+    (old @canceled_runs).has(serial)
+      and not @canceled_runs.has(serial)
       and is_stopped((old self).latest(serial), @latest(serial), :withdrawn)
       and @has_woken(serial)
       and others_are_unchanged(old self, self, serial)
   } else {
-    @referred.is_empty() and identical(self, old self)
+    @canceled_runs.is_empty() and identical(self, old self)
   }
 
-  if @referred.is_empty() { return none }
-  serial = copy @referred.key_at(0)
-  _ = @referred.swap_remove(serial)
+  if @canceled_runs.is_empty() { return none }
+  serial = copy @canceled_runs.key_at(0)
+  _ = @canceled_runs.swap_remove(serial)
   @stop(serial, :withdrawn)
   serial
 }
 
-fn Tracker.referral_key(self) -> tasks.Notify { @referral }
+fn Tracker.run_canceled_key(self) -> tasks.Notify { @run_canceled }
+
+// Withdraws each playbook whose run was canceled, until the caller is canceled too. That has to be
+// one of the watch's own tasks, which a cancel of the watch reaches no later than any run.
+pub fn withdraw_canceled_runs() {
+  while Units.run_canceled_key().wait_for_item(() => Units.withdraw_canceled_run()) is :ok(_) {}
+}

@@ -77,7 +77,7 @@ fn Tracker.detach(edit self, serial: Serial) -> Report {
   claim @unit(serial).is_attached == not @unit(serial).has_ended()
   claim @latest(serial) == (old self).latest(serial)
   claim @latest(serial) is some(playbook) and result == playbook.report(serial)
-  claim not @referred.has(serial)  // Its run's cancel can't reach the next playbook.
+  claim not @canceled_runs.has(serial)  // Its run's cancel can't reach the next playbook.
   claim @has_woken(serial)
   claim others_are_unchanged(old self, self, serial)
 
@@ -87,6 +87,6 @@ fn Tracker.detach(edit self, serial: Serial) -> Report {
   wake(entry.changed)
   @withdraw_calls.wake(serial)
   if was_attached and not entry.unit.is_attached { @open_count -= 1 }
-  _ = @referred.swap_remove(serial)
+  _ = @canceled_runs.swap_remove(serial)
   @report(serial) else panic("only an attached playbook is detached")
 }
