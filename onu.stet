@@ -2,10 +2,12 @@
 
 pub module
 
+part core/lifecycle
+
 import runs
 import tasks
-import ./core/own_runs { OwnRuns, RunSet }
 import ./core/desk as desk_calls
+import ./core/own_runs { OwnRuns, RunSet }
 import ./core/playbook as playbooks
 import ./core/progress
 import ./core/serial as serials
@@ -136,7 +138,7 @@ pub fn Desk.list(self) -> List<Report> uses tasks { @list_reports() }
 // `:watch_ended` first. Their `on_end` can then still wait for up to 5 s.
 pub fn watch<E: Copy>(max_open: Limit? = none, take_orders: scope concurrent fn(Desk) fails E)
     fails E uses Terminal, tasks {
-  with Units = Tracker.new(max_open) { watch_units(take_orders) }
+  with Units = Tracker.new(max_open) { run_watch(take_orders) }
 }
 
 // Like `watch`, but it begins with what `Storage` holds, and saves each change there. It fails
@@ -149,42 +151,7 @@ pub fn watch_with_storage<E: Copy>(
   take_orders: scope concurrent fn(Desk) fails E,
 ) fails E | StorageError uses Terminal, Storage, tasks {
   saved = load() else return
-  with Units = Tracker.restore(max_open, saved) {
-    // A failure would cancel the saving, so it's held back until that's done.
-    var failure: E? = none
-    _ = tasks.all(
-      () => watch_units(take_orders) catch problem { failure = problem },
-      () => {
-        as_cleanup(save_until_closed)
-        Units.close()
-      },
-    )
-
-    if failure is some(problem) { fail problem }
-  }
-}
-
-fn watch_units<E: Copy>(take_orders: scope concurrent fn(Desk) fails E) fails E {
-  _ = tasks.all(listen_until_closed, () => {
-    // A cancel is held back, so it reaches `take_orders` by closing the watch, and a deadline by
-    // this.
-    time_left = if tasks.is_canceled() { 0s } else { tasks.deadline_left() }
-    with OwnRuns = RunSet.new() {
-      own_runs.hold_back_cancel(
-        () => runs.scope(
-          () => tasks.cancel_when(
-            () => tasks.limit_waits(time_left, () => take_orders(new_desk())),
-            tracker.wait_until_closed,
-          ) catch problem {
-            Units.close()
-            fail problem
-          }
-        )
-      )
-    }
-
-    Units.close()
-  })
+  with Units = Tracker.restore(max_open, saved) { run_watch_with_storage(take_orders) }
 }
 
 fn new_desk() -> Desk {
@@ -195,16 +162,6 @@ fn new_desk() -> Desk {
     find_report: serial => Units.report(serial),
     list_reports: () => Units.list(),
   }
-}
-
-fn listen_until_closed() {
-  _ = tasks.race(listen, tracker.wait_until_closed, () => {
-    tracker.withdraw_canceled_runs()
-
-    // Nobody would hear of a deregistration now, so no step may go on. This doesn't wait for
-    // `listen` to return, since a provider may take seconds to clean up after a cancel.
-    Units.close()
-  })
 }
 
 fn listen() {

@@ -1,5 +1,5 @@
 // The runs that a watch starts itself, to play playbooks and to deliver reports. It keeps track of
-// them so that it can hold a cancel back from its scope until they've ended.
+// them so that it can hold a cancel back from its scope until they've ended (see lifecycle.stet).
 //
 // A scope that's canceled stops its runs one by one, and each stop costs as much as there are tasks
 // ready, so the whole takes quadratic time. Closing the watch ends all of its own in linear time.
