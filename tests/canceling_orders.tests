@@ -4,11 +4,9 @@
 import onu { Desk, Playbook, Report }
 import sim
 import tasks
-import ./helpers { ann, wait }
+import ./helpers { Tenths, ann, wait }
 
 with onu, Witness = Sightings {}
-
-type Tenths = Int where 0 <= it <= 30
 
 // What an order's `on_end` does, unless it's the third to be called.
 type Sequel = nothing | resume(took_effect: Bool) | resume_twice | attach

@@ -2,11 +2,9 @@ import onu
 import runs
 import sim
 import tasks
-import ./helpers { Journal, Lines, ann, bo, note, slow_steps, wait }
+import ./helpers { Journal, Lines, Trouble, ann, bo, note, slow_steps, wait }
 
 with onu, Journal = Lines.new()
-
-data OrdersDown {}
 
 // Leaves one playbook in its first step, and another waiting for its unit.
 fn attach_two(desk: onu.Desk) {
@@ -50,8 +48,8 @@ test "if taking orders fails, every playbook reports, and the watch fails in the
   expect onu.watch(desk => {
     attach_two(desk)
     wait(5s)
-    fail OrdersDown {}
-  }) fails OrdersDown {}
+    fail Trouble {}
+  }) fails Trouble {}
 
   expect_both_stopped()
 }
@@ -80,7 +78,7 @@ test "a playbook outlasts the request that attached it, and that request's deadl
   expect Journal.lines() == ["start vlan", "end vlan", "HWTC0000000A completed: vlan done"]
 }
 
-fn serial_of(number: Int) -> onu.Serial { onu.Serial.parse("HWTC{number.hex(8)}") }
+fn numbered_serial(number: Int) -> onu.Serial { onu.Serial.parse("HWTC{number.hex(8)}") }
 
 test "a request that runs out of CPU time while it attaches leaves no serial locked" {
   sim.allow_panics(1)
@@ -89,10 +87,11 @@ test "a request that runs out of CPU time while it attaches leaves no serial loc
   tasks.limit_waits(1h, () => onu.watch(desk => {
     expect tasks.isolated(
       limits,
-      () => for n in 0..order_count { desk.attach(serial_of(n), slow_steps(["vlan"]), note) },
+      () => for n in 0..order_count { desk.attach(numbered_serial(n), slow_steps(["vlan"]), note) },
     ) fails tasks.StopReport { reason: :cpu, .. }
 
-    accepted = List.filled_by(order_count, serial_of).filter(one => desk.report(one) is not none)
+    accepted =
+      List.filled_by(order_count, numbered_serial).filter(one => desk.report(one) is not none)
     for serial in accepted { onu.plug_in(serial) }
     wait(1m)
     expect Journal.lines().count(line => line.ends_with("completed: vlan done")) == accepted.size
@@ -197,8 +196,8 @@ test "a run that takes orders keeps the watch going, until a cancel stops it and
 test "a failure to take orders doesn't stop such a run" {
   expect onu.watch(_ => {
     _ = runs.start(() => Journal.add("{tasks.sleep(1h)}"))
-    fail OrdersDown {}
-  }) fails OrdersDown {}
+    fail Trouble {}
+  }) fails Trouble {}
 
   expect Journal.lines() == ["woke"]
 }

@@ -1,13 +1,11 @@
 import onu { Playbook }
 import tasks
 import ./helpers {
-  Journal, Lines, ann, bo, cy, listed, note, saved_report, slow_steps, started, wait,
-  watch_until_killed, whole_order,
+  Journal, Lines, ann, bo, cy, listed, note, reports, saved_report, slow_steps, slow_to_stop,
+  started, wait, watch_until_killed, whole_order,
 }
 
 with onu, Journal = Lines.new()
-
-fn reports() -> List<Text> { Journal.lines().filter(line => line.contains(":")) }
 
 test "a forgotten order has no report, can't be resumed, and makes way for a new one" {
   onu.watch(desk => {
@@ -89,17 +87,9 @@ test "a playbook's own on_end can forget it" {
   ]
 }
 
-// Its "vlan" takes 3 s to return once it's canceled.
-fn slow_to_stop() -> Playbook {
-  var playbook = Playbook.new()
-  playbook.add("vlan", _ => if tasks.sleep(10s) is not :woke { as_cleanup(() => wait(3s)) })
-  for name in ["profile", "billing"] { playbook.add(name, _ => wait(10s)) }
-  playbook
-}
-
 test "a playbook that has ended can't be forgotten until its step has returned" {
   onu.watch_with_storage(desk => {
-    desk.attach(ann(), slow_to_stop(), note)
+    desk.attach(ann(), slow_to_stop(["vlan", "profile", "billing"], 3s), note)
     onu.plug_in(ann())
     wait(5s)
     onu.unplug(ann())

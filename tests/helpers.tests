@@ -22,9 +22,25 @@ pub fn bo() -> Serial { Serial.parse("ALCL0000000B") }
 
 pub fn cy() -> Serial { Serial.parse("ZTEG0000000C") }
 
+// With only two, generated actions often name the same unit.
+pub type Customer = ann | bo
+
+pub fn serial_of(customer: Customer) -> Serial {
+  if customer == :ann { ann() } else { bo() }
+}
+
+// A generated time, in tenths of a second.
+pub type Tenths = Int where 0 <= it <= 30
+
+// A failure, for when it doesn't matter which.
+pub data Trouble {}
+
 pub fn wait(time: Duration) { _ = tasks.sleep(time) }
 
 pub fn note(report: Report) { Journal.add("{report}") }
+
+// Returns the reports that were noted, without what the steps did.
+pub fn reports() -> List<Text> { Journal.lines().filter(line => line.contains(":")) }
 
 pub fn listed(desk: Desk) -> List<Text> { desk.list().map(report => "{report}") }
 
@@ -45,6 +61,21 @@ pub fn slow_steps(names: [Str]) -> Playbook {
     })
   }
 
+  playbook
+}
+
+// Returns a playbook whose first step runs until it's canceled, and then takes `stop_time` to
+// return. The others only note that they've started.
+pub fn slow_to_stop(names: [Str], stop_time: Duration) -> Playbook {
+  var playbook = Playbook.new()
+  first = names[0]
+  playbook.add(first, _ => {
+    wait(forever)
+    as_cleanup(() => wait(stop_time))
+    Journal.add("undo {first}")
+  })
+
+  for name in names[1..] { playbook.add(name, _ => Journal.add("start {name}")) }
   playbook
 }
 

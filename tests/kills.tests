@@ -4,12 +4,10 @@
 import onu { Desk, Event, Health, Playbook, Serial }
 import sim
 import tasks
-import ./helpers { ann, bo, wait, watch_until_killed }
+import ./helpers { Customer, Tenths, ann, bo, serial_of, wait, watch_until_killed }
 
 with onu, Witness = Sightings {}
 
-type Customer = ann | bo
-type Tenths = Int where 0 <= it <= 30
 type SaveHealth = Health where it != :unreadable
 
 type Action =
@@ -150,10 +148,6 @@ fn forget(desk: Desk, serial: Serial) {
     :whole(false) | :cut_short(false) => Witness.keep(serial)
     :cut_short(true) => {}
   }
-}
-
-fn serial_of(customer: Customer) -> Serial {
-  if customer == :ann { ann() } else { bo() }
 }
 
 fn act(desk: Desk, action: Action) {

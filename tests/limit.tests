@@ -1,7 +1,7 @@
 import onu { Event, Playbook }
 import sim
 import tasks
-import ./helpers { Journal, Lines, ann, bo, cy, note, slow_steps, wait }
+import ./helpers { Journal, Lines, Trouble, ann, bo, cy, note, reports, slow_steps, wait }
 
 with onu, Journal = Lines.new()
 
@@ -22,7 +22,7 @@ test "a playbook over the limit is refused, until another gives its place back" 
     for serial in [bo(), cy()] { onu.plug_in(serial) }
   })
 
-  expect Journal.lines().filter(line => line.contains(":")).sorted() == [
+  expect reports().sorted() == [
     "ALCL0000000B completed: vlan done, billing done",
     "ALCL0000000B withdrawn: vlan canceled, billing canceled",
     "ZTEG0000000C completed: vlan done, billing done",
@@ -53,8 +53,6 @@ test "any other reason to refuse comes before the limit" {
 }
 
 type Ending = completed | failed | crashed | deregistered | missing | lost | withdrawn
-
-data Trouble {}
 
 test "however a playbook ends, it keeps its place until its step returns, and then gives it back" {
   ending = each(Ending.all)

@@ -1,9 +1,7 @@
 import onu { Playbook }
-import ./helpers { Journal, Lines, ann, bo, cy, listed, note, slow_steps, wait }
+import ./helpers { Journal, Lines, Trouble, ann, bo, cy, listed, note, slow_steps, wait }
 
 with onu, Journal = Lines.new()
-
-data Trouble {}
 
 test "orders that are unfinished or stopped partway are listed, in order of serial" {
   onu.watch(desk => {

@@ -15,9 +15,9 @@ SmallRows is onu.Storage {
   }
 }
 
-data Trouble { reason: Text }
+data LongFailure { reason: Text }
 
-Trouble is Shown {
+LongFailure is Shown {
   fn text(self) -> Text { @reason }
 }
 
@@ -25,7 +25,7 @@ fn failing_with(reason: Text) -> Playbook {
   var playbook = Playbook.new()
   playbook.add("vlan", _ => {
     wait(5s)
-    fail Trouble { reason }
+    fail LongFailure { reason }
   })
 
   playbook

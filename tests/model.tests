@@ -4,11 +4,10 @@
 
 import onu { Desk, Event, Limit, Outcome, Playbook, Refusal, Report, Serial, StepReport, UnitState }
 import tasks
-import ./helpers { Journal, Lines, ann, bo, note, wait }
+import ./helpers { Customer, Journal, Lines, Trouble, ann, bo, note, serial_of, wait }
 
 with onu, Journal = Lines.new(), Valves = Orders {}
 
-type Customer = ann | bo
 type Name = vlan | profile | billing
 type Names = List<Name> where it.size <= 3
 type Batch = List<(Customer, UnitState)> where it.size <= 3
@@ -26,10 +25,6 @@ type Action =
   | drop_connection(missed: Batch)
 
 type Actions = List<Action> where it.size <= 24
-
-fn serial_of(customer: Customer) -> Serial {
-  if customer == :ann { ann() } else { bo() }
-}
 
 // `tried` has the steps that the order has begun, in any of its playbooks. `lines` is what the
 // journal should have of this unit.
@@ -162,8 +157,6 @@ fn Orders.order(edit self, serial: Serial, is_success: Bool) {
 }
 
 fn Orders.take_order(edit self, serial: Serial) -> Bool? { @succeeds_by_serial.swap_remove(serial) }
-
-data Trouble {}
 
 fn run_step(serial: Serial, name: Str) {
   Journal.add("{serial} start {name}")

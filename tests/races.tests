@@ -4,11 +4,10 @@
 import onu { Desk, Event, Playbook, Report, Serial, UnitState }
 import sim
 import tasks
-import ./helpers { ann, bo, saved_report, wait }
+import ./helpers { Customer, Trouble, ann, bo, saved_report, serial_of, wait }
 
 with onu, Witness = Sightings {}
 
-type Customer = ann | bo
 type Name = vlan | profile | billing
 type Manner = quick | slow | slow_to_stop | failing
 
@@ -21,8 +20,6 @@ type Action =
   | pause
 
 type Actions = List<Action> where it.size <= 8
-
-data Trouble {}
 
 // `registration` is how many times the unit had deregistered when the step started. `is_whole`
 // says that it returned with no failure, cancel or deregistration.
@@ -168,10 +165,6 @@ fn forget(desk: Desk, serial: Serial) {
   if desk.forget(serial) {
     Witness.forget(latest else panic("there was no order to forget"))
   }
-}
-
-fn serial_of(customer: Customer) -> Serial {
-  if customer == :ann { ann() } else { bo() }
 }
 
 fn act(desk: Desk, action: Action) {

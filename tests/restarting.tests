@@ -1,7 +1,8 @@
 import onu { Event, Record }
 import tasks
 import ./helpers {
-  Journal, Lines, ann, bo, cy, listed, note, started, wait, watch_until_killed, whole_order,
+  Journal, Lines, ann, bo, cy, listed, note, reports, started, wait, watch_until_killed,
+  whole_order,
 }
 
 with onu, Journal = Lines.new()
@@ -66,7 +67,7 @@ test "after a kill, unfinished orders are listed as restarted, and can be resume
   })
 
   expect started()[3..] == ["vlan", "profile", "billing"]
-  expect Journal.lines().filter(line => line.contains(":")) == [
+  expect reports() == [
     "HWTC0000000A completed: vlan done, profile done, billing done",
     "ZTEG0000000C completed: vlan done, profile done, billing done",
   ]

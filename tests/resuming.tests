@@ -1,7 +1,8 @@
 import onu { Desk, Playbook }
 import tasks
 import ./helpers {
-  Journal, Lines, ann, bo, listed, note, slow_steps, started, wait, watch_until_killed, whole_order,
+  Journal, Lines, Trouble, ann, bo, listed, note, slow_steps, started, wait, watch_until_killed,
+  whole_order,
 }
 
 with onu, Journal = Lines.new()
@@ -141,8 +142,6 @@ test "an interrupted step still shows after any number of resumes and kills" {
   expect started()[3..] == if took_effect { [] } else { ["billing"] }
   expect Journal.lines().last() == "HWTC0000000A completed: vlan done, profile done, billing done"
 }
-
-data Trouble {}
 
 test "a failed step shows as interrupted if the resumed playbook ends first, but not in a new one" {
   is_resumed = each(true, false)

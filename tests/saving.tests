@@ -1,11 +1,9 @@
 import onu { Event, Playbook }
 import sim
 import tasks
-import ./helpers { Journal, Lines, ann, bo, note, saved_report, slow_steps, wait }
+import ./helpers { Journal, Lines, Trouble, ann, bo, note, saved_report, slow_steps, wait }
 
 with onu, Journal = Lines.new()
-
-data Trouble {}
 
 fn save_count() -> Int { onu.Storage.save.calls.size }
 

@@ -5,7 +5,7 @@ import onu { Playbook }
 import runs
 import sim
 import tasks
-import ./helpers { Journal, Lines, ann, bo, cy, note, slow_steps, wait }
+import ./helpers { Journal, Lines, ann, bo, cy, note, reports, slow_steps, wait }
 
 with onu, Journal = Lines.new()
 
@@ -62,7 +62,7 @@ test "however a step stops its run, that playbook is withdrawn and the others go
     if is_taking_orders { wait(1h) }
   }))
 
-  expect Journal.lines().filter(line => line.contains(":")).sorted() == [
+  expect reports().sorted() == [
     "ALCL0000000B completed: vlan done, billing done",
     "HWTC0000000A withdrawn: vlan interrupted{if is_last_step { "" } else { ", billing canceled" }}",
     "ZTEG0000000C completed: vlan done",

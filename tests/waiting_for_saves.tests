@@ -5,12 +5,11 @@ import onu { Desk, Record }
 import sim
 import tasks
 import /core/snapshot { Snapshot }
-import ./helpers { Journal, Lines, ann, slow_steps, wait }
+import ./helpers { Journal, Lines, Tenths, ann, slow_steps, wait }
 
 with onu, Journal = Lines.new(), Witness = Sightings {}
 
 type Call = withdraw | forget
-type Tenths = Int where 0 <= it <= 25
 
 type Action =
   | attach(patience: Tenths)

@@ -1,6 +1,8 @@
 import onu { Playbook }
 import tasks
-import ./helpers { Journal, Lines, ann, note, saved_report, slow_steps, wait, whole_order }
+import ./helpers {
+  Journal, Lines, ann, note, saved_report, slow_steps, slow_to_stop, wait, whole_order,
+}
 
 with onu, Journal = Lines.new()
 
@@ -50,22 +52,10 @@ test "a step can withdraw its own playbook" {
   expect Journal.lines() == ["HWTC0000000A withdrawn: check order interrupted, billing canceled"]
 }
 
-// Returns a playbook whose step runs until it's canceled, and then takes 2 s to clean up.
-fn slow_to_stop() -> Playbook {
-  var playbook = Playbook.new()
-  playbook.add("silver", _ => {
-    wait(forever)
-    as_cleanup(() => wait(2s))
-    Journal.add("undo silver")
-  })
-
-  playbook
-}
-
 test "withdrawing a playbook that has just ended waits for its step, so another can be attached" {
   ending = each("deregistered", "terminal_lost", "withdrawn")
   onu.watch(desk => {
-    desk.attach(ann(), slow_to_stop(), note)
+    desk.attach(ann(), slow_to_stop(["silver"], 2s), note)
     onu.plug_in(ann())
     wait(5s)
     match ending {
@@ -105,7 +95,7 @@ test "a playbook with no steps, which ends as it's attached, can be replaced at 
 
 test "of two operators who withdraw at once, one stops the playbook, and both wait for its step" {
   simulate(only: [], () => onu.watch(desk => {
-    desk.attach(ann(), slow_to_stop(), note)
+    desk.attach(ann(), slow_to_stop(["silver"], 2s), note)
     onu.plug_in(ann())
     wait(5s)
     answers = tasks.map_index(2, _ => {

@@ -5,8 +5,8 @@ import runs
 import sim
 import tasks
 import ./helpers {
-  Journal, Lines, ann, listed, note, saved_report, slow_steps, started, wait, watch_until_killed,
-  whole_order,
+  Journal, Lines, Trouble, ann, listed, note, saved_report, slow_steps, slow_to_stop, started, wait,
+  watch_until_killed, whole_order,
 }
 
 with onu, Journal = Lines.new()
@@ -114,14 +114,7 @@ test "an order with no step to run completes, and can be forgotten once withdraw
 
 // Unplugs Ann's unit during a "vlan" that takes 3 s to return, and returns 1 s later.
 fn unplug_during_step(desk: Desk, take on_end: later fn(Report)) {
-  var playbook = Playbook.new()
-  playbook.add("vlan", _ => {
-    wait(10s)
-    as_cleanup(() => wait(3s))
-  })
-
-  for name in ["profile", "billing"] { playbook.add(name, _ => Journal.add("start {name}")) }
-  desk.attach(ann(), playbook, on_end)
+  desk.attach(ann(), slow_to_stop(["vlan", "profile", "billing"], 3s), on_end)
   onu.plug_in(ann())
   wait(5s)
   onu.unplug(ann())
@@ -154,8 +147,11 @@ test "an order that's resumed while withdraw waits for its step is withdrawn too
     onu.watch(desk => withdraw_before_resume(desk, is_back))
   })
 
-  expect Journal.lines()
-    == ["HWTC0000000A deregistered: {interrupted}", "HWTC0000000A withdrawn: {interrupted}"]
+  expect Journal.lines() == [
+    "undo vlan",
+    "HWTC0000000A deregistered: {interrupted}",
+    "HWTC0000000A withdrawn: {interrupted}",
+  ]
 }
 
 test "a new order that's attached then is left alone" {
@@ -216,8 +212,6 @@ test "a restarted order that's withdrawn while its resume is being saved stays w
   expect Journal.lines() == ["start vlan", "end vlan", "start profile", ended]
 }
 
-data OrdersDown {}
-
 test "withdraw returns false at once if the watch ends while the order is being saved" {
   onu.Shelf.set_delay(4s)
   began = Clock.monotonic()
@@ -235,8 +229,8 @@ test "withdraw returns false at once if the watch ends while the order is being 
     })
 
     wait(2s)
-    fail OrdersDown {}
-  }) fails OrdersDown {}
+    fail Trouble {}
+  }) fails Trouble {}
 
   onu.watch_with_storage(desk => { expect desk.report(ann()) is none })
   expect Journal.lines().sorted() == ["not withdrawn", "refused"]
