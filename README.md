@@ -174,7 +174,7 @@ These proofs say what a call does if it returns, and which calls come before whi
 - That a caller who's stopped inside `attach`, `withdraw` or `forget`, as at a request's limit, has made the call in full or not at all, and that an order that wasn't accepted never reports. `resume` shares `attach`'s code.
 - That changes are saved promptly and together, that a failed save is tried each second, that `withdraw`, `forget` and the watch wait for their saves and no longer, and that a cancel limits that to 5 s.
 - That a damaged record fails the watch, and that one which an earlier version saved still reads.
-- That `withdraw` waits for the running step, so that two playbooks never overlap. That it stops an order that's resumed meanwhile, leaves a later `attach` alone, and says whether it stopped an order that was being saved or resumed. tests/canceling_orders.tests tries those at drawn times.
+- That `withdraw` waits for the running step, so that two playbooks never overlap. That it stops an order that's resumed meanwhile, leaves a later `attach` alone, and says whether it stopped an order that was being saved or resumed. tests/withdraw_and_forget_races.tests tries those at drawn times.
 - That each playbook reports once and gives its place back, including after a cancel or a step's panic. A report is lost if the process ends, if your provider or the code that you gave `watch` panics, or if memory runs out as it's delivered, which may also leave its serial and its place taken.
 - That the fake terminal keeps the port's promises.
 - Size: test/many_units.stet runs 32,768 playbooks at once, in about a second. test/short_of_memory.stet takes 131,072 orders in 300 MB, with a limit of 8,192. test/many_saved_units.stet completes 8,192 orders of 30 s within 35 s, with saves of 10 ms, and then forgets them all. test/cancel_times.sh cancels watches of 65,536 orders, which takes about a second, in proportion to the orders, and checks that the last save is made.

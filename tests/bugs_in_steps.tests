@@ -1,7 +1,6 @@
 import onu { Playbook }
-import runs
 import sim
-import ./helpers { Journal, Lines, ann, bo, cy, note, slow_steps, wait }
+import ./helpers { Journal, Lines, ann, bo, note, slow_steps, wait }
 
 with onu, Journal = Lines.new()
 
@@ -71,23 +70,4 @@ test "a playbook that's killed between steps, as at a memory limit, still report
 
   expect Journal.lines()
     == ["start vlan", "end vlan", "HWTC0000000A crashed: vlan done, billing canceled"]
-}
-
-test "a step that stops its own run withdraws its own playbook, and no other" {
-  onu.watch(desk => {
-    var playbook = Playbook.new()
-    playbook.add("vlan", _ => if runs.current() is some(run) { run.stop() })
-    playbook.add("billing", _ => Journal.add("billed"))
-    desk.attach(ann(), playbook, note)
-    desk.attach(bo(), slow_steps(["vlan", "billing"]), note)
-    onu.plug_in(ann())
-    wait(1m)
-    expect Journal.lines() == ["HWTC0000000A withdrawn: vlan interrupted, billing canceled"]
-
-    onu.plug_in(bo())
-    wait(1m)
-    expect Journal.lines().last() == "ALCL0000000B completed: vlan done, billing done"
-    expect desk.attach(cy(), slow_steps(["vlan", "billing"]), note) succeeds
-    onu.plug_in(cy())
-  })
 }

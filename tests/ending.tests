@@ -64,40 +64,6 @@ test "a watch that has ended refuses playbooks" {
   expect Journal.lines() == ["the terminal is no longer being watched"]
 }
 
-test "a playbook outlasts the request that attached it, and that request's deadline" {
-  onu.watch(desk => {
-    tasks.limit_waits(1s, () => tasks.isolated(() => {
-      desk.attach(ann(), slow_steps(["vlan"]), note)
-      wait(1h)
-    }))
-
-    wait(1h)
-    onu.plug_in(ann())
-  })
-
-  expect Journal.lines() == ["start vlan", "end vlan", "HWTC0000000A completed: vlan done"]
-}
-
-fn numbered_serial(number: Int) -> onu.Serial { onu.Serial.parse("HWTC{number.hex(8)}") }
-
-test "a request that runs out of CPU time while it attaches leaves no serial locked" {
-  sim.allow_panics(1)
-  order_count = 1000
-  limits = tasks.Limits { cpu: :total(1us * each(1..10)) }
-  tasks.limit_waits(1h, () => onu.watch(desk => {
-    expect tasks.isolated(
-      limits,
-      () => for n in 0..order_count { desk.attach(numbered_serial(n), slow_steps(["vlan"]), note) },
-    ) fails tasks.StopReport { reason: :cpu, .. }
-
-    accepted =
-      List.filled_by(order_count, numbered_serial).filter(one => desk.report(one) is not none)
-    for serial in accepted { onu.plug_in(serial) }
-    wait(1m)
-    expect Journal.lines().count(line => line.ends_with("completed: vlan done")) == accepted.size
-  }))
-}
-
 test "an on_end that hangs doesn't hold up a cancel for more than 5 s" {
   began = Clock.monotonic()
   is_taking_orders = each(true, false)

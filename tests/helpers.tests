@@ -96,3 +96,13 @@ pub fn saved_report(serial: Serial) -> Text {
   playbook = snapshot.latest else return "none"
   "{playbook.report(serial)}"
 }
+
+pub fn leave_a_withdrawn_order(desk: Desk) {
+  desk.attach(ann(), whole_order(), note)
+  expect desk.withdraw(ann())
+  wait(1m)
+}
+
+pub fn expect_none_after_restart() {
+  onu.watch_with_storage(desk => { expect desk.report(ann()) is none })
+}

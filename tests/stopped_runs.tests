@@ -135,3 +135,22 @@ test "a cancel of the watch is never taken for a step's, and no on_end can attac
   expect Journal.lines().sorted()
     == ["ALCL0000000B watch_ended: vlan canceled", "HWTC0000000A watch_ended: vlan interrupted"]
 }
+
+test "a step that stops its own run withdraws its own playbook, and no other" {
+  onu.watch(desk => {
+    var playbook = Playbook.new()
+    playbook.add("vlan", _ => if runs.current() is some(run) { run.stop() })
+    playbook.add("billing", _ => Journal.add("billed"))
+    desk.attach(ann(), playbook, note)
+    desk.attach(bo(), slow_steps(["vlan", "billing"]), note)
+    onu.plug_in(ann())
+    wait(1m)
+    expect Journal.lines() == ["HWTC0000000A withdrawn: vlan interrupted, billing canceled"]
+
+    onu.plug_in(bo())
+    wait(1m)
+    expect Journal.lines().last() == "ALCL0000000B completed: vlan done, billing done"
+    expect desk.attach(cy(), slow_steps(["vlan", "billing"]), note) succeeds
+    onu.plug_in(cy())
+  })
+}

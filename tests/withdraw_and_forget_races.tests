@@ -1,5 +1,5 @@
-// A customer cancels, and the operator calls `withdraw` and then `forget`. Whatever state the order
-// is in, and whatever else happens to it, it gets no further. A later order is left alone.
+// The operator gets rid of an order, by `withdraw` and then `forget`. Whatever state the order is
+// in, and whatever else happens to it, it gets no further. A later order is left alone.
 
 import onu { Desk, Playbook, Report }
 import sim
@@ -22,17 +22,17 @@ type Action =
 
 type Actions = List<Action> where it.size <= 6
 
-// Orders are numbered as their `attach` begins, and `canceled` is how many there were when
+// Orders are numbered as their `attach` begins, and `unwanted` is how many there were when
 // `withdraw` was called.
 data Seen {
   orders: Int = 0,
-  canceled: Int = 0,
+  unwanted: Int = 0,
   has_returned: Bool = false,
   reports: Int = 0,
   withdrawals: Int = 0,
 }
 
-shared port Witness = Sightings { seen, new_order, cancel, note_return, note_report }
+shared port Witness = Sightings { seen, new_order, note_withdraw, note_return, note_report }
 
 type Sightings { so_far: Seen = Seen {} }
 
@@ -43,7 +43,7 @@ fn Sightings.new_order(edit self) -> Int {
   @so_far.orders
 }
 
-fn Sightings.cancel(edit self) { @so_far.canceled = @so_far.orders }
+fn Sightings.note_withdraw(edit self) { @so_far.unwanted = @so_far.orders }
 
 fn Sightings.note_return(edit self) { @so_far.has_returned = true }
 
@@ -63,7 +63,7 @@ fn playbook_of(order: Int) -> Playbook {
   var playbook = Playbook.new()
   for name in ["vlan", "billing"] {
     playbook.add("{order} {name}", _ => {
-      expect is_wanted or order > Witness.seen().canceled
+      expect is_wanted or order > Witness.seen().unwanted
       wait(1s)
       as_cleanup(() => wait(1s))
     })
@@ -73,7 +73,7 @@ fn playbook_of(order: Int) -> Playbook {
 }
 
 fn follow(desk: Desk, sequel: Sequel, report: Report) {
-  expect report.outcome != :withdrawn or order_of(report) <= Witness.seen().canceled
+  expect report.outcome != :withdrawn or order_of(report) <= Witness.seen().unwanted
   Witness.note_report(report)
   if Witness.seen().reports > 2 { return }
   match sequel {
@@ -116,21 +116,21 @@ fn act(desk: Desk, action: Action) {
 }
 
 // Returns what `withdraw` did.
-fn cancel(desk: Desk) -> Bool {
-  Witness.cancel()
+fn get_rid_of_order(desk: Desk) -> Bool {
+  Witness.note_withdraw()
   has_stopped_it = desk.withdraw(ann())
   Witness.note_return()
-  is_last_order = Witness.seen().orders == Witness.seen().canceled
+  is_last_order = Witness.seen().orders == Witness.seen().unwanted
   tasks.limit_waits(0s, () => { _ = desk.forget(ann()) })
   if is_last_order { expect desk.report(ann()) is none }
   has_stopped_it
 }
 
-fn race(desk: Desk, actions: [Action], canceled_after: Tenths) {
+fn race(desk: Desk, actions: [Action], delay: Tenths) {
   (has_stopped_it, _) = tasks.all(
     () => {
-      wait(100ms * canceled_after)
-      cancel(desk)
+      wait(100ms * delay)
+      get_rid_of_order(desk)
     },
     () => {
       for action in actions { act(desk, action) }
@@ -144,17 +144,17 @@ fn race(desk: Desk, actions: [Action], canceled_after: Tenths) {
   expect Witness.seen().withdrawals == if has_stopped_it { 1 } else { 0 }
 }
 
-test "a canceled order starts no further step, and withdraw says whether it stopped one" (
+test "an order that's withdrawn and forgotten starts no step, and withdraw says if it stopped one" (
   sequel: Sequel,
   actions: Actions,
-  canceled_after: Tenths,
+  delay: Tenths,
   has_storage: Bool,
 ) {
   onu.Shelf.set_delay(500ms)
   opening: List<Action> = [:plug_in, :attach(sequel, none), :pause(8), :unplug, :plug_in]
   simulate(only: [], () => if has_storage {
-    onu.watch_with_storage(desk => race(desk, opening + actions, canceled_after))
+    onu.watch_with_storage(desk => race(desk, opening + actions, delay))
   } else {
-    onu.watch(desk => race(desk, opening + actions, canceled_after))
+    onu.watch(desk => race(desk, opening + actions, delay))
   })
 }
