@@ -50,7 +50,7 @@ test "a record that has been cut, or has had a bit changed, is damaged" {
   }
 }
 
-test "so is one that's under another key" {
+test "a record that's under another key is damaged" {
   key = each("HWTC0000000B", "hwtc0000000a", "", "notes.txt")
   expect Snapshot.from_record(Record { ..halfway().record(serial()), key }) is none
 }
@@ -65,7 +65,7 @@ fn is_readable(snapshot: AnySnapshot) -> Bool {
   Snapshot.from_record(Record { key: "HWTC0000000A", contents }) is not none
 }
 
-test "so is one with a good checksum, if no unit could have been in that state" {
+test "a record with a good checksum is damaged if no unit could have been in that state" {
   good = AnyPlaybook { names: ["vlan", "billing"], started: 1, done: 0, outcome: :restarted }
   expect is_readable(AnySnapshot { ran: ["vlan"], latest: good })
   expect is_readable(AnySnapshot { ran: ["vlan"], latest: none })  // Its order was forgotten.

@@ -7,7 +7,7 @@ test "a unit that never had a playbook takes no room once it has left" {
   expect tracker.entries.is_empty()
 }
 
-test "nor does one that left while the terminal was lost" {
+test "a unit that never had a playbook takes no room once it's found missing" {
   var tracker = Tracker.new()
   tracker.hear([Event { serial: Serial.parse("HWTC00000001"), state: :operational }])
   tracker.lose_sight()

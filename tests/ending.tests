@@ -159,7 +159,7 @@ test "a run that takes orders keeps the watch going, until a cancel stops it and
   expect Clock.monotonic() - began < 67s
 }
 
-test "a failure to take orders doesn't stop such a run" {
+test "a failure to take orders doesn't stop a run that the operator's code started" {
   expect onu.watch(_ => {
     _ = runs.start(() => Journal.add("{tasks.sleep(1h)}"))
     fail Trouble {}
@@ -176,7 +176,7 @@ test "the code that takes orders has the watch's deadline" {
   }))
 }
 
-test "it's canceled from the start if the watch is" {
+test "the code that takes orders is canceled from the start if the watch is" {
   tasks.cancel_when(
     () => {
       wait(forever)

@@ -13,7 +13,7 @@ fn next_batch(from_scratch: Bool = false) -> List<Event> {
   if answer is :events(events) { events } else { [] }
 }
 
-test "queued events come in one batch, in order, and only once" {
+test "the fake terminal gives queued events in one batch, in order, and only once" {
   first = Event { serial: ann(), state: :operational }
   second = Event { serial: bo(), state: :registered }
   third = Event { serial: ann(), state: :deregistered }
@@ -23,7 +23,7 @@ test "queued events come in one batch, in order, and only once" {
   expect next_batch().is_empty()
 }
 
-test "after a drop, it gives the present state of each unit that's registered, and nothing else" (
+test "after a drop, the fake terminal gives just the present state of each registered unit" (
   anns: List<UnitState>,
   bos: List<UnitState>,
   is_heard_first: Bool,

@@ -148,7 +148,7 @@ test "an order can't be forgotten while another for its serial is being saved" {
   expect saved_report(ann()) == "HWTC0000000A withdrawn: silver canceled"
 }
 
-test "nor once the watch has ended" {
+test "an order can't be forgotten once the watch has ended" {
   tasks.limit_waits(5s, () => onu.watch_with_storage(desk => {
     desk.attach(ann(), slow_steps(["vlan"]), _ => Journal.add("forgotten: {desk.forget(ann())}"))
   }))
@@ -182,7 +182,7 @@ test "an order is dropped at once, and forget returns when that's saved" {
   expect_none_after_restart()
 }
 
-test "while saves fail, it waits until they work again" {
+test "while saves fail, forget waits until they work again" {
   watch_until_killed(desk => {
     leave_a_withdrawn_order(desk)
     onu.Shelf.set_health(each(onu.Health.failing, onu.Health.seeming_to_fail))
@@ -202,7 +202,7 @@ test "while saves fail, it waits until they work again" {
   expect_none_after_restart()
 }
 
-test "a save that was already under way doesn't count" {
+test "a save that was already under way doesn't end forget's wait" {
   watch_until_killed(desk => {
     desk.attach(ann(), whole_order(), note)
     onu.plug_in(ann())
@@ -216,7 +216,7 @@ test "a save that was already under way doesn't count" {
   expect_none_after_restart()
 }
 
-test "a cancel of the caller cuts only the wait short, and a second call waits too" {
+test "a cancel of forget's caller cuts only the wait short, and a second call waits too" {
   watch_until_killed(desk => {
     leave_a_withdrawn_order(desk)
     onu.Shelf.set_delay(2s)

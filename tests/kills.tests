@@ -243,7 +243,7 @@ fn carry_on(script: [Action]) -> Bool {
   true
 }
 
-test "nor wherever the process crashes, and whichever save fails" {
+test "no step runs twice and no order is lost, at any crash and whichever save fails" {
   first: List<Action> = [
     :set_delay(each(0, 3)),
     :attach(:ann),
@@ -271,7 +271,7 @@ test "no order comes back once its forgetting is saved, whatever is done between
   live_through(scripts + [last_life])
 }
 
-test "nor wherever the process crashes, and its steps don't run again" {
+test "a forgotten order doesn't come back or repeat a step, wherever the process crashes" {
   script: List<Action> = [
     :set_delay(each(0, 3)),
     :attach(:ann),

@@ -208,7 +208,7 @@ test "the rules hold whatever operators and the terminal do at once" (
   expect_one_report_each()
 }
 
-test "they hold with storage too, however its saves fail, and it ends with each last report" (
+test "the rules hold however saves fail, and the storage ends with each last report" (
   first: Actions,
   second: Actions,
   is_slow: Bool,
@@ -225,7 +225,7 @@ test "they hold with storage too, however its saves fail, and it ends with each 
   expect_last_reports_saved()
 }
 
-test "they hold when two operators withdraw and forget at once, while a third attaches" {
+test "the rules hold when two operators withdraw and forget at once, while a third attaches" {
   onu.Shelf.set_delay(each(0s, 1s))
   forgetting: List<Action> = [:withdraw(:ann), :forget(:ann)]
   simulate(only: [:error], () => {

@@ -27,7 +27,7 @@ test "a new watch has a completed order's report, and doesn't let its steps run 
   expect started() == ["vlan", "profile", "billing"]
 }
 
-test "they can run again if the unit left while no watch ran" {
+test "a completed order's steps can run again if its unit left while no watch ran" {
   complete_anns_order()
   onu.Line.queue([Event { serial: ann(), state: :deregistered }])
 
@@ -98,7 +98,7 @@ test "a watch whose storage can't be read fails, takes no order and writes nothi
   expect onu.Storage.save never called
 }
 
-test "so does one whose storage is damaged" {
+test "a watch whose storage is damaged fails, takes no order and writes nothing" {
   complete_anns_order()
   good = onu.Shelf.records()[0]
   bad = each(

@@ -145,7 +145,7 @@ test "an order whose caller is stopped during its save never runs, and another m
     == ["start {next_step}", "end {next_step}", "HWTC0000000A completed: {next_step} done"]
 }
 
-test "the next order needn't even wait for the stopped caller to return" {
+test "an order can follow one whose caller was stopped, even before that has returned" {
   onu.Shelf.set_delay(2s)
   onu.watch_with_storage(desk => {
     onu.plug_in(ann())

@@ -44,7 +44,7 @@ test "a step doesn't start if its unit leaves while its start is being saved" {
   expect saved_report(ann()) == "HWTC0000000A deregistered: {all_canceled}"
 }
 
-test "if its unit drops out then, it waits, and is no longer saved as started" {
+test "a step whose unit drops out while its start is being saved waits, and is saved as waiting" {
   onu.watch_with_storage(desk => {
     begin_slow_save(desk)
     onu.send([Event { serial: ann(), state: :registered }])
@@ -60,7 +60,7 @@ test "if its unit drops out then, it waits, and is no longer saved as started" {
   expect Journal.lines().last() == "HWTC0000000A completed: vlan done, profile done, billing done"
 }
 
-test "if the terminal is lost then, the playbook hasn't begun, and goes on waiting" {
+test "a playbook goes on waiting if the terminal is lost while its first start is being saved" {
   onu.watch_with_storage(desk => {
     begin_slow_save(desk)
     onu.drop_connection()

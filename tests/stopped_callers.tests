@@ -52,7 +52,7 @@ test "wherever a request is stopped, what it attached ends, reports once and fre
   }))
 }
 
-test "with storage too, wherever a request is stopped, its order is kept in full or not at all" (
+test "with storage, wherever a request is stopped, its order is kept in full or not at all" (
   calls: Calls,
   cpu_time: Microseconds,
 ) {
@@ -94,7 +94,7 @@ test "an order that's cut off before it's accepted never runs or reports, though
   expect Journal.lines() == ["start gold", "end gold", "HWTC0000000A completed: gold done"]
 }
 
-test "nor does one that's cut off once it has been saved" {
+test "an order that's cut off between its save and its acceptance never runs or reports" {
   simulate(replay: "task_panic(Units.attach, 1)", () => onu.watch_with_storage(desk => {
     onu.plug_in(ann())
     expect tasks.isolated(

@@ -11,7 +11,7 @@ import ./helpers {
 
 with onu, Journal = Lines.new()
 
-test "a waiting playbook can be replaced" {
+test "a waiting playbook can be withdrawn and replaced" {
   onu.watch(desk => {
     expect not desk.withdraw(ann())
     desk.attach(ann(), slow_steps(["silver"]), note)
@@ -177,7 +177,7 @@ test "withdrawing waits for no save if there's no withdrawal to save" {
   })
 }
 
-test "withdraw returns once that's saved, though a new order runs out of time as the save ends" {
+test "withdraw returns after its save, though a new order runs out of time as that ends" {
   simulate(only: [], () => onu.watch_with_storage(desk => {
     onu.Shelf.set_delay(50ms)
     desk.attach(ann(), slow_steps(["silver"]), note)
@@ -232,7 +232,7 @@ test "withdraw still waits for a save if its order is forgotten first" {
   expect_none_after_restart()
 }
 
-test "but not if the withdrawal was saved already" {
+test "withdraw doesn't wait for a forgetting if the withdrawal was saved already" {
   onu.watch_with_storage(desk => {
     leave_a_withdrawn_order(desk)
     onu.Shelf.set_health(:failing)
@@ -271,7 +271,7 @@ test "an order that's withdrawn while it's being saved is accepted, and runs no 
   expect Journal.lines() == [withdrawn]
 }
 
-test "a cancel of the caller cuts only the wait short" {
+test "an order that's being saved stays withdrawn if withdraw's caller runs out of time" {
   onu.watch_with_storage(desk => {
     onu.plug_in(ann())
     during_save(
@@ -288,7 +288,7 @@ test "a cancel of the caller cuts only the wait short" {
   expect saved_report(ann()) == withdrawn
 }
 
-test "of two operators who withdraw it, one stops it, and both wait for the save" {
+test "of two operators who withdraw an order that's being saved, one stops it, and both wait" {
   simulate(only: [], () => onu.watch_with_storage(desk => {
     during_save(
       () => desk.attach(ann(), whole_order(), note),
@@ -305,7 +305,7 @@ test "of two operators who withdraw it, one stops it, and both wait for the save
   }))
 }
 
-test "if the order is refused, withdraw returns false, and the next order is left alone" {
+test "withdraw returns false if the order being saved is refused, and leaves the next alone" {
   is_failing = each(true, false)
   onu.watch_with_storage(desk => {
     onu.plug_in(ann())
@@ -436,7 +436,7 @@ test "an order that's resumed while withdraw waits for its step is withdrawn too
   ]
 }
 
-test "a new order that's attached then is left alone" {
+test "a new order that's attached while withdraw waits for a step is left alone" {
   simulate(only: [], () => onu.watch(desk => {
     unplug_during_step(desk, _ => { expect desk.attach(ann(), whole_order(), note) succeeds })
     expect not desk.withdraw(ann())
@@ -446,7 +446,7 @@ test "a new order that's attached then is left alone" {
   expect Journal.lines().last() == "HWTC0000000A completed: vlan done, profile done, billing done"
 }
 
-test "so is one that's resumed after withdraw has run out of time, or its caller was stopped" {
+test "a resume is left alone once withdraw has run out of time, or its caller was stopped" {
   is_stopped = each(true, false)
   onu.watch(desk => {
     unplug_during_step(desk, report => resume_at_once(desk, report))
