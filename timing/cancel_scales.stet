@@ -1,9 +1,12 @@
 // Cancels small and large watches in each state that their playbooks can be in. The time that takes
 // should grow only in proportion to the orders, so it's compared for each order.
 
-import onu { Desk, Playbook, Record, Serial }
+import onu { Desk, Playbook }
 import runs
 import tasks
+import /test/support/rig {
+  Batch, CuedTerminal, Notes, Rows, SlowStorage, Table, Tally, Wrong, first_serials, serial_of,
+}
 
 const few = 4096
 const many = 65_536
@@ -27,59 +30,17 @@ const trials: List<Trial> = [
   Trial { state: :in_step, taker: :starts_a_run, has_storage: true, is_deadline: false },
 ]
 
-// `ready` counts the playbooks that have reached the trial's state.
-shared port Counts = Tally { add_ready, ready, add_report, reports }
-
-type Tally { ready_count: Int = 0, report_count: Int = 0 }
-
-fn Tally.add_ready(edit self) { @ready_count += 1 }
-
-fn Tally.ready(self) -> Int { @ready_count }
-
-fn Tally.add_report(edit self) { @report_count += 1 }
-
-fn Tally.reports(self) -> Int { @report_count }
-
-type Sink {}
-
-Sink is onu.Storage {
-  fn load(self) -> onu.Storage.load { :loaded([]) }
-
-  fn save(self, _records: [Record]) -> onu.Storage.save {
-    if tasks.sleep(1ms) is :woke { :saved } else { :canceled }
-  }
-}
-
-fn serial_of(number: Int) -> Serial {
-  Serial.parse("HWTC{number.hex(8)}") catch _ { panic("the number has eight digits") }
-}
-
-type Line { units_up: Size }
-
-Line is onu.Terminal {
-  fn next_events(self, from_scratch: Bool) -> onu.Terminal.next_events {
-    if from_scratch {
-      return :events(List.filled_by(@units_up, n => onu.Event {
-        serial: serial_of(n),
-        state: :operational,
-      }))
-    }
-
-    _ = tasks.sleep(forever)
-    :canceled
-  }
-}
-
 fn dawdle() {
   for _ in 0..3 { _ = tasks.sleep(1ms) }
 }
 
 data Canceled {}
 
+// Notes "ready" for each playbook that reaches this state.
 fn attach_all(desk: Desk, state: State, count: Size) {
   var playbook = Playbook.new()
   playbook.add("vlan", _ => if state != :in_on_end {
-    Counts.add_ready()
+    Notes.add("ready")
     _ = tasks.sleep(forever)
     if state == :slow_to_stop { as_cleanup(dawdle) }
   })
@@ -87,17 +48,17 @@ fn attach_all(desk: Desk, state: State, count: Size) {
   tasks.each_index(count, number => {
     desk.attach(serial_of(number), playbook, _ => {
       if state == :in_on_end {
-        Counts.add_ready()
+        Notes.add("ready")
         while not is_over(desk) { _ = tasks.sleep(100ms) }
       }
 
-      Counts.add_report()
+      Notes.add("report")
     }) catch refusal {
       if refusal != :watch_ended { panic("an order was refused") }
       return
     }
 
-    if state == :waiting { Counts.add_ready() }
+    if state == :waiting { Notes.add("ready") }
   })
 }
 
@@ -131,11 +92,9 @@ fn watch(trial: Trial, count: Size) {
   } catch Canceled(_) {}
 }
 
-data Wrong { what: Text }
-
 // Returns once every playbook is in the trial's state, or at the deadline if there is one.
 fn wait_to_cancel(trial: Trial, count: Size, edit canceled_at: MonotonicTime) {
-  while trial.is_deadline or Counts.ready() < count {
+  while trial.is_deadline or Notes.count("ready") < count {
     if tasks.sleep(10ms) is not :woke { return }
   }
 
@@ -145,7 +104,11 @@ fn wait_to_cancel(trial: Trial, count: Size, edit canceled_at: MonotonicTime) {
 // Returns how long the watch took to return, or none if the deadline came before it was ready.
 fn time_cancel(trial: Trial, count: Size, deadline: Duration) -> Duration? {
   units_up = if trial.state == :waiting { 0 } else { count }
-  with Counts = Tally {}, onu.Terminal = Line { units_up }, onu.Storage = Sink {} {
+  all_up = Batch { serials: first_serials(units_up), state: :operational }
+  with Notes = Tally.new(),
+      Table = Rows.new(),
+      onu.Terminal = CuedTerminal.new([all_up]),
+      onu.Storage = SlowStorage { save_time: 1ms } {
     var canceled_at = Clock.monotonic() + deadline
     tasks.limit_waits(
       deadline,
@@ -156,8 +119,9 @@ fn time_cancel(trial: Trial, count: Size, deadline: Duration) -> Duration? {
       ),
     )
 
-    if Counts.ready() < count { return none }
-    if Counts.reports() != count { fail Wrong { what: "{trial}: {Counts.reports()} reports" } }
+    if Notes.count("ready") < count { return none }
+    reports = Notes.count("report")
+    if reports != count { fail Wrong { what: "{trial}: {reports} reports" } }
     Clock.monotonic() - canceled_at
   }
 }
