@@ -349,8 +349,11 @@ pub fn Unit.hear(edit self, state: UnitState) {
 // has begun can't go on. It may also not have been, so the steps that have run are remembered.
 pub fn Unit.lose_sight(edit self) {
   claim @presence == if old @presence == :absent { :absent } else { :unconfirmed }
-  claim if has_begun(old @latest) { has_ended(@latest) } else { @latest == old @latest }
-  claim if has_begun(old @latest) { is_stopped(old @latest, @latest, :terminal_lost) }
+  claim if has_begun(old @latest) {
+    is_stopped(old @latest, @latest, :terminal_lost)
+  } else {
+    @latest == old @latest
+  }
 
   if @presence != :absent { @presence = :unconfirmed }
   if @latest is some(playbook) and playbook.has_begun() { @stop(:terminal_lost) }
