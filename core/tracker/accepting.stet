@@ -12,14 +12,10 @@ fn Tracker.attach(edit self, serial: Serial, take names: List<Text>, start: Star
   claim (fails :watch_ended) == not @is_open
   claim (fails :too_many) == (verdict == :too_many)
   claim (fails :not_saved) == (verdict == :not_saved)
-  claim if succeeds {
-    has_opened(old self, self, serial, old names, start, ticket)
-      and is_backed_up(old self, self, serial, old names, start)
-  } else {
-    identical(@entries, old @entries)
-      and ((old self).has_offer(serial, ticket) or identical(self, old self))
-  }
-
+  claim if succeeds { has_opened(old self, self, serial, old names, start, ticket) }
+  claim if succeeds { is_backed_up(old self, self, serial, old names, start) }
+  claim if fails { identical(@entries, old @entries) }
+  claim if fails and not (old self).has_offer(serial, ticket) { identical(self, old self) }
   claim other_orders_are_unchanged(old self, self, serial)
 
   // Whoever waits for the last order's forgetting is told that it's no longer needed.
@@ -36,9 +32,14 @@ fn Tracker.attach(edit self, serial: Serial, take names: List<Text>, start: Star
 // Ends this order's offer, if it has one, and fails unless the order may be accepted now.
 fn Tracker.settle_offer(edit self, serial: Serial, names: [Text], start: Start, ticket: Ticket)
     fails Refusal {
-  claim succeeds == ((old self).verdict(serial, names, start, ticket) == :accepted)
+  spec verdict = (old self).verdict(serial, names, start, ticket)
+
+  claim succeeds == (verdict == :accepted)
+  claim (fails :too_many) == (verdict == :too_many)
+  claim (fails :not_saved) == (verdict == :not_saved)
   claim if succeeds { @allows(serial, names, start) and @has_room() }
   claim identical(@entries, old @entries) and identical(@ledger.backups, (old @ledger).backups)
+  claim (old self).has_offer(serial, ticket) or identical(self, old self)
 
   was_offered = @has_offer(serial, ticket)
   @retract(serial, ticket)
@@ -64,6 +65,7 @@ fn Tracker.open_playbook(
   proved require @allows(serial, names, start) and @has_room()
   claim succeeds and @unit(serial).is_attached and @ticket(serial) == ticket
   claim @latest(serial) == (old self).unit(serial).next_playbook(old names, start)
+  claim @latest(serial)?.outcome != :withdrawn
   claim identical(@offers, old @offers) and identical(@ledger.backups, (old @ledger).backups)
   claim other_orders_are_unchanged(old self, self, serial)
 

@@ -39,6 +39,13 @@ fn Tracker.begin_withdraw(edit self, serial: Serial, ticket: Ticket, changed: ta
 
 // Stops the serial's playbook on behalf of this call, if it has one that's going.
 fn Tracker.stop_for(edit self, serial: Serial, ticket: Ticket) {
+  claim is_stopped((old self).latest(serial), @latest(serial), :withdrawn)
+  claim identical(@offers, old @offers) and identical(@ledger.backups, (old @ledger).backups)
+  claim other_orders_are_unchanged(old self, self, serial)
+  claim if @ledger.has_storage and not (old self).unit(serial).has_ended() {
+    @is_saving_withdrawal(serial)
+  }
+
   entry = @entries.get(serial) else return
   if entry.unit.has_ended() { return }
   @stop(serial, :withdrawn)
